@@ -1,11 +1,15 @@
-// Signing up and logging in. Whoever signs up is a volunteer.
-import server/http { Anyone, NoLimit, Request, Response, SignedIn }
+// Signing up and logging in. Whoever signs up is a volunteer, until a coordinator appoints them.
+import error
+import json { Json }
+import server/http { Anyone, NoLimit, Request, Response, SignedIn, Staff }
 import server/members
 import server/verbs { Verbs }
+import ./roles { Role }
 import ./state { database }
 
 pub fn add_routes(edit router: http.Router<Text>) {
   router.write("POST /logout", log_out)
+  router.write("PUT /members/:id/role", set_role)
 
   // These hash a password, so they get a longer time limit.
   router.with(members.slow, group => {
@@ -25,4 +29,18 @@ fn log_in(_: Anyone<NoLimit>, request: Request) -> Response {
 
 fn log_out(caller: SignedIn<Text>, request: Request) -> Response {
   members.log_out(request, caller, database)
+}
+
+data NewRole is Json { role: Role }
+
+// `as_staff` refuses to change the role of another coordinator, or the caller's own.
+fn set_role(caller: Staff<Text>, request: Request, id: Str, new: NewRole) -> Response {
+  if caller.role < Role.coordinator.rank {
+    fail error.forbidden("Only a coordinator can change a member's role.")
+  }
+
+  database.write(request, caller, (_, tx) => {
+    members.set_role(edit tx, id, new.role.rank, members.as_staff(caller), database)
+    http.empty(204)
+  })
 }
