@@ -1,7 +1,6 @@
 // The thresholds that a map is reviewed by.
 import json { Json }
-
-pub type Meters = Decimal(3)
+import ./plane { Meters }
 
 // Above half, one building could be on the map twice without breaking the limit.
 pub type AllowedPercent = Int where 0 <= it <= 50

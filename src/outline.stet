@@ -1,0 +1,104 @@
+// A building's outline, which is a convex polygon.
+import server/store
+import ./plane { Bounds, Meters, Point, turn }
+
+// These sizes also keep the products of coordinates well inside an Int.
+pub const max_corners = 64
+pub const max_coordinate = 1_000_000_000  // 1,000 km from the map's origin
+pub const max_span = 500_000              // 500 m
+
+// The corners go counterclockwise. Areas are doubled, which makes them whole square millimeters.
+pub type Outline {
+  pub readonly corners: List<Point>,
+  pub readonly bounds: Bounds,
+  pub readonly double_area: Int,
+}
+
+pub Outline is store.Row
+
+pub table Flaw     | advice: Literal {
+  too_few_corners  | "needs at least 3 different corners"
+  too_many_corners | "can have at most 64 corners"
+  too_far          | "has to be within 1,000 km of the map's origin"
+  too_large        | "can be at most 500 m wide and 500 m long"
+  no_area          | "has to enclose an area"
+  not_convex       | "has to be convex, with its corners in order"
+}
+
+// Rounds each corner to the nearest millimeter.
+pub fn Outline.from_meters(corners: [(F64, F64)]) -> Outline {
+  Outline.new(corners.map(((x, y)) => Point { x: to_millimeters(x), y: to_millimeters(y) }))
+}
+
+fn to_millimeters(meters: F64) -> Int { (meters * 1000).round().to_int() else fail Flaw.too_far }
+
+// The corners may go either way round, and may end by repeating the first.
+pub fn Outline.new(take corners: List<Point>) -> Outline {
+  corners.dedup()
+  if corners.size > 1 and corners.first() == corners.last() { _ = corners.pop() }
+  if corners.size < 3 { fail Flaw.too_few_corners }
+  if corners.size > max_corners { fail Flaw.too_many_corners }
+  if not corners.all(corner => is_in_range(corner.x) and is_in_range(corner.y)) {
+    fail Flaw.too_far
+  }
+
+  bounds = Bounds.around(corners)
+  span = bounds.high.minus(bounds.low)
+  if max(span.x, span.y) > max_span { fail Flaw.too_large }
+
+  var signed_area = 0
+  for i in 2..corners.size { signed_area += turn(corners[0], corners[i - 1], corners[i]) }
+  if signed_area == 0 { fail Flaw.no_area }
+  if signed_area < 0 { corners[1..].reverse() }
+  if not is_convex(corners) { fail Flaw.not_convex }
+  Outline { corners, bounds, double_area: signed_area.abs() }
+}
+
+fn is_in_range(coordinate: Int) -> Bool { -max_coordinate <= coordinate <= max_coordinate }
+
+// Turning left at each corner isn't enough, since a star does that. Nor is keeping every corner on
+// the left, unless no corner comes twice, since a ring that's traced twice does that.
+fn is_convex(corners: [Point]) -> Bool {
+  for i, start in corners {
+    end = corner_after(corners, i)
+    if corners[..i].has(start) or corners.any(corner => turn(start, end, corner) < 0) {
+      return false
+    }
+  }
+
+  true
+}
+
+pub fn corner_after(corners: [Point], i: Size) -> Point {
+  corners[if i + 1 == corners.size { 0 } else { i + 1 }]
+}
+
+pub fn Outline.moved(self, by: Point) -> Outline {
+  claim result.corners.size == @corners.size
+  claim every i, corner in @corners {
+    result.corners[i].x == corner.x + by.x and result.corners[i].y == corner.y + by.y
+  }
+
+  corners = @corners.map(corner => corner.plus(by))
+  Outline { corners, bounds: @bounds.moved(by), double_area: @double_area }
+}
+
+// The center of area. Unlike the corners' average, it doesn't lean toward a wall that was traced
+// with more clicks.
+pub fn Outline.center(self) -> Point {
+  first = @corners[0]
+  var x = 0, y = 0
+  for i in 2..@corners.size {
+    (a, b) = (@corners[i - 1].minus(first), @corners[i].minus(first))
+    weight = turn(plane.origin, a, b)
+    x += weight * (a.x + b.x)
+    y += weight * (a.y + b.y)
+  }
+
+  total = 3 * @double_area
+  first.plus(Point { x: (x + total / 2).floor_div(total), y: (y + total / 2).floor_div(total) })
+}
+
+pub fn Outline.in_meters(self) -> List<(Meters, Meters)> {
+  @corners.map(corner => corner.in_meters())
+}

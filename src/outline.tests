@@ -1,0 +1,55 @@
+const square: List<(F64, F64)> = [(0, 0), (4, 0), (4, 4), (0, 4)]
+
+test "direction, a closing corner and a double click make no difference" {
+  plain = Outline.from_meters(square)
+  expect plain.double_area == 2 * 4_000 * 4_000
+  expect Outline.from_meters([(0, 0), (0, 4), (4, 4), (4, 0)]) == plain
+  expect Outline.from_meters([(0, 0), (4, 0), (4, 0), (4, 4), (0, 4), (0, 0)]) == plain
+}
+
+test "corners are rounded to the nearest millimeter" {
+  rough = Outline.from_meters([(-0.0004, 0), (3.99951, 0), (4, 4.0004), (0, 4)])
+  expect rough == Outline.from_meters(square)
+}
+
+test "extra corners along a wall don't move the center" {
+  busy = Outline.from_meters([(0, 0), (1, 0), (2, 0), (3, 0), (4, 0), (4, 4), (0, 4)])
+  expect busy.center() == Point { x: 2_000, y: 2_000 }
+  expect Outline.from_meters([(-3, 0), (-9, 0), (-3, -3)]).center()
+    == Point { x: -5_000, y: -1_000 }
+}
+
+test "what isn't a convex polygon is refused" {
+  expect Outline.from_meters([]) fails :too_few_corners
+  expect Outline.from_meters([(0, 0), (1, 1), (0, 0)]) fails :too_few_corners
+  expect Outline.from_meters([(0, 0), (1, 1), (3, 3)]) fails :no_area
+
+  dented: List<(F64, F64)> = [(0, 0), (4, 0), (4, 4), (2, 3.999), (0, 4)]
+  bow_tie: List<(F64, F64)> = [(0, 0), (4, 4), (4, 0), (0, 5)]
+  star: List<(F64, F64)> = [(0, 10), (-6, -8), (10, 3), (-10, 3), (6, -8)]
+  spiked: List<(F64, F64)> = [(0, 0), (3, 0), (1, 0), (4, 0), (4, 4)]
+  expect Outline.from_meters(each(dented, bow_tie, star, spiked, square + square)) fails :not_convex
+}
+
+test "the limits on size and place are exact" {
+  edge = Outline.from_meters([(1e6, 1e6), (999_500, 1e6), (1e6, 999_500)])
+  expect edge.center() == Point { x: 999_833_333, y: 999_833_333 }
+  expect Outline.from_meters([(0, 0), (500.001, 0), (0, 1)]) fails :too_large
+  expect Outline.from_meters([
+    (each(1_000_000.001, -9e15, 1e300), 0),
+    (0, 0),
+    (0, 1),
+  ]) fails :too_far
+
+  parabola = List.filled_by(max_corners + 1, i => Point { x: i, y: i * i })
+  expect Outline.new(parabola) fails :too_many_corners
+  expect Outline.new(parabola[1..]).corners.size == max_corners
+}
+
+test "any corners are either refused or have their center among them" (corners: List<Point>) {
+  made = Outline.new(corners) catch _ { return }
+  center = made.center()
+  expect made.double_area > 0
+  expect made.bounds.low.x <= center.x <= made.bounds.high.x
+  expect made.bounds.low.y <= center.y <= made.bounds.high.y
+}
