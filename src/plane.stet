@@ -42,3 +42,11 @@ pub fn Bounds.around(points: [Point]) -> Bounds {
 pub fn Bounds.moved(self, by: Point) -> Bounds {
   Bounds { low: @low.plus(by), high: @high.plus(by) }
 }
+
+// Boxes that only touch don't overlap.
+pub fn Bounds.overlaps(self, other: Bounds) -> Bool {
+  @low.x < other.high.x
+    and other.low.x < @high.x
+    and @low.y < other.high.y
+    and other.low.y < @high.y
+}

@@ -1,0 +1,96 @@
+// Measures how much two outlines overlap.
+import ./fractions { Fraction }
+import ./outline { corner_after, Outline }
+import ./plane { Point, turn }
+import ./policy { AllowedPercent }
+
+// Each of these is a doubled area in square millimeters.
+pub data Overlap { shared: Int, smaller: Int, larger: Int }
+
+// The shared area is worked out exactly and then rounded up, so it's never too low, and it's 0
+// just when the outlines are apart or only touch.
+pub fn Overlap.new(a: Outline, b: Outline) -> Overlap {
+  Overlap {
+    shared: shared_double_area(a, b),
+    smaller: min(a.double_area, b.double_area),
+    larger: max(a.double_area, b.double_area),
+  }
+}
+
+// Whether the outlines cover at least this much of the ground that either covers.
+pub fn Overlap.matches_by(self, percent: Int) -> Bool {
+  100 * @shared >= percent * (@smaller + @larger - @shared)
+}
+
+// Whether the two overlap beyond the allowed share, and so can't both be on a map.
+pub fn clash(a: Outline, b: Outline, allowed: AllowedPercent) -> Bool {
+  a.bounds.overlaps(b.bounds)
+    and 100 * shared_double_area(a, b) > allowed * min(a.double_area, b.double_area)
+}
+
+// The shared region is bounded by the parts of each outline's walls that lie inside the other. Its
+// area is the sum of the triangles that those parts make with any one point, in any order.
+fn shared_double_area(a: Outline, b: Outline) -> Int {
+  if not a.bounds.overlaps(b.bounds) { return 0 }
+  if is_behind_a_wall(a, b) or is_behind_a_wall(b, a) { return 0 }
+
+  apex = a.corners[0]
+  fractions.ceiling_of_sum(
+    triangles_inside(a, b, apex, counts_common_walls: true)
+      + triangles_inside(b, a, apex, counts_common_walls: false)
+  )
+}
+
+fn is_behind_a_wall(walled: Outline, other: Outline) -> Bool {
+  for i, start in walled.corners {
+    end = corner_after(walled.corners, i)
+    if other.corners.all(corner => turn(start, end, corner) <= 0) { return true }
+  }
+
+  false
+}
+
+// A stretch of wall that both outlines have must be counted for only one of them.
+fn triangles_inside(
+  walled: Outline,
+  window: Outline,
+  apex: Point,
+  counts_common_walls: Bool,
+) -> List<Fraction> {
+  var triangles = List<Fraction>()
+  for i, start in walled.corners {
+    end = corner_after(walled.corners, i)
+    (enters, leaves) = part_inside(start, end, window, counts_common_walls) else continue
+    whole = turn(apex, start, end)
+    triangles.extend([leaves.times(whole), enters.times(-whole)])
+  }
+
+  triangles
+}
+
+// Where a wall enters and leaves the window, as fractions of the way from `start` to `end`.
+fn part_inside(
+  start: Point,
+  end: Point,
+  window: Outline,
+  counts_common_walls: Bool,
+) -> (Fraction, Fraction)? {
+  var enters = Fraction(0, 1), leaves = Fraction(1, 1)
+  for i, corner in window.corners {
+    next = corner_after(window.corners, i)
+    (start_depth, end_depth) = (turn(corner, next, start), turn(corner, next, end))
+    if start_depth == 0 and end_depth == 0 {
+      if not counts_common_walls { return none }
+    } else if start_depth <= 0 and end_depth <= 0 {
+      return none
+    } else if start_depth < 0 {
+      crossing = Fraction(-start_depth, end_depth - start_depth)
+      if enters.is_below(crossing) { enters = crossing }
+    } else if end_depth < 0 {
+      crossing = Fraction(start_depth, start_depth - end_depth)
+      if crossing.is_below(leaves) { leaves = crossing }
+    }
+  }
+
+  if enters.is_below(leaves) { (enters, leaves) } else { none }
+}
