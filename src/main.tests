@@ -1,5 +1,6 @@
 // These tests run the real server on a simulated network, disk and clock.
-import server/scenarios { TestClient, anonymous, as_user }
+import server/scenarios { TestClient, anonymous, as_user, Reply }
+import ./client { rectangle, upload_of }
 
 fn with_server(scene: fn()) {
   settings = ["COORDINATOR_NAME=cora", "COORDINATOR_PASSWORD=cora password"]
@@ -59,5 +60,66 @@ test "only a coordinator appoints and dismisses validators" with scenarios {
 
     expect cora.put(role, `{"role":"volunteer"}`).status() == 204
     expect val.post("/maps", `{"name":"Camp"}`).status() == 403
+  })
+}
+
+// One map, with a volunteer and someone who may validate. Its methods take a batch's id.
+data Village { path: Text, volunteer: TestClient, validator: TestClient }
+
+fn Village.new(policy: Str = `{}`) -> Village {
+  cora = log_in("cora")
+  id = cora.post("/maps", "\{\"name\":\"Riverside\",\"policy\":{policy}}").text_at("id")
+  Village { path: "/maps/{id}", volunteer: sign_up("ann"), validator: cora }
+}
+
+fn Village.try_upload(self, outlines: [Text]) -> Reply {
+  @volunteer.post("{@path}/batches", upload_of(outlines))
+}
+
+fn Village.upload(self, outlines: [Text]) -> Text { @try_upload(outlines).text_at("id") }
+fn Village.get(self, path: Str) -> Reply { @volunteer.get("{@path}/{path}") }
+
+test "an upload waits for a validator, with its outlines and labels" with scenarios {
+  with_server(() => {
+    village = Village()
+    id = village.upload([rectangle(0, 0, 8, 6.5, "major"), rectangle(20, 0, 5, 5)])
+
+    batch = village.get("batches/{id}")
+    expect batch.text_at("status") == "pending" and batch.int_at("outline_count") == 2
+    expect batch.json_at("outlines.0.corners.2") == "[8.000,6.500]"
+    expect batch.text_at("outlines.0.damage") == "major"
+      and batch.text_at("outlines.1.id") == "{id}-1"
+    expect village.get("batches").text_at("items.0.id") == id
+    expect village.get("batches?status=committed").int_at("items.size") == 0
+
+    other_map = village.validator.post("/maps", `{"name":"Camp"}`).text_at("id")
+    expect village.volunteer.get("/maps/{other_map}/batches/{id}").status() == 404
+    body = upload_of([rectangle(0, 0, 5, 5)])
+    expect village.volunteer.post("/maps/nowhere/batches", body).status() == 404
+  })
+}
+
+test "one bad outline refuses the whole upload, and is named" with scenarios {
+  with_server(() => {
+    village = Village()
+    house = rectangle(0, 0, 5, 5)
+    refused = village.try_upload([house, `{"corners":[[0,0],[4,0],[1,1],[0,4]]}`])
+    expect refused.status() == 400 and refused.text_at("error") == "not_convex"
+    expect refused.text_at("field") == "outlines[1].corners"
+
+    expect village.try_upload([]).status() == 400
+    expect village.try_upload([rectangle(0, 0, 5, 5, "soggy")]).status() == 400
+    expect village.try_upload(List.filled(201, house)).text_at("error") == "piled_up"
+    too_many = List.filled_by(1_001, i => rectangle(10 * F64(i), 0, 5, 5))
+    expect village.try_upload(too_many).text_at("field") == "outlines"
+    expect village.get("batches").int_at("items.size") == 0
+  })
+}
+
+test "a volunteer can have 100 batches waiting" with scenarios {
+  with_server(() => {
+    village = Village()
+    for _ in 0..100 { _ = village.upload([rectangle(0, 0, 5, 5)]) }
+    expect village.try_upload([rectangle(0, 0, 5, 5)]).text_at("error") == "too_many_pending"
   })
 }
