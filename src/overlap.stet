@@ -17,10 +17,14 @@ pub fn Overlap.new(a: Outline, b: Outline) -> Overlap {
   }
 }
 
-// Whether the outlines cover at least this much of the ground that either covers.
-pub fn Overlap.matches_by(self, percent: Int) -> Bool {
-  100 * @shared >= percent * (@smaller + @larger - @shared)
-}
+// Above half, so that half of a building doesn't pass for the whole of it.
+const match_percent = 60
+
+// The ground that either outline covers.
+pub fn Overlap.combined(self) -> Int { @smaller + @larger - @shared }
+
+// Whether the two are near enough the same to be tracings of one building.
+pub fn Overlap.is_match(self) -> Bool { 100 * @shared >= match_percent * @combined() }
 
 // Whether the two overlap beyond the allowed share, and so can't both be on a map.
 pub fn clash(a: Outline, b: Outline, allowed: AllowedPercent) -> Bool {

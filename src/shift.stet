@@ -1,0 +1,144 @@
+// Estimates how far a batch's imagery is off, from the buildings that are already mapped.
+//
+// Each outline is paired with every look-alike nearby, and each pair votes for the offset between
+// its centers. Tracings of the same buildings vote together, while chance likenesses scatter.
+import ./outline { Outline }
+import ./overlap { clash, Overlap }
+import ./plane { Point }
+import ./policy { Policy }
+
+// `outline` and `building` are positions in the lists that `estimate` was given.
+pub data Vote { outline: Size, building: Size, offset: Point }
+
+// `offset` is what to add to every outline.
+pub data Shift { offset: Point, agreeing: List<Vote> }
+
+pub data Estimate { shifts: List<Shift>, is_doubtful: Bool }
+
+// Enough different buildings vote for about this offset, each with a different outline.
+pub spec fn is_agreed(shift: Shift, policy: Policy) -> Bool {
+  shift.agreeing.size >= policy.min_agreeing
+    and is_one_to_one(shift.agreeing)
+    and every vote in shift.agreeing { is_near(vote.offset, shift.offset, policy) }
+}
+
+spec fn is_one_to_one(votes: [Vote]) -> Bool {
+  every j in 0..votes.size {
+    every i in 0..j {
+      votes[i].outline != votes[j].outline and votes[i].building != votes[j].building
+    }
+  }
+}
+
+spec fn is_near(a: Point, b: Point, policy: Policy) -> Bool {
+  (a.x - b.x) * (a.x - b.x) + (a.y - b.y) * (a.y - b.y)
+    <= policy.shift_tolerance.units * policy.shift_tolerance.units
+}
+
+// Returns every shift that enough buildings agree on, best first.
+//
+// Rows of identical houses can fit in several ways, and an unmapped row looks just like a shifted
+// copy of the row next door. So the best shift is doubtful if it has a rival, or if most of its
+// pairs could pass for true neighbors where they were drawn.
+pub fn estimate(outlines: [Outline], buildings: [Outline], policy: Policy) -> Estimate {
+  claim every shift in result.shifts { is_agreed(shift, policy) }
+
+  shifts = agreed_shifts(collect_votes(outlines, buildings, policy), policy)
+  best = shifts.first() else return Estimate { shifts: [], is_doubtful: false }
+  overlapping = best.agreeing.count(vote => {
+    clash(outlines[vote.outline], buildings[vote.building], policy.allowed_overlap_percent)
+  })
+
+  Estimate { shifts, is_doubtful: shifts.size > 1 or 2 * overlapping <= best.agreeing.size }
+}
+
+fn collect_votes(outlines: [Outline], buildings: [Outline], policy: Policy) -> List<Vote> {
+  building_centers = buildings.map(building => building.center())
+  var votes = List<Vote>()
+  for i, outline in outlines {
+    center = outline.center()
+    for j, building_center in building_centers {
+      if not center.is_within(policy.max_shift.units, building_center) { continue }
+      offset = building_center.minus(center)
+      if Overlap(outline.moved(offset), buildings[j]).is_match() {
+        votes.push(Vote { outline: i, building: j, offset })
+      }
+    }
+  }
+
+  votes
+}
+
+fn agreed_shifts(votes: [Vote], policy: Policy) -> List<Shift> {
+  claim every shift in result { is_agreed(shift, policy) }
+
+  // In a large batch, a few pairs would agree by chance. So it takes a majority of the voters too.
+  voters = Set.of(votes.map(vote => vote.outline)).size
+  needed = max(policy.min_agreeing, voters / 2 + 1)
+  tolerance = policy.shift_tolerance.units
+
+  var candidates = crowded_offsets(votes, tolerance, needed)
+    .map(offset => (offset, supporters(votes, offset, policy).size))
+  candidates.sort_by(((offset, count)) => (-count, offset.length_squared(), offset.x, offset.y))
+
+  var shifts = List<Shift>()
+  for (offset, _) in candidates {
+    // A weaker candidate this close is the same crowd of votes.
+    if shifts.any(better => better.offset.is_within(2 * tolerance, offset)) { continue }
+    agreeing = supporters(votes, offset, policy)
+    if agreeing.size >= needed { shifts.push(Shift { offset, agreeing }) }
+  }
+
+  shifts
+}
+
+// The votes that are near the offset. A building that was traced twice counts once.
+fn supporters(votes: [Vote], offset: Point, policy: Policy) -> List<Vote> {
+  claim is_one_to_one(result)
+  claim every vote in result { is_near(vote.offset, offset, policy) }
+
+  var found = List<Vote>(), outlines = Set<Size>(), buildings = Set<Size>()
+  for vote in votes {
+    if not vote.offset.is_within(policy.shift_tolerance.units, offset) { continue }
+    if outlines.has(vote.outline) or buildings.has(vote.building) { continue }
+    outlines.add(vote.outline)
+    buildings.add(vote.building)
+    found.push(vote)
+  }
+
+  found
+}
+
+// Sorts the votes into squares, and returns the middle of each crowd that might be large enough.
+fn crowded_offsets(votes: [Vote], tolerance: Int, needed: Int) -> List<Point> {
+  var squares = Map<(Int, Int), List<Point>>()
+  for vote in votes {
+    square = (vote.offset.x.floor_div(tolerance), vote.offset.y.floor_div(tolerance))
+    squares.get_or_insert(square, []).push(vote.offset)
+  }
+
+  var middles = Set<Point>()
+  for (column, row), _ in squares {
+    var crowd = List<Point>()
+    for x in column - 1..=column + 1 {
+      for y in row - 1..=row + 1 {
+        if squares.get((x, y)) is some(offsets) { crowd.extend(offsets) }
+      }
+    }
+
+    if crowd.size < needed { continue }
+    rough = median(crowd)
+    crowd.retain(offset => offset.is_within(tolerance, rough))
+    if not crowd.is_empty() { middles.add(median(crowd)) }
+  }
+
+  middles.keys()
+}
+
+fn median(points: [Point]) -> Point {
+  require not points.is_empty()
+
+  (xs, ys) = (points.map(point => point.x).sorted(), points.map(point => point.y).sorted())
+  (lower, upper) = ((points.size - 1) / 2, points.size / 2)
+  Point { x: (xs[lower] + xs[upper]) / 2, y: (ys[lower] + ys[upper]) / 2 }
+}

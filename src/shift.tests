@@ -1,0 +1,78 @@
+import random
+import ./shapes { block }
+
+// Houses 30 m apart, each drawn this far east of its true place.
+fn street(errors: [F64], north: F64 = 0) -> List<Outline> {
+  List.filled_by(errors.size, i => block(30 * F64(i) + errors[i], north, 8, 6))
+}
+
+fn offsets(drawn: [Outline], mapped: [Outline], policy: Policy = Policy {}) -> List<(Int, Int)> {
+  estimate(drawn, mapped, policy).shifts.map(shift => (shift.offset.x, shift.offset.y))
+}
+
+const six_houses = street([0, 0, 0, 0, 0, 0])
+
+test "three buildings that agree make a shift, and two don't" {
+  found = estimate(street([3, 3.2, 2.9], north: -2), six_houses, Policy {})
+  expect found.shifts.map(shift => shift.offset) == [Point { x: -3_000, y: 2_000 }]
+  expect not found.is_doubtful
+
+  expect offsets(street([3, 3]), six_houses) == []
+  expect offsets(street([3, 3, -2]), six_houses) == []
+  expect offsets(street([3, 3]), six_houses, Policy { min_agreeing: 2 }) == [(-3_000, 0)]
+  expect offsets(street([3, 3, 3]), []) == [] and offsets([], six_houses) == []
+}
+
+test "a stray tracing doesn't pull the shift, and a tie makes none" {
+  expect offsets(street([3, 3, 3, 4.4, -5]), six_houses) == [(-3_000, 0)]
+  expect offsets(street([3, 3, 3, -3, -3, -3]), six_houses) == []
+}
+
+test "one building that's traced three times isn't three buildings" {
+  expect offsets(List.filled(3, block(3, 0, 8, 6)), six_houses) == []
+}
+
+test "buildings of other shapes, or beyond the map's reach, don't vote" {
+  sheds = List.filled_by(3, i => block(30 * F64(i) + 3, 0, 4, 4))
+  expect offsets(sheds, six_houses) == []
+  expect offsets(street([10, 10, 10]), six_houses) == [(-10_000, 0)]
+  expect offsets(street([10.001, 10.001, 10.001]), six_houses) == []
+}
+
+test "a building at the far corner of the map doesn't overflow a distance" {
+  expect offsets([block(-1e6, -1e6, 8, 6)], [block(1e6 - 8, 1e6 - 6, 8, 6)]) == []
+}
+
+test "a shift onto the row next door is doubtful" {
+  found = estimate(street([0, 0, 0], north: 7), six_houses, Policy {})
+  expect found.shifts.size == 1 and found.is_doubtful
+}
+
+test "a camp that fits in two ways is doubtful, and both are offered" {
+  tents = List.filled_by(10, i => block(8 * F64(i), 0, 6, 6))
+  drawn = tents.map(tent => tent.moved(Point { x: 3_000, y: 0 }))
+  expect offsets(drawn, tents) == [(-3_000, 0), (5_000, 0)]
+  expect estimate(drawn, tents, Policy {}).is_doubtful
+}
+
+test "a planted shift is found through shaky tracing and new buildings" (seed: u64) {
+  var rng = random.new(seed), mapped = List<Outline>(), drawn = List<Outline>()
+  (east, north) = (12 * rng.float() - 6, 12 * rng.float() - 6)
+  for i in 0..40 {
+    (x, y) = (40 * F64(i % 8) + 10 * rng.float(), 40 * F64(i / 8) + 10 * rng.float())
+    (width, height) = (6 + 6 * rng.float(), 6 + 6 * rng.float())
+    if i % 4 == 0 { mapped.push(block(x, y, width, height)) }
+    shake = List.filled_by(4, _ => 0.4 * rng.float() - 0.2)
+    drawn.push(
+      block(x - east + shake[0], y - north + shake[1], width + shake[2], height + shake[3])
+    )
+  }
+
+  found = offsets(drawn, mapped)
+  expect found.size == 1
+  expect (F64(found[0].0) / 1000 - east).abs() < 0.31
+    and (F64(found[0].1) / 1000 - north).abs() < 0.31
+
+  rng.shuffle(edit drawn)
+  expect offsets(drawn, mapped) == found
+}
