@@ -1,10 +1,20 @@
 // Outlines for tests, and a plain way to measure them that shares no code with the service's.
+import ./damage { Damage }
+import ./groups { Shape }
 import ./outline { Outline }
 
 // An upright rectangle, in meters.
 pub fn block(x: F64, y: F64, width: F64, height: F64) -> Outline {
   corners = [(x, y), (x + width, y), (x + width, y + height), (x, y + height)]
   Outline.from_meters(corners) catch _ { panic("a block is convex") }
+}
+
+pub fn drawn(id: Str, outline: Outline, damage: Damage? = none) -> Shape {
+  Shape { id, outline, damage, is_mapped: false }
+}
+
+pub fn mapped(id: Str, outline: Outline, damage: Damage? = none) -> Shape {
+  Shape { id, outline, damage, is_mapped: true }
 }
 
 pub type Ring = List<(F64, F64)>
