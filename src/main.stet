@@ -14,11 +14,13 @@ import ./batches
 import ./maps
 import ./roles { Role }
 import ./state { database }
+import ./validation
 
 fn add_routes(edit router: http.Router<Text>) {
   accounts.add_routes(edit router)
   maps.add_routes(edit router)
   batches.add_routes(edit router)
+  validation.add_routes(edit router)
   router.health("/healthz", () => true)
 }
 

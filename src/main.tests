@@ -123,3 +123,22 @@ test "a volunteer can have 100 batches waiting" with scenarios {
     expect village.try_upload([rectangle(0, 0, 5, 5)]).text_at("error") == "too_many_pending"
   })
 }
+
+fn Village.preview(self, id: Str) -> Reply { @get("batches/{id}/preview") }
+
+test "a preview groups a batch's outlines and measures their overlaps" with scenarios {
+  with_server(() => {
+    village = Village()
+    id = village.upload([rectangle(0, 0, 10, 10), rectangle(30, 0, 5, 5), rectangle(5, 0, 10, 10)])
+
+    preview = village.preview(id)
+    expect preview.json_at("shift")
+      == `{"option":0,"dx":0.000,"dy":0.000,"is_doubtful":false,"options":[]}`
+    expect preview.json_at("groups.0.doubts") == `["several_outlines"]`
+    expect preview.json_at("groups.0.overlaps.0")
+      == "\{\"between\":[\"{id}-0\",\"{id}-2\"],\"area\":50.00,\"percent_of_smaller\":50.0,\"percent_of_both\":33.3}"
+    expect preview.text_at("groups.1.outlines.0.class") == "new"
+    expect village.get("batches/{id}/preview?shift=1").text_at("error") == "no_such_shift"
+    expect village.preview("nothing").status() == 404
+  })
+}

@@ -50,3 +50,28 @@ pub fn Bounds.overlaps(self, other: Bounds) -> Bool {
     and @low.y < other.high.y
     and other.low.y < @high.y
 }
+
+pub fn Bounds.grown(self, margin: Int) -> Bounds {
+  step = Point { x: margin, y: margin }
+  Bounds { low: @low.minus(step), high: @high.plus(step) }
+}
+
+const cell_size = 32_000
+
+// The squares of a grid that the box touches. Boxes that overlap have a square in common.
+pub fn Bounds.cells(self) -> List<(Int, Int)> {
+  var cells = List<(Int, Int)>()
+  for column in @low.x.floor_div(cell_size)..=@high.x.floor_div(cell_size) {
+    for row in @low.y.floor_div(cell_size)..=@high.y.floor_div(cell_size) {
+      cells.push((column, row))
+    }
+  }
+
+  cells
+}
+
+test "boxes that overlap have a cell in common" (xs: [i16; 4], ys: [i16; 4]) {
+  points = List.filled_by(4, i => Point { x: 4 * Int(xs[i]), y: 4 * Int(ys[i]) })
+  (a, b) = (Bounds.around(points[..2]), Bounds.around(points[2..]))
+  if a.overlaps(b) { expect a.cells().any(cell => b.cells().has(cell)) }
+}

@@ -3,6 +3,7 @@ import server/saved_state { Tx }
 import server/store
 import ./damage { Damage }
 import ./outline { Outline }
+import ./plane { Bounds }
 import ./policy { Policy }
 import ./roles { Role }
 
@@ -34,11 +35,37 @@ pub data Trace { batch: Text, outline: Outline, damage: Damage? }
 
 pub fn trace_id(batch_id: Str, position: Int) -> Text { "{batch_id}-{position}" }
 
+// What one volunteer said of a building, in the outline whose id is `outline`.
+pub data Report { outline: Text, volunteer: Text, damage: Damage? }
+
+// A building has the id of the outline that it was made from. `damage` is the label that the map
+// shows. One that has been replaced is off the map, but its row stays, to say where it went.
+pub data Building {
+  outline: Outline,
+  damage: Damage?,
+  reports: List<Report>,
+  replaced_by: List<Text> = [],
+}
+
+pub fn Building.is_on_map(self) -> Bool { @replaced_by.is_empty() }
+
+pub data BuildingIndexes { on_map: store.Index<Text>, cell: store.Index<(Text, Int, Int)> }
+
+pub BuildingIndexes is store.Indexes<(Text, Text), Building> {
+  fn add_keys(edit self, key: (Text, Text), building: Building) {
+    if not building.is_on_map() { return }
+    @on_map.add(key.0)
+    for (column, row) in building.outline.bounds.cells() { @cell.add((key.0, column, row)) }
+  }
+}
+
 // Apart from `maps`, each table's key is a map's id and then the row's own.
 pub type State {
   pub maps: store.Table<Text, DisasterMap> = store.Table(),
   pub batches: store.Table<(Text, Text), Batch, store.InMemory, BatchIndexes> = store.Table(),
   pub traces: store.Table<(Text, Text), Trace> = store.Table(),
+  pub buildings: store.Table<(Text, Text), Building, store.InMemory, BuildingIndexes> =
+    store.Table(),
 }
 
 pub State is store.Tables
@@ -52,6 +79,18 @@ pub fn State.traces_of(self, map_id: Str, batch_id: Str) -> List<(Text, Trace)> 
   })
 }
 
+// Every building on the map that reaches into one of the areas, and some that are just close by,
+// in the order of their ids.
+pub fn State.buildings_near(self, map_id: Str, areas: [Bounds]) -> List<(Text, Building)> {
+  var cells = Set<(Int, Int)>(), keys = Set<(Text, Text)>()
+  for area in areas { cells.extend(area.cells()) }
+  for (column, row) in cells {
+    keys.extend(@buildings.all_with_key(it => it.cell, (map_id, column, row)).keys())
+  }
+
+  @buildings.get_all(keys.keys().sorted()).map((((_, id), building)) => (id, building))
+}
+
 pub const database = saved_state.Database<State>.new()
 
 pub State is saved_state.Stored {
@@ -59,7 +98,8 @@ pub State is saved_state.Stored {
 
   // Routes refuse bad requests themselves. These rules are for the day that one has a bug.
   fn rules(before: State, after: State, edit tx: Tx) {
-    State { maps, batches, traces } = after  // A new table won't compile until it's listed here.
+    // A new table won't compile until it's listed here.
+    State { maps, batches, traces, buildings: _ } = after
     is_validator = tx.role >= Role.validator.rank
 
     made_by_validator = maps.all_changes(before.maps, (_, _, _) => is_validator)

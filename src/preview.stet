@@ -1,0 +1,95 @@
+// A review as the API shows it.
+import codec
+import json { Json }
+import sha256
+import ./damage { Damage }
+import ./groups { Class, Doubt, Group }
+import ./plane { Meters, Point }
+import ./review { Review }
+
+// `token` is a hash of the rest. A commit sends it back, which shows that the validator has seen
+// just what's about to happen. Changes elsewhere on the map leave it the same.
+pub data Preview { token: Text, shift: ShiftView, groups: List<GroupView> }
+pub Preview is Json
+
+pub data ShiftView {
+  option: Int,
+  dx: Meters,
+  dy: Meters,
+  is_doubtful: Bool,
+  options: List<OptionView>,
+}
+
+pub data OptionView { option: Int, dx: Meters, dy: Meters, agreeing: Int }
+
+pub data GroupView {
+  group: Int,
+  doubts: List<Doubt>,
+  outlines: List<ShapeView>,
+  buildings: List<ShapeView>,
+  overlaps: List<OverlapView>,
+}
+
+pub data ShapeView { id: Text, class: Class?, damage: Damage?, corners: List<(Meters, Meters)> }
+
+pub type Percent = Decimal(1)
+pub type SquareMeters = Decimal(2)
+
+pub data OverlapView {
+  between: (Text, Text),
+  area: SquareMeters,
+  percent_of_smaller: Percent,
+  percent_of_both: Percent,
+}
+
+pub fn Preview.new(review: Review) -> Preview {
+  options = List.filled_by(review.estimate.shifts.size, i => {
+    found = review.estimate.shifts[i]
+    (dx, dy) = found.offset.in_meters()
+    OptionView { option: i + 1, dx, dy, agreeing: found.agreeing.size }
+  })
+
+  (dx, dy) = review.offset.in_meters()
+  shift = ShiftView {
+    option: review.option,
+    dx,
+    dy,
+    is_doubtful: review.estimate.is_doubtful,
+    options,
+  }
+
+  groups = List.filled_by(review.groups.size, i => view_group(i, review.groups[i]))
+  var preview = Preview { token: "", shift, groups }
+  preview.token = codec.hex(sha256.sha256(json.encode(preview)))
+  preview
+}
+
+fn view_group(number: Int, group: Group) -> GroupView {
+  var outlines = List<ShapeView>(), buildings = List<ShapeView>()
+  for i, class in group.classes() {
+    shape = group.shapes[i]
+    view = ShapeView {
+      id: shape.id,
+      class,
+      damage: shape.damage,
+      corners: shape.outline.in_meters(),
+    }
+
+    if shape.is_mapped { buildings.push(view) } else { outlines.push(view) }
+  }
+
+  // Shares are rounded so that one which just misses a threshold isn't shown as meeting it.
+  overlaps = group.links.map(link => OverlapView {
+    between: (group.shapes[link.first].id, group.shapes[link.second].id),
+    area: SquareMeters.from_ratio(link.overlap.shared, 2_000_000, :half_even)
+      else panic("an area fits"),
+    percent_of_smaller: percent(link.overlap.shared, link.overlap.smaller, :ceiling),
+    percent_of_both: percent(link.overlap.shared, link.overlap.combined(), :floor),
+  })
+
+  GroupView { group: number, doubts: group.doubts(), outlines, buildings, overlaps }
+}
+
+fn percent(part: Int, whole: Int, rounding: Round) -> Percent {
+  Percent.from_ratio(100 * part, whole, rounding) else panic("an outline has an area")
+}
