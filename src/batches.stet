@@ -8,7 +8,7 @@ import ./damage { Damage }
 import ./outline { Outline }
 import ./paging { Page, PageSize }
 import ./plane { Meters }
-import ./state { Batch, database, Stage, Trace, trace_id }
+import ./state { Batch, database, Signature, Stage, Trace, trace_id }
 
 // Reviewing a batch measures every pair of outlines whose bounds overlap. A village has a few such
 // pairs for each building, but a thousand outlines in one heap would have half a million.
@@ -30,13 +30,25 @@ pub data BatchView {
   uploaded_at: Moment,
   outline_count: Int,
   status: Stage,
+  decided: Signature? = none,
+  shift: Offset? = none,
+  discarded: List<Text>? = none,
 }
+
+pub data Offset { dx: Meters, dy: Meters }
 
 pub BatchView is Json
 
 pub fn view(id: Str, batch: Batch) -> BatchView {
   Batch { volunteer, uploaded_at, outline_count, status } = batch
-  BatchView { id, volunteer, uploaded_at, outline_count, status }
+  plain = BatchView { id, volunteer, uploaded_at, outline_count, status: status.stage() }
+  match status {
+    :pending => plain
+    :committed(signature, shift, discarded) => {
+      (dx, dy) = shift.in_meters()
+      BatchView { ..plain, decided: signature, shift: Offset { dx, dy }, discarded }
+    }
+  }
 }
 
 data NewOutline is Json { corners: List<(F64, F64)>, damage: Damage? = none }

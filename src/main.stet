@@ -11,6 +11,7 @@ import server/members
 import server/saved_state
 import ./accounts
 import ./batches
+import ./buildings
 import ./maps
 import ./roles { Role }
 import ./state { database }
@@ -21,6 +22,7 @@ fn add_routes(edit router: http.Router<Text>) {
   maps.add_routes(edit router)
   batches.add_routes(edit router)
   validation.add_routes(edit router)
+  buildings.add_routes(edit router)
   router.health("/healthz", () => true)
 }
 

@@ -1,6 +1,8 @@
 // These tests run the real server on a simulated network, disk and clock.
+import json
 import server/scenarios { TestClient, anonymous, as_user, Reply }
 import ./client { rectangle, upload_of }
+import ./settle { Keep, Settlement }
 
 fn with_server(scene: fn()) {
   settings = ["COORDINATOR_NAME=cora", "COORDINATOR_PASSWORD=cora password"]
@@ -140,5 +142,136 @@ test "a preview groups a batch's outlines and measures their overlaps" with scen
     expect preview.text_at("groups.1.outlines.0.class") == "new"
     expect village.get("batches/{id}/preview?shift=1").text_at("error") == "no_such_shift"
     expect village.preview("nothing").status() == 404
+  })
+}
+
+fn Village.send_commit(
+  self,
+  id: Str,
+  token: Str,
+  settlements: List<Settlement> = [],
+  shift: Int? = none,
+) -> Reply {
+  var body = json.object().put("token", token).put("settlements", settlements)
+  if shift is some(option) { body = body.put("shift", option) }
+  @validator.post("{@path}/batches/{id}/commit", body.finish())
+}
+
+fn Village.token(self, id: Str) -> Text { @preview(id).text_at("token") }
+
+fn Village.commit(self, id: Str, settlements: List<Settlement> = []) -> Reply {
+  @send_commit(id, @token(id), settlements)
+}
+
+// Uploads and commits outlines that raise no doubts.
+fn Village.add(self, outlines: [Text]) -> Text {
+  id = @upload(outlines)
+  expect @commit(id).status() == 200
+  id
+}
+
+fn Village.building_count(self) -> Int { @get("buildings").int_at("items.size") }
+
+// Three houses, 30 m apart.
+fn street(x: F64, y: F64, damage: Str = "") -> List<Text> {
+  List.filled_by(3, i => rectangle(x + 30 * F64(i), y, 8, 6, damage))
+}
+
+test "a shifted batch adds its new building in the right place, and labels the old ones"
+    with scenarios {
+  with_server(() => {
+    village = Village()
+    base = village.add(street(0, 0))
+    id = village.upload(street(2.5, -1, "major") + [rectangle(10.5, -1, 4, 6, "destroyed")])
+
+    committed = village.commit(id)
+    expect committed.text_at("status") == "committed"
+    expect committed.json_at("shift") == `{"dx":-2.500,"dy":1.000}`
+    expect village.building_count() == 4
+    expect village.get("buildings/{id}-3").json_at("corners.0") == "[8.000,0.000]"
+
+    house = village.get("buildings/{base}-0")
+    expect house.json_at("corners.0") == "[0.000,0.000]" and house.text_at("damage") == "major"
+    expect house.text_at("reports.1.outline") == "{id}-0"
+    expect village.get("batches").int_at("items.size") == 0
+    expect village.get("batches/{id}").json_at("outlines.3.corners.0") == "[10.500,-1.000]"
+  })
+}
+
+test "conflicting labels wait for a validator, and both are kept" with scenarios {
+  with_server(() => {
+    village = Village()
+    base = village.add([rectangle(0, 0, 8, 6, "minor")])
+    id = village.upload([rectangle(50, 0, 5, 5), rectangle(0, 0.5, 8, 6, "destroyed")])
+
+    refused = village.commit(id)
+    expect refused.status() == 422 and refused.text_at("error") == "unsettled"
+    expect refused.int_at("group") == 1 and village.building_count() == 1
+
+    keep = Keep { id: "{base}-0", includes: ["{id}-1"] }
+    expect village.commit(id, [Settlement { group: 1, keep: [keep] }]).text_at("error")
+      == "conflicting_damage"
+
+    chosen = Settlement { group: 1, keep: [Keep { ..keep, damage: :destroyed }] }
+    expect village.commit(id, [chosen, chosen]).text_at("error") == "settled_twice"
+    expect village.commit(id, [Settlement { ..chosen, group: 2 }]).text_at("error")
+      == "no_such_group"
+    expect village.commit(id, [chosen]).status() == 200
+
+    house = village.get("buildings/{base}-0")
+    expect house.text_at("damage") == "destroyed" and house.text_at("reports.0.damage") == "minor"
+  })
+}
+
+test "a split replaces its building, and hands its label down" with scenarios {
+  with_server(() => {
+    village = Village()
+    parent = village.add([rectangle(0, 0, 10, 10, "major")]) + "-0"
+    id = village.upload([rectangle(0, 0, 5, 10), rectangle(5, 0, 5, 10), rectangle(40, 0, 2, 2)])
+
+    parts = List.filled_by(2, i => Keep { id: "{id}-{i}", includes: [parent] })
+    settlements = [
+      Settlement { group: 0, keep: parts },
+      Settlement { group: 1, discard: ["{id}-2"] },
+    ]
+    expect village.commit(id, settlements).text_at("discarded.0") == "{id}-2"
+
+    expect village.building_count() == 2
+    expect village.get("buildings/{parent}").json_at("replaced_by")
+      == json.encode(["{id}-0", "{id}-1"])
+    part = village.get("buildings/{id}-1")
+    expect part.text_at("damage") == "major" and part.text_at("reports.1.outline") == parent
+  })
+}
+
+test "a preview goes stale when another batch takes its ground, and not otherwise" with scenarios {
+  with_server(() => {
+    village = Village()
+    (late, elsewhere) =
+      (village.upload([rectangle(0, 0, 8, 6)]), village.upload([rectangle(9, 0, 3, 3)]))
+    (late_token, elsewhere_token) = (village.token(late), village.token(elsewhere))
+    _ = village.add([rectangle(0.5, 0, 8, 6)])
+
+    refused = village.send_commit(late, late_token)
+    expect refused.status() == 409 and refused.text_at("error") == "stale_preview"
+    expect village.send_commit(elsewhere, elsewhere_token).status() == 200
+    expect village.preview(late).text_at("groups.0.outlines.0.class") == "duplicate"
+    expect village.commit(late).status() == 200 and village.building_count() == 2
+    expect village.send_commit(late, late_token).text_at("error") == "not_pending"
+  })
+}
+
+test "the row next door isn't merged away unless the validator says so" with scenarios {
+  with_server(() => {
+    village = Village()
+    _ = village.add(street(0, 0))
+    id = village.upload(street(0, 7))
+    expect village.commit(id).text_at("error") == "doubtful_shift"
+    expect village.send_commit(id, village.token(id), shift: 0).text_at("error") == "stale_preview"
+
+    option = each(0, 1)
+    token = village.get("batches/{id}/preview?shift={option}").text_at("token")
+    expect village.send_commit(id, token, shift: option).status() == 200
+    expect village.building_count() == if option == 0 { 6 } else { 3 }
   })
 }

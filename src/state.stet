@@ -3,7 +3,7 @@ import server/saved_state { Tx }
 import server/store
 import ./damage { Damage }
 import ./outline { Outline }
-import ./plane { Bounds }
+import ./plane { Bounds, Point }
 import ./policy { Policy }
 import ./roles { Role }
 
@@ -12,20 +12,31 @@ pub type MapName = Text where 1 <= it.char_count() <= 200
 // One village or district, with its own local coordinates.
 pub data DisasterMap { name: MapName, policy: Policy }
 
-pub type Stage = pending | committed | rejected
+pub data Signature { validator: Text, at: Moment }
+
+// `discarded` has the ids of the outlines that the validator left off the map.
+pub type Status = pending | committed(signature: Signature, shift: Point, discarded: List<Text>)
+pub type Stage = pending | committed
+
+pub fn Status.stage(self) -> Stage {
+  match self {
+    :pending => :pending
+    :committed(_, _, _) => :committed
+  }
+}
 
 pub data Batch {
   volunteer: Text,
   uploaded_at: Moment,
   outline_count: Size,
-  status: Stage = :pending,
+  status: Status = :pending,
 }
 
 pub data BatchIndexes { stage: store.Index<(Text, Text)>, pending_for: store.Index<Text> }
 
 pub BatchIndexes is store.Indexes<(Text, Text), Batch> {
   fn add_keys(edit self, key: (Text, Text), batch: Batch) {
-    @stage.add((key.0, batch.status.name))
+    @stage.add((key.0, batch.status.stage().name))
     if batch.status is :pending { @pending_for.add(batch.volunteer) }
   }
 }

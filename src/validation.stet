@@ -1,19 +1,26 @@
 // The routes by which a batch is previewed, and then committed or rejected.
 import error
-import server/http { Request, SignedIn }
+import json { Json }
+import server/http { Request, Response, SignedIn, Staff }
 import server/verbs { Verbs }
+import ./batches
+import ./commit
 import ./preview { Preview }
-import ./review { NoSuchShift }
+import ./review { NoSuchShift, Review }
+import ./settle { Outcome, Problem, Refusal, Settlement }
 import ./state { Batch, database, State }
 
 pub fn add_routes(edit router: http.Router<Text>) {
   router.read("GET /maps/:map_id/batches/:batch_id/preview", show_preview)
+  router.with(http.Options { max_body: 2 << 20, cpu: 5s }, group => {
+    group.write("POST /maps/:map_id/batches/:batch_id/commit", commit_batch)
+  })
 }
 
 fn pending_batch(state: State, map_id: Str, batch_id: Str) -> Batch {
   batch = error.found(state.batches.get((map_id, batch_id)))
   if batch.status is not :pending {
-    fail error.conflict("This batch is already {batch.status}.", code: "not_pending")
+    fail error.conflict("This batch is already {batch.status.stage()}.", code: "not_pending")
   }
 
   batch
@@ -39,4 +46,83 @@ fn show_preview(
 
     Preview(reviewed)
   })
+}
+
+data Commit is Json { token: Text, shift: Size? = none, settlements: List<Settlement> = [] }
+
+// The review is made again inside the change, where no other commit can come between it and the
+// write.
+fn commit_batch(
+  validator: Staff<Text>,
+  request: Request,
+  map_id: Str,
+  batch_id: Str,
+  sent: Commit,
+) -> Response {
+  database.write(request, validator, (state, tx) => {
+    _ = pending_batch(state, map_id, batch_id)
+    reviewed = confirmed_review(state, map_id, batch_id, sent)
+    var outcomes = List<Outcome>()
+    for i, settlement in settlements_by_group(sent.settlements, reviewed.groups.size) {
+      outcome = settle.settle(reviewed.groups[i], settlement) catch refusal {
+        return refusal_response(i, refusal)
+      }
+
+      outcomes.push(outcome)
+    }
+
+    batch = commit.commit_batch(edit state, tx, map_id, batch_id, reviewed, outcomes)
+    http.json_of(200, batches.view(batch_id, batch))
+  })
+}
+
+fn confirmed_review(state: State, map_id: Str, batch_id: Str, sent: Commit) -> Review {
+  claim if succeeds and result.estimate.is_doubtful { sent.shift is not none }
+
+  stale = error.conflict(
+    "The token isn't that of this batch's current preview with this shift. Preview it again.",
+    code: "stale_preview",
+  )
+
+  reviewed = review.review_batch(state, map_id, batch_id, sent.shift) catch NoSuchShift(_) {
+    fail stale
+  }
+
+  if Preview(reviewed).token != sent.token { fail stale }
+  if reviewed.estimate.is_doubtful and sent.shift is none {
+    fail error.new(
+      422,
+      "The shift is doubtful, so send an option as `shift`, or 0 for none.",
+      code: "doubtful_shift",
+    )
+  }
+
+  reviewed
+}
+
+fn settlements_by_group(settlements: [Settlement], group_count: Size) -> List<Settlement?> {
+  var by_group = List<Settlement?>.filled(group_count, none)
+  for settlement in settlements {
+    number = settlement.group
+    if number >= group_count {
+      fail error.new(422, "The preview has no group {number}.", code: "no_such_group")
+    }
+
+    if by_group[number] is not none {
+      fail error.new(422, "Group {number} has two settlements.", code: "settled_twice")
+    }
+
+    by_group[number] = settlement
+  }
+
+  by_group
+}
+
+// This is the usual error body, along with the group and the shape that are at fault.
+data RefusalView is Json { error: Problem, message: Text, group: Int, id: Text }
+
+fn refusal_response(group: Int, refusal: Refusal) -> Response {
+  Refusal { problem, id } = refusal
+  body = RefusalView { error: problem, message: "{problem.advice}", group, id }
+  http.json(422, json.encode(body))
 }
