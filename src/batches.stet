@@ -33,6 +33,7 @@ pub data BatchView {
   decided: Signature? = none,
   shift: Offset? = none,
   discarded: List<Text>? = none,
+  reason: Text? = none,
 }
 
 pub data Offset { dx: Meters, dy: Meters }
@@ -44,6 +45,7 @@ pub fn view(id: Str, batch: Batch) -> BatchView {
   plain = BatchView { id, volunteer, uploaded_at, outline_count, status: status.stage() }
   match status {
     :pending => plain
+    :rejected(signature, reason) => BatchView { ..plain, decided: signature, reason }
     :committed(signature, shift, discarded) => {
       (dx, dy) = shift.in_meters()
       BatchView { ..plain, decided: signature, shift: Offset { dx, dy }, discarded }

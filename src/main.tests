@@ -121,8 +121,10 @@ test "one bad outline refuses the whole upload, and is named" with scenarios {
 test "a volunteer can have 100 batches waiting" with scenarios {
   with_server(() => {
     village = Village()
-    for _ in 0..100 { _ = village.upload([rectangle(0, 0, 5, 5)]) }
+    ids = List.filled_by(100, _ => village.upload([rectangle(0, 0, 5, 5)]))
     expect village.try_upload([rectangle(0, 0, 5, 5)]).text_at("error") == "too_many_pending"
+    _ = village.reject(ids[0])
+    expect village.try_upload([rectangle(0, 0, 5, 5)]).status() == 201
   })
 }
 
@@ -273,5 +275,32 @@ test "the row next door isn't merged away unless the validator says so" with sce
     token = village.get("batches/{id}/preview?shift={option}").text_at("token")
     expect village.send_commit(id, token, shift: option).status() == 200
     expect village.building_count() == if option == 0 { 6 } else { 3 }
+  })
+}
+
+fn Village.reject(self, id: Str) -> Reply {
+  @validator.post("{@path}/batches/{id}/reject", `{"reason":"Wrong village"}`)
+}
+
+test "a rejected batch stays off the map, and says why" with scenarios {
+  with_server(() => {
+    village = Village()
+    id = village.upload(street(0, 0))
+    token = village.token(id)
+    expect village.reject(id).text_at("status") == "rejected"
+
+    expect village.send_commit(id, token).text_at("error") == "not_pending"
+    expect village.building_count() == 0
+    expect village.get("batches?status=rejected").text_at("items.0.reason") == "Wrong village"
+    expect village.reject(village.add(street(0, 0))).text_at("error") == "not_pending"
+  })
+}
+
+test "a volunteer can neither commit nor reject" with scenarios {
+  with_server(() => {
+    village = Village()
+    id = village.upload(street(0, 0))
+    pretender = Village { ..village, validator: village.volunteer }
+    expect pretender.commit(id).status() == 403 and pretender.reject(id).status() == 403
   })
 }

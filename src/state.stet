@@ -15,13 +15,19 @@ pub data DisasterMap { name: MapName, policy: Policy }
 pub data Signature { validator: Text, at: Moment }
 
 // `discarded` has the ids of the outlines that the validator left off the map.
-pub type Status = pending | committed(signature: Signature, shift: Point, discarded: List<Text>)
-pub type Stage = pending | committed
+pub type Status =
+  | pending
+  | committed(signature: Signature, shift: Point, discarded: List<Text>)
+  | rejected(signature: Signature, reason: Reason)
+
+pub type Reason = Text where 1 <= it.char_count() <= 2_000
+pub type Stage = pending | committed | rejected
 
 pub fn Status.stage(self) -> Stage {
   match self {
     :pending => :pending
     :committed(_, _, _) => :committed
+    :rejected(_, _) => :rejected
   }
 }
 

@@ -8,10 +8,11 @@ import ./commit
 import ./preview { Preview }
 import ./review { NoSuchShift, Review }
 import ./settle { Outcome, Problem, Refusal, Settlement }
-import ./state { Batch, database, State }
+import ./state { Batch, database, Reason, Signature, State }
 
 pub fn add_routes(edit router: http.Router<Text>) {
   router.read("GET /maps/:map_id/batches/:batch_id/preview", show_preview)
+  router.write("POST /maps/:map_id/batches/:batch_id/reject", reject)
   router.with(http.Options { max_body: 2 << 20, cpu: 5s }, group => {
     group.write("POST /maps/:map_id/batches/:batch_id/commit", commit_batch)
   })
@@ -125,4 +126,21 @@ fn refusal_response(group: Int, refusal: Refusal) -> Response {
   Refusal { problem, id } = refusal
   body = RefusalView { error: problem, message: "{problem.advice}", group, id }
   http.json(422, json.encode(body))
+}
+
+data Rejection is Json { reason: Reason }
+
+fn reject(
+  validator: Staff<Text>,
+  request: Request,
+  map_id: Str,
+  batch_id: Str,
+  sent: Rejection,
+) -> Response {
+  database.write(request, validator, (state, tx) => {
+    var batch = pending_batch(state, map_id, batch_id)
+    batch.status = :rejected(Signature { validator: tx.user_id, at: tx.now }, reason: sent.reason)
+    state.batches.put((map_id, batch_id), batch)
+    http.json_of(200, batches.view(batch_id, batch))
+  })
 }
