@@ -2,6 +2,7 @@
 import server/saved_state { Tx }
 import server/store
 import ./damage { Damage }
+import ./map_rules
 import ./outline { Outline }
 import ./plane { Bounds, Point }
 import ./policy { Policy }
@@ -131,5 +132,27 @@ pub State is saved_state.Stored {
 
     uploads_fixed = traces.all_old_rows(before.traces, _ => false)
     tx.guard_rule("an uploaded outline and its label never change", uploads_fixed)
+
+    decided_once =
+      batches.all_old_rows(before.batches, it => is_validator and it.status is :pending)
+    tx.guard_rule("a batch is decided once, by a validator", decided_once)
+
+    changed = map_rules.changed_buildings(before, after)
+      else return tx.guard_rule("a building is replaced, and never removed", false)
+
+    tx.guard_rule("only a validator changes the buildings", changed.is_empty() or is_validator)
+    tx.guard_rule("no two buildings overlap too much", map_rules.no_clashes(after, changed))
+
+    in_place = changed.all(it => map_rules.is_in_place(before, after, it))
+    tx.guard_rule("a building is where its batch's shift put it", in_place)
+
+    reports_kept = changed.all(it => map_rules.keeps_reports(after, it))
+    tx.guard_rule("a building keeps its volunteers' labels", reports_kept)
+
+    all_accounted_for = batches.all_changes(before.batches, ((map_id, id), _, now) => {
+      now is some(batch) and map_rules.is_accounted_for(after, map_id, id, batch, changed)
+    })
+
+    tx.guard_rule("a commit accounts for every outline", all_accounted_for)
   }
 }

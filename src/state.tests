@@ -57,3 +57,115 @@ test "a batch is uploaded in the caller's own name, and its labels never change"
   expect broken_rule(before, :validator, state => add_batch(edit state, "a", house, :major))
     == "an uploaded outline and its label never change"
 }
+
+// Commits a batch from `add_batch` as a new building, with no review.
+fn force_commit(edit state: State, id: Str, shift: Point = plane.origin) {
+  building_id = trace_id(id, 0)
+  Trace { outline, damage, .. } = state.traces.get(("map", building_id)) else panic("it was added")
+  reports: List<Report> = [Report { outline: building_id, volunteer: "ann", damage }]
+  state.buildings.put(("map", building_id), Building {
+    outline: outline.moved(shift),
+    damage,
+    reports,
+  })
+
+  mark_committed(edit state, id, shift)
+}
+
+fn mark_committed(
+  edit state: State,
+  id: Str,
+  shift: Point = plane.origin,
+  discarded: List<Text> = [],
+) {
+  signature = Signature { validator: "ann", at: Moment.epoch() }
+  expect state.batches.update(("map", id), it => {
+    it.status = :committed(signature, shift, discarded)
+  })
+}
+
+fn edit_building(edit state: State, id: Str, make_edit: fn(edit Building)) {
+  expect state.buildings.update(("map", id), make_edit)
+}
+
+// The building "a-0" is on the map, across a corner of the index's grid, and batch "b" is waiting.
+fn with_house_and(waiting: Outline) -> State {
+  var state = State {}
+  add_map(edit state)
+  add_batch(edit state, "a", block(-5, -5, 10, 10), :major)
+  force_commit(edit state, "a")
+  add_batch(edit state, "b", waiting, :minor)
+  state
+}
+
+test "no two buildings overlap too much" {
+  rule = "no two buildings overlap too much"
+  expect broken_rule(
+    with_house_and(block(4, -5, 10, 10)),
+    :validator,
+    it => force_commit(edit it, "b"),
+  ) is none
+  expect broken_rule(
+    with_house_and(block(3.999, -5, 10, 10)),
+    :validator,
+    it => force_commit(edit it, "b"),
+  ) == rule
+
+  var before = with_house_and(block(50, 0, 5, 5))
+  add_batch(edit before, "c", block(51, 0, 5, 5))
+  expect broken_rule(before, :validator, it => for id in ["b", "c"] { force_commit(edit it, id) })
+    == rule
+}
+
+test "only a validator decides a batch or changes a building" {
+  before = with_house_and(block(50, 0, 5, 5))
+  once = "a batch is decided once, by a validator"
+  expect broken_rule(before, :volunteer, it => force_commit(edit it, "b")) == once
+  expect broken_rule(before, :validator, it => mark_committed(edit it, "a", discarded: ["a-0"]))
+    == once
+  expect broken_rule(
+    before,
+    :volunteer,
+    it => edit_building(edit it, "a-0", house => house.damage = :minor),
+  ) == "only a validator changes the buildings"
+  expect broken_rule(before, :validator, it => it.buildings.remove(("map", "a-0")))
+    == "a building is replaced, and never removed"
+}
+
+test "a building is where its batch's shift put it" {
+  (before, east) = (with_house_and(block(50, 0, 5, 5)), Point { x: 1_000, y: 0 })
+  expect broken_rule(before, :validator, it => force_commit(edit it, "b", east)) is none
+
+  id = each("a-0", "b-0")
+  broken = broken_rule(before, :validator, state => {
+    force_commit(edit state, "b", east)
+    edit_building(edit state, id, it => it.outline = it.outline.moved(east))
+  })
+
+  expect broken == "a building is where its batch's shift put it"
+}
+
+type Loss = erased | invented | hidden | not_handed_down
+
+test "a building keeps its volunteers' labels" {
+  loss = each(Loss.all)
+  broken = broken_rule(with_house_and(block(50, 0, 5, 5)), :validator, state => {
+    force_commit(edit state, "b")
+    edit_building(edit state, "a-0", house => match loss {
+      :erased => house = Building { ..house, damage: none, reports: [] }
+      :invented => house.damage = :intact
+      :hidden => house.damage = none
+      :not_handed_down => house.replaced_by = ["b-0"]
+    })
+  })
+
+  expect broken == "a building keeps its volunteers' labels"
+}
+
+test "a commit accounts for every outline" {
+  before = with_house_and(block(50, 0, 5, 5))
+  expect broken_rule(before, :validator, it => mark_committed(edit it, "b", discarded: ["b-0"]))
+    is none
+  expect broken_rule(before, :validator, it => mark_committed(edit it, "b"))
+    == "a commit accounts for every outline"
+}

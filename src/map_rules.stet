@@ -1,0 +1,76 @@
+// The rules about buildings that `State.rules` tests at every change. They look only at the rows
+// before and after, so a slip in reviewing, settling or committing can't get past them.
+import ./overlap { clash }
+import ./state { Batch, Building, Report, State }
+
+// A row that a change added or edited. `was` is none for a new one.
+pub data Changed { map_id: Text, id: Text, was: Building?, now: Building }
+
+// Returns none if a row was removed.
+pub fn changed_buildings(before: State, after: State) -> List<Changed>? {
+  var changed = List<Changed>()
+  none_removed = after.buildings.all_changes(before.buildings, ((map_id, id), was, now) => {
+    changed.push(Changed { map_id, id, was, now: now else return false })
+    true
+  })
+
+  if none_removed { changed } else { none }
+}
+
+// Outlines never change and no building comes back, so only a new one can bring an overlap.
+pub fn no_clashes(after: State, changed: [Changed]) -> Bool {
+  for map_id, added in changed.filter(it => it.was is none).group_by(it => it.map_id) {
+    allowed = after.maps.get(map_id)?.policy.allowed_overlap_percent else return false
+    for (id, other) in after.buildings_near(map_id, added.map(it => it.now.outline.bounds)) {
+      if added.any(it => clash(it.now.outline, other.outline, allowed) and it.id != id) {
+        return false
+      }
+    }
+  }
+
+  true
+}
+
+// A new building is its uploaded outline, moved by the shift of a batch that this change commits.
+pub fn is_in_place(before: State, after: State, changed: Changed) -> Bool {
+  Changed { map_id, id, was, now } = changed
+  if was is some(earlier) {
+    return earlier.outline == now.outline and earlier.is_on_map()
+  }
+
+  trace = after.traces.get((map_id, id)) else return false
+  before.batches.get((map_id, trace.batch))?.status is some(:pending)
+    and after.batches.get((map_id, trace.batch))?.status is some(:committed(_, shift, _))
+    and now.outline == trace.outline.moved(shift)
+}
+
+// A building keeps its reports and passes them on to whatever replaces it. The map shows one of
+// their labels, if they have any.
+pub fn keeps_reports(after: State, changed: Changed) -> Bool {
+  Changed { map_id, was, now, .. } = changed
+  labels = now.reports.filter_map(report => report.damage)
+  shows_a_label = if now.damage is some(label) { labels.has(label) } else { labels.is_empty() }
+  shows_a_label
+    and (was?.reports else []).all(report => now.reports.has(report))
+    and now.replaced_by.all(id => {
+      after.buildings.get((map_id, id)) is some(heir)
+        and now.reports.all(report => heir.reports.has(report))
+    })
+}
+
+// Each outline of a committed batch is reported on a building, or else was discarded by name.
+pub fn is_accounted_for(
+  after: State,
+  map_id: Str,
+  batch_id: Str,
+  batch: Batch,
+  changed: [Changed],
+) -> Bool {
+  :committed(_, _, discarded) = batch.status else return true
+  standing = changed.filter(it => it.map_id == map_id and it.now.is_on_map())
+  reports = Set.of(standing.flat_map(it => it.now.reports))
+  after.traces_of(map_id, batch_id).all(((id, trace)) => {
+    report = Report { outline: id, volunteer: batch.volunteer, damage: trace.damage }
+    reports.has(report) != discarded.has(id)
+  })
+}
