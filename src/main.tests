@@ -1,5 +1,8 @@
 // These tests run the real server on a simulated network, disk and clock.
 import json
+import tasks
+import server/access_test { Customer }
+import server/request_search
 import server/scenarios { TestClient, anonymous, as_user, Reply }
 import ./client { rectangle, upload_of }
 import ./settle { Keep, Settlement }
@@ -303,4 +306,101 @@ test "a volunteer can neither commit nor reject" with scenarios {
     pretender = Village { ..village, validator: village.volunteer }
     expect pretender.commit(id).status() == 403 and pretender.reject(id).status() == 403
   })
+}
+
+// With `only: []` there are no faults, and just the order of the server's tasks changes.
+test "of three commits that race for the same ground, one lands" with scenarios {
+  with_server(() => {
+    village = Village()
+    (first, second) = (village.upload(street(0, 0)), village.upload(street(1, 0)))
+    tries = [first, second, first].map(id => (id, village.token(id)))
+    statuses = simulate(only: [], () => {
+      tasks.map_index(3, i => village.send_commit(tries[i].0, tries[i].1).status())
+    })
+
+    expect statuses.sorted() == [200, 409, 409] and village.building_count() == 3
+  })
+}
+
+// This runs many times, with a crash, a power loss or a disk fault at each write and sync in turn.
+test "whatever fails, a commit lands whole or not at all, and a retry finishes it" with scenarios {
+  with_server(() => {
+    village = Village()
+    base = village.add(street(0, 0))
+    id = village.upload(street(2, 0, "major") + [rectangle(100, 0, 5, 5)])
+    token = village.token(id)
+    retrying = Village {
+      ..village,
+      validator: village.validator.with_header("idempotency-key", "k"),
+    }
+
+    reply = simulate(() => retrying.send_commit(id, token))
+
+    has_landed = village.get("batches/{id}").text_at("status") == "committed"
+    if reply.end is :status(200) { expect has_landed }
+    expect village.building_count() == if has_landed { 4 } else { 3 }
+    expect village.get("buildings/{base}-0").contains("major") == has_landed
+
+    expect retrying.send_commit(id, token).status() == 200
+    expect village.building_count() == 4
+    expect village.get("buildings/{base}-0").int_at("reports.size") == 2
+  })
+}
+
+test "whatever fails, an acknowledged upload is kept, and a retry doesn't save it twice"
+    with scenarios {
+  with_server(() => {
+    village = Village()
+    retrying = Village {
+      ..village,
+      volunteer: village.volunteer.with_header("idempotency-key", "k"),
+    }
+
+    reply = simulate(() => retrying.try_upload(street(0, 0)))
+    if reply.end is :status(201) { expect village.get("batches").contains(reply.text_at("id")) }
+
+    id = retrying.upload(street(0, 0))
+    expect village.get("batches").int_at("items.size") == 1
+    expect village.get("batches/{id}").int_at("outlines.size") == 3
+  })
+}
+
+// A validator and a volunteer, whose map has a batch at each stage. The next two tests find the
+// routes by themselves, and copy these requests.
+fn set_up_team(name: Str) -> Customer {
+  cora = log_in("cora")
+  joined = anonymous().post("/join", "name={name}-val&password={name}-val+password", :form)
+  _ = cora.put("/members/{joined.text_at("id")}/role", `{"role":"validator"}`)
+  (validator, volunteer) = (as_user("{name}-val").with_login(joined), sign_up(name))
+
+  map_id = validator.post("/maps", json.object().put("name", name).finish()).text_at("id")
+  village = Village { path: "/maps/{map_id}", volunteer, validator }
+  base = village.add(street(0, 0, "minor"))
+  id = village.upload([rectangle(0, 0, 8, 6, "major"), rectangle(0, 20, 2, 2)])
+  keep = Keep { id: "{id}-0", includes: ["{base}-0"], damage: :major }
+  settlements = [
+    Settlement { group: 0, keep: [keep] },
+    Settlement { group: 1, discard: ["{id}-1"] },
+  ]
+  expect village.send_commit(id, village.token(id), settlements, shift: 0).status() == 200
+  _ = village.reject(village.upload(street(0, 50)))
+  _ = village.preview(village.upload(street(2, 0, "major")))
+
+  validators_only = "POST /maps /maps/:map_id/batches/:batch_id/*"
+  Customer {
+    people: [validator, volunteer],
+    staff: [cora],
+    staff_only: ["/members/*"],
+    refused: [(volunteer, validators_only)],
+  }
+}
+
+test "a guest sees nothing, and a volunteer can't act as a validator" with scenarios {
+  set_time_limit(5m)
+  access_test.run(with_server, set_up_team, [:shared("/maps/*")])
+}
+
+test "no sequence of requests breaks a rule or gets a 500" (seed: request_search.Seed)
+    with scenarios {
+  request_search.run(with_server, seed, set_up_team)
 }
