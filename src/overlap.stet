@@ -26,6 +26,11 @@ pub fn Overlap.combined(self) -> Int { @smaller + @larger - @shared }
 // Whether the two are near enough the same to be tracings of one building.
 pub fn Overlap.is_match(self) -> Bool { 100 * @shared >= match_percent * @combined() }
 
+// Whether the two would match if the smaller lay wholly inside the larger.
+pub fn sizes_can_match(a: Outline, b: Outline) -> Bool {
+  100 * min(a.double_area, b.double_area) >= match_percent * max(a.double_area, b.double_area)
+}
+
 // Whether the two overlap beyond the allowed share, and so can't both be on a map.
 pub fn clash(a: Outline, b: Outline, allowed: AllowedPercent) -> Bool {
   a.bounds.overlaps(b.bounds)

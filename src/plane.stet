@@ -56,7 +56,7 @@ pub fn Bounds.grown(self, margin: Int) -> Bounds {
   Bounds { low: @low.minus(step), high: @high.plus(step) }
 }
 
-const cell_size = 32_000
+const cell_size = 64_000
 
 // The squares of a grid that the box touches. Boxes that overlap have a square in common.
 pub fn Bounds.cells(self) -> List<(Int, Int)> {

@@ -1,6 +1,6 @@
 // Estimates how far a batch's imagery is off, from the buildings that are already mapped.
 //
-// Each outline is paired with every look-alike nearby, and each pair votes for the offset between
+// Each outline is paired with the look-alikes near it, and each pair votes for the offset between
 // its centers. Tracings of the same buildings vote together, while chance likenesses scatter.
 import ./outline { Outline }
 import ./overlap { clash, Overlap }
@@ -52,16 +52,26 @@ pub fn estimate(outlines: [Outline], buildings: [Outline], policy: Policy) -> Es
   Estimate { shifts, is_doubtful: shifts.size > 1 or 2 * overlapping <= best.agreeing.size }
 }
 
+// In a dense camp, a long `max_shift` would otherwise pair each tent with hundreds of others.
+const max_compared = 32
+
 fn collect_votes(outlines: [Outline], buildings: [Outline], policy: Policy) -> List<Vote> {
   building_centers = buildings.map(building => building.center())
   var votes = List<Vote>()
   for i, outline in outlines {
     center = outline.center()
+    var possible = List<Vote>()
     for j, building_center in building_centers {
-      if not center.is_within(policy.max_shift.units, building_center) { continue }
-      offset = building_center.minus(center)
-      if Overlap(outline.moved(offset), buildings[j]).is_match() {
-        votes.push(Vote { outline: i, building: j, offset })
+      if center.is_within(policy.max_shift.units, building_center)
+          and overlap.sizes_can_match(outline, buildings[j]) {
+        possible.push(Vote { outline: i, building: j, offset: building_center.minus(center) })
+      }
+    }
+
+    possible.sort_by(vote => vote.offset.length_squared())
+    for vote in possible.first_items(max_compared) {
+      if Overlap(outline.moved(vote.offset), buildings[vote.building]).is_match() {
+        votes.push(vote)
       }
     }
   }

@@ -76,3 +76,9 @@ test "a planted shift is found through shaky tracing and new buildings" (seed: u
   rng.shuffle(edit drawn)
   expect offsets(drawn, mapped) == found
 }
+
+test "a crowd of sheds doesn't hide the houses that are farther away" {
+  sheds =
+    List.filled_by(150, i => block(30 * F64(i / 50) + 9 + F64(i % 5), F64(i % 50 / 5) - 2, 1, 1))
+  expect offsets(street([8, 8, 8]), sheds + six_houses) == [(-8_000, 0)]
+}

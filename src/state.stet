@@ -97,16 +97,24 @@ pub fn State.traces_of(self, map_id: Str, batch_id: Str) -> List<(Text, Trace)> 
   })
 }
 
-// Every building on the map that reaches into one of the areas, and some that are just close by,
-// in the order of their ids.
+// The buildings on the map whose bounds reach into one of the areas, in the order of their ids.
 pub fn State.buildings_near(self, map_id: Str, areas: [Bounds]) -> List<(Text, Building)> {
-  var cells = Set<(Int, Int)>(), keys = Set<(Text, Text)>()
-  for area in areas { cells.extend(area.cells()) }
-  for (column, row) in cells {
-    keys.extend(@buildings.all_with_key(it => it.cell, (map_id, column, row)).keys())
+  var areas_by_cell = Map<(Int, Int), List<Bounds>>()
+  for area in areas {
+    for cell in area.cells() { areas_by_cell.get_or_insert(cell, []).push(area) }
   }
 
-  @buildings.get_all(keys.keys().sorted()).map((((_, id), building)) => (id, building))
+  var found = Map<Text, Building>()
+  for (column, row), areas_here in areas_by_cell {
+    for stored in @buildings.all_with_key(it => it.cell, (map_id, column, row)) {
+      (_, id) = stored.key()
+      if found.has(id) { continue }
+      building = stored.value()
+      if areas_here.any(area => area.overlaps(building.outline.bounds)) { found[id] = building }
+    }
+  }
+
+  found.map((id, building) => (id, building)).sorted_by(((id, _)) => id[..])
 }
 
 pub const database = saved_state.Database<State>.new()

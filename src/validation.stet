@@ -13,7 +13,7 @@ import ./state { Batch, database, Reason, Signature, State }
 pub fn add_routes(edit router: http.Router<Text>) {
   router.read("GET /maps/:map_id/batches/:batch_id/preview", show_preview)
   router.write("POST /maps/:map_id/batches/:batch_id/reject", reject)
-  router.with(http.Options { max_body: 2 << 20, cpu: 5s }, group => {
+  router.with(http.Options { max_body: 8 << 20, cpu: 20s }, group => {
     group.write("POST /maps/:map_id/batches/:batch_id/commit", commit_batch)
   })
 }
