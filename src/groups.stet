@@ -46,6 +46,14 @@ pub fn find_groups(outlines: [Shape], buildings: [Shape], allowed: AllowedPercen
 
 // The batch's outlines come first in `shapes`. Mapped buildings never clash with each other.
 fn find_links(shapes: [Shape], outline_count: Size, allowed: AllowedPercent) -> List<Link> {
+  claim every i in 0..outline_count {
+    every j in i + 1..shapes.size {
+      if clash(shapes[i].outline, shapes[j].outline, allowed) {
+        any link in result { link.first == i and link.second == j }
+      }
+    }
+  }
+
   var links = List<Link>()
   for first in 0..outline_count {
     for second in first + 1..shapes.size {
