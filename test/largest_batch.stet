@@ -1,0 +1,98 @@
+// Runs the largest batch through the built server: a camp of 1,000 round huts with 64 corners each,
+// which is then traced again from shifted imagery, with labels that all conflict.
+import exec
+import json { Json }
+import math { tau }
+import settings
+import web
+
+data Login is Json { name: Text, password: Text }
+data LoggedIn is Json { token: Text }
+data Made is Json { id: Text }
+data Drawn is Json { corners: List<(F64, F64)>, damage: Text }
+data Upload is Json { outlines: List<Drawn> }
+
+data Shift { option: Int, dx: F64, dy: F64 }
+data Group { group: Int, doubts: List<Text>, outlines: List<Made>, buildings: List<Made> }
+data Preview is Json { token: Text, shift: Shift, groups: List<Group> }
+
+data Keep { id: Text, includes: List<Text>, damage: Text }
+data Settlement { group: Int, keep: List<Keep> }
+data Commit is Json { token: Text, shift: Int, settlements: List<Settlement> }
+
+data Report { damage: Text }
+data Building { damage: Text, reports: List<Report> }
+data Buildings is Json { items: List<Building>, next: Text? }
+
+const coordinator = Login { name: "cora", password: "a long password" }
+
+// Starts the server, and waits until it says that it's ready.
+fn start() -> exec.Child {
+  program = settings.program("PROGRAM") else panic("PROGRAM isn't set")
+  options = exec.Start {
+    output: :pipe,
+    error: :inherit,
+    overrides: exec.any_environment(),
+    env: [
+      exec.Variable { name: "COORDINATOR_NAME", value: coordinator.name },
+      exec.Variable { name: "COORDINATOR_PASSWORD", value: coordinator.password },
+    ],
+  }
+
+  :started(server) = exec.start(program, options) else panic("the server didn't start")
+  if Exec.stream(server, :output)?.next() is none { panic("the server didn't start") }
+  server
+}
+
+fn camp(east: F64, damage: Str) -> Upload {
+  Upload {
+    outlines: List.filled_by(1_000, hut => {
+      (x, y) = (east + 4.2 * F64(hut % 32), 4.2 * F64(hut / 32))
+      angles = List.filled_by(64, i => tau * F64(i) / 64)
+      Drawn { corners: angles.map(angle => (x + 2 * angle.cos(), y + 2 * angle.sin())), damage }
+    }),
+  }
+}
+
+// Keeps each mapped hut, with the later label. Returns the shift that was applied.
+fn commit(api: web.Client, map_id: Str, upload: Upload) -> Shift {
+  id = api.post_json<Made>("/maps/{map_id}/batches", json.encode(upload)).id
+  preview = api.get_json<Preview>("/maps/{map_id}/batches/{id}/preview")
+  settlements = preview.groups.filter(it => not it.doubts.is_empty()).map(it => {
+    keep = Keep { id: it.buildings[0].id, includes: [it.outlines[0].id], damage: "destroyed" }
+    Settlement { group: it.group, keep: [keep] }
+  })
+
+  sent = Commit { token: preview.token, shift: preview.shift.option, settlements }
+  _ = api.post_json<Made>("/maps/{map_id}/batches/{id}/commit", json.encode(sent))
+  preview.shift
+}
+
+fn main() {
+  url = settings.url("URL") else panic("URL isn't set")
+  var api = web.Client { site: web.site(url), timeout: 60s }, server = start()
+  token = api.post_json<LoggedIn>("/login", json.encode(coordinator)).token
+  api.auth = web.bearer_from_secret(copy token, url)
+  map_id = api.post_json<Made>("/maps", `{"name":"Camp"}`).id
+
+  if commit(api, map_id, camp(0, "minor")).option != 0 { panic("an empty map gave a shift") }
+  shift = commit(api, map_id, camp(1.25, "destroyed"))
+  if (shift.dx, shift.dy) != (-1.25, 0.0) { panic("the shift is wrong") }
+
+  // The map is really on the disk.
+  _ = exec.stop(server, :kill, 0s)
+  server = start()
+  var huts = List<Building>(), from = ""
+  loop {
+    page = api.get_json<Buildings>("/maps/{map_id}/buildings?limit=1000&from={from}")
+    huts.extend(page.items)
+    from = page.next else break
+  }
+
+  reports: List<Report> = [Report { damage: "minor" }, Report { damage: "destroyed" }]
+  if huts != List.filled(1_000, Building { damage: "destroyed", reports }) {
+    panic("the map is wrong")
+  }
+
+  if exec.stop(server, :term, 10s) is not :exited(0) { panic("the server didn't stop cleanly") }
+}
