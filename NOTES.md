@@ -16,3 +16,16 @@ SPEC.md leaves these open. Each says what the service does for now.
 4. My damage label is never lost or rewritten. It stays with its building, even through a split, unless a validator discards my outline by name.
 5. A true neighbor isn't swallowed as a duplicate, and nothing doubtful reaches the map until a validator settles it.
 6. Only a validator changes the map. What they commit is what they previewed, all of it or none, and only once.
+
+## Other rules
+- Corners are rounded to the millimeter, and have to be convex after that. They may go either way round, and may repeat the first corner at the end. One bad outline refuses the whole upload.
+- Overlaps are exact, and then rounded up to half a square millimeter. Exactly the allowed share is allowed.
+- An outline is `new` if it overlaps no mapped building beyond the allowed share. It's a `duplicate` if it and a building share at least 60% of the ground that they cover, unless another outline of the batch looks like a part of that building.
+- A look-alike is a building that an outline would share 60% with if their centers met. Each outline is compared with the 32 nearest buildings of about its size, within `max_shift`.
+- A shift is doubtful if another also has enough agreement, or if at least half of its buildings could pass for true neighbors without it. Regular camps usually need confirming.
+- A duplicate doesn't change its building's shape, unless a validator keeps the outline in its place.
+- An outline with no label conflicts with nothing. A new label is compared with the one that the map shows, so a conflict that was settled isn't raised again until someone disagrees with the choice.
+- An outline's id is its batch's id and its position, and a building has the id of the outline that it was made from.
+- Every member can read every map and batch. Volunteers appear by their member id, and not by name.
+- A batch has 1 to 1,000 outlines, with at most 20,000 pairs whose bounding boxes overlap. An outline has at most 64 corners, spans at most 500 m along each axis, and is within 1,000 km of the origin along each.
+- A volunteer may have 100 batches waiting.
