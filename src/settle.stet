@@ -1,6 +1,6 @@
 // Checks a validator's decision about a group, and works out the buildings that it leaves.
 import json { Json }
-import ./damage { Damage, disagree }
+import ./damage { Damage }
 import ./groups { Group }
 
 // A shape that's to be on the map. `includes` names the shapes that give way to it, whose labels
