@@ -1,5 +1,6 @@
 // These tests break each rule in `State.rules` on purpose. The routes never do, so nothing else
-// would notice if a rule were weakened or removed.
+// would notice if a rule were weakened or removed. The last one is for the index of buildings.
+import random
 import ./shapes { block }
 
 // Returns the name of the rule that stops Ann, in this role, from making the edit.
@@ -168,4 +169,44 @@ test "a commit accounts for every outline" {
     is none
   expect broken_rule(before, :validator, it => mark_committed(edit it, "b"))
     == "a commit accounts for every outline"
+}
+
+// Each edge is on a border of the index's 64 m cells, a millimeter to either side, or anywhere.
+fn random_box(edit rng: random.Rng, first_cell: Int) -> Bounds {
+  loop {
+    edges = List.filled_by(4, _ => {
+      64_000 * (first_cell + rng.below(7)) + [-1, 0, 1, rng.below(50_000)][rng.below(4)]
+    })
+
+    if edges[0] == edges[1] or edges[2] == edges[3] { continue }
+    return Bounds.around([Point { x: edges[0], y: edges[2] }, Point { x: edges[1], y: edges[3] }])
+  }
+}
+
+test "the index finds just the buildings that a scan of the map does" (seed: u64) {
+  var rng = random.new(seed), state = State {}, standing = Map<Text, Bounds>()
+  first_cell = [-3, -15_624, 15_617][rng.below(3)]  // around the origin, or at an end of the map
+  for _ in 0..30 {
+    // An id comes up again, so that the index has to forget where that building was.
+    (map_id, id) = (if rng.below(4) == 0 { "other" } else { "map" }, "b-{rng.below(15)}")
+    Bounds { low, high } = random_box(edit rng, first_cell)
+    outline = Outline([low, Point { x: high.x, y: low.y }, high])
+    replaced_by: List<Text> = if rng.below(4) == 0 { ["heir"] } else { [] }
+    state.buildings.put((map_id, id), Building { outline, damage: none, reports: [], replaced_by })
+    if map_id == "map" {
+      _ = standing.swap_remove(id)
+      if replaced_by.is_empty() { standing[id] = Bounds { low, high } }
+    }
+
+    areas = List.filled_by(rng.below(4), _ => random_box(edit rng, first_cell))
+    scanned = standing.keys().sorted().filter(it => areas.any(area => {
+      box = standing[it]
+      max(box.low.x, area.low.x) < min(box.high.x, area.high.x)
+        and max(box.low.y, area.low.y) < min(box.high.y, area.high.y)
+    }))
+
+    found = state.buildings_near("map", areas)
+    expect found.map(it => it.0) == scanned
+    expect found.all(it => state.buildings.get(("map", it.0)) == it.1)
+  }
 }
