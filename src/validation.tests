@@ -1,43 +1,61 @@
-// Plays whole mapping campaigns through the API, and judges the map by plain floating-point
-// geometry and a record of what was uploaded.
+// Plays whole mapping campaigns through the API. Each preview is judged by plain floating-point
+// geometry, and after each commit the map is compared with a model of it.
 import random
 import server/scenarios { TestClient, anonymous, as_user }
 import ./client { upload_of }
 import ./damage { Damage }
 import ./main
-import ./preview { GroupView }
+import ./preview { GroupView, ShapeView }
 import ./settle { Keep }
 import ./shapes { plain_area, plain_shared_area, Ring }
 
-data SeenReport { outline: Text, damage: Damage? }
-data SeenBuilding { id: Text, corners: Ring, damage: Damage?, reports: List<SeenReport> }
+data SeenReport { outline: Text, volunteer: Text, damage: Damage? }
+
+data SeenBuilding is Json {
+  id: Text,
+  corners: Ring,
+  damage: Damage?,
+  reports: List<SeenReport>,
+  replaced_by: List<Text> = [],
+}
+
 data SeenMap is Json { items: List<SeenBuilding> }
 data Drawn is Json { corners: Ring, damage: Damage? }
 
-// `committed` has each outline that should be on the map, where its batch's shift put it.
+// A batch that's waiting, and its latest preview, which may have gone stale.
+data Waiting { id: Text, volunteer: Text, drawn: List<Drawn>, seen: Preview }
+
+// `standing` is the model of the map, and `replaced` has the buildings that have left it.
 type Campaign {
-  cora: TestClient,
+  validator: TestClient,
+  volunteers: List<(Text, TestClient)>,
   path: Text,
+  allowed_percent: Int,
+  middle: (F64, F64),
   rng: random.Rng,
-  previews: List<(Text, Preview)> = [],
-  uploaded: Map<Text, Drawn> = Map(),
-  committed: Map<Text, Drawn> = Map(),
+  waiting: List<Waiting> = [],
+  standing: Map<Text, SeenBuilding> = Map(),
+  replaced: List<SeenBuilding> = [],
 }
 
-// Tilted houses on a tight grid, across the index's cell borders. Each volunteer's imagery is off
-// by its own amount, and some houses are traced in halves, or in the wrong place.
-fn trace_village(edit rng: random.Rng) -> List<Drawn> {
-  (east, north) = (4 * rng.float() - 2, 4 * rng.float() - 2)
+// Tilted houses on a tight grid, around a corner where four of the index's cells meet. Beside them
+// is a hall that spans several cells each way, with a shed at its far end. Each volunteer's imagery
+// is off by its own amount, and some buildings are traced in halves, or in the wrong place.
+fn trace_village(edit rng: random.Rng, middle: (F64, F64)) -> List<Drawn> {
+  (east, north) = (middle.0 + 4 * rng.float() - 2, middle.1 + 4 * rng.float() - 2)
+  var plots = List.filled_by(9, i => {
+    (11 * F64(i % 3) - 14, 9 * F64(i / 3) - 13, 6 + F64(i % 5), 7.0, F64(i) / 20)
+  })
+
+  plots.extend([(30, -70, 170, 140, 0.05), (185, 60, 5, 4, 0)])
   var drawn = List<Drawn>()
-  for house in 0..9 {
-    if house > 0 and rng.below(3) == 0 { continue }
+  for i, (left, bottom, width, depth, tilt) in plots {
+    if i > 0 and rng.below(3) == 0 { continue }
     stray = if rng.below(8) == 0 { 6.0 } else { 0.4 }
-    x = 11 * F64(house % 3) - 14 + east + stray * rng.float()
-    y = 9 * F64(house / 3) + 20 + north + stray * rng.float()
-    (width, tilt) = (6 + F64(house % 5), F64(house) / 20)
+    (x, y) = (left + east + stray * rng.float(), bottom + north + stray * rng.float())
     parts: List<(F64, F64)> = if rng.below(6) == 0 { [(0, 0.5), (0.5, 1)] } else { [(0, 1)] }
     for (from, to) in parts {
-      flat = [(from * width, 0.0), (to * width, 0.0), (to * width, 7.0), (from * width, 7.0)]
+      flat = [(from * width, 0.0), (to * width, 0.0), (to * width, depth), (from * width, depth)]
       corners = flat.map(((u, v)) => (x + u - tilt * v, y + v + tilt * u))
       drawn.push(Drawn { corners, damage: Damage.all.get(rng.below(7)) })
     }
@@ -46,16 +64,27 @@ fn trace_village(edit rng: random.Rng) -> List<Drawn> {
   drawn
 }
 
-fn Campaign.upload(edit self) {
-  drawn = trace_village(edit @rng)
-  id = @cora.post("{@path}/batches", upload_of(drawn.map(it => json.encode(it)))).text_at("id")
-  for i, outline in drawn { @uploaded["{id}-{i}"] = outline }
-  @preview(id)
+// Each outline as the building that it would make, where the previewed shift puts it.
+fn Waiting.placed(self) -> List<SeenBuilding> {
+  List.filled_by(@drawn.size, i => {
+    Drawn { corners, damage } = @drawn[i]
+    SeenBuilding {
+      id: "{@id}-{i}",
+      corners: corners.map(((x, y)) => (x + F64(@seen.shift.dx), y + F64(@seen.shift.dy))),
+      damage,
+      reports: [SeenReport { outline: "{@id}-{i}", volunteer: @volunteer, damage }],
+    }
+  })
 }
 
-fn Campaign.preview(edit self, id: Str) {
-  @previews.push((id, json.decode<Preview>(@cora.get("{@path}/batches/{id}/preview").body)))
+// The service rounds each corner to the millimeter.
+fn is_same_ring(a: Ring, b: Ring) -> Bool {
+  a.size == b.size and every i, (x, y) in a {
+    (b[i].0 - x).abs() < 0.00051 and (b[i].1 - y).abs() < 0.00051
+  }
 }
+
+fn ShapeView.ring(self) -> Ring { @corners.map(((x, y)) => (F64(x), F64(y))) }
 
 fn GroupView.links(self, a: Str, b: Str) -> Bool {
   @overlaps.any(
@@ -63,92 +92,221 @@ fn GroupView.links(self, a: Str, b: Str) -> Bool {
   )
 }
 
-// Goes through the shapes in a random order, and keeps each that there's room for.
+// The square meters that two rings share beyond what's allowed.
+fn Campaign.excess(self, a: Ring, b: Ring) -> F64 {
+  plain_shared_area(a, b) - min(plain_area(a), plain_area(b)) * F64(@allowed_percent) / 100
+}
+
+fn Campaign.fetch_map(self) -> List<SeenBuilding> {
+  json.decode<SeenMap>(@validator.get("{@path}/buildings?limit=1000").body).items
+}
+
+fn Campaign.fetch_preview(self, id: Str) -> Preview {
+  json.decode<Preview>(@validator.get("{@path}/batches/{id}/preview").body)
+}
+
+fn Campaign.upload(edit self) {
+  drawn = trace_village(edit @rng, @middle)
+  (volunteer, client) = @volunteers[@rng.below(@volunteers.size)]
+  id = client.post("{@path}/batches", upload_of(drawn.map(it => json.encode(it)))).text_at("id")
+  @waiting.push(Waiting { id, volunteer, drawn, seen: @fetch_preview(id) })
+}
+
+// A current preview has each outline once, linked to just what it overlaps too much.
+fn Campaign.check_preview(self, batch: Waiting) {
+  outlines = batch.seen.groups.flat_map(group => group.outlines)
+  expect outlines.size == batch.drawn.size
+  for placed in batch.placed() {
+    expect outlines.any(it => {
+      it.id == placed.id and it.damage == placed.damage and is_same_ring(it.ring(), placed.corners)
+    })
+  }
+
+  others = outlines.map(it => (it.id, it.ring())) + @fetch_map().map(it => (it.id, it.corners))
+  for group in batch.seen.groups {
+    expect group.doubts.is_empty() == is_clear(group)
+    for outline in group.outlines {
+      for (id, ring) in others.filter(it => it.0 != outline.id) {
+        excess = @excess(outline.ring(), ring)
+        expect if group.links(outline.id, id) { excess > -1e-9 } else { excess <= 1e-9 }
+      }
+    }
+  }
+}
+
+// One outline by itself, or with one building that it matches and doesn't contradict.
+fn is_clear(group: GroupView) -> Bool {
+  [outline] = group.outlines else return false
+  [building] = group.buildings else return group.buildings.is_empty()
+  shared = plain_shared_area(outline.ring(), building.ring())
+  shared >= 0.6 * (plain_area(outline.ring()) + plain_area(building.ring()) - shared)
+    and (outline.damage is none or building.damage is none or outline.damage == building.damage)
+}
+
+// Goes through the shapes in a random order, and keeps each that there's room for. Each of the rest
+// is discarded, or goes to one or all of the kept shapes that it overlaps.
 fn settle_at_random(edit rng: random.Rng, group: GroupView) -> Settlement {
   var shapes = group.outlines + group.buildings
-  var settlement = Settlement { group: Size(group.group) }
+  var settlement = Settlement { group: Size(group.group) }, left = List<ShapeView>()
   rng.shuffle(edit shapes)
   for shape in shapes {
-    if settlement.keep.find_where(it => group.links(it.id, shape.id)) is some(at) {
-      if shape.class is not none and rng.below(4) == 0 {
-        settlement.discard.push(shape.id)
-      } else {
-        settlement.keep[at].includes.push(shape.id)
-        settlement.keep[at].damage = settlement.keep[at].damage else shape.damage
-      }
-    } else {
-      settlement.keep.push(Keep { id: shape.id, damage: shape.damage })
+    has_room = not settlement.keep.any(it => group.links(it.id, shape.id))
+    if has_room { settlement.keep.push(Keep { id: shape.id }) } else { left.push(shape) }
+  }
+
+  for shape in left {
+    if shape.class is not none and rng.below(4) == 0 {
+      settlement.discard.push(shape.id)
+      continue
     }
+
+    for edit keep in settlement.keep {
+      if not group.links(keep.id, shape.id) { continue }
+      keep.includes.push(shape.id)
+      if rng.below(4) == 0 { break }
+    }
+  }
+
+  for edit keep in settlement.keep {
+    labels = group.labels_of(keep)
+    if labels.size > 1 or rng.below(3) == 0 { keep.damage = rng.choice(labels) }
   }
 
   settlement
 }
 
+// The different labels of a kept shape and of those that it includes.
+fn GroupView.labels_of(self, keep: Keep) -> List<Damage> {
+  merged = (@outlines + @buildings).filter(it => it.id == keep.id or keep.includes.has(it.id))
+  Damage.all.filter(label => merged.any(it => it.damage == label))
+}
+
+fn Campaign.send_commit(self, batch: Waiting, settlements: List<Settlement>) -> scenarios.Reply {
+  sent = Commit { token: batch.seen.token, shift: Size(batch.seen.shift.option), settlements }
+  @validator.post("{@path}/batches/{batch.id}/commit", json.encode(sent))
+}
+
+// The service doesn't make up for a settlement, or a choice of label, that's left out.
+fn Campaign.check_refusals(edit self, batch: Waiting, settlements: List<Settlement>) {
+  if settlements.is_empty() { return }
+  var rest = copy settlements
+  var spoiled = rest.remove(@rng.below(rest.size))
+  expect @send_commit(batch, rest).text_at("error") == "unsettled"
+
+  group = batch.seen.groups[spoiled.group]
+  conflicted = spoiled.keep.find_where(keep => group.labels_of(keep).size > 1) else return
+  spoiled.keep[conflicted].damage = none
+  expect @send_commit(batch, rest + [spoiled]).text_at("error") == "conflicting_damage"
+}
+
 // Commits one of the previews, however old it is.
 fn Campaign.commit(edit self) {
-  (id, seen) = @previews.remove(@rng.below(@previews.size))
-  url = "{@path}/batches/{id}"
-  is_current = json.decode<Preview>(@cora.get("{url}/preview").body) == seen
-  settlements =
-    seen.groups.filter(it => not it.doubts.is_empty()).map(it => settle_at_random(edit @rng, it))
-  reply = @cora.post("{url}/commit", json.encode(Commit {
-    token: seen.token,
-    shift: Size(seen.shift.option),
-    settlements,
-  }))
+  batch = @waiting.remove(@rng.below(@waiting.size))
+  doubtful = batch.seen.groups.filter(it => not it.doubts.is_empty())
+  settlements = doubtful.map(it => settle_at_random(edit @rng, it))
+  current = @fetch_preview(batch.id)
+  if current != batch.seen {
+    expect @send_commit(batch, settlements).status() == 409
+    return @waiting.push(Waiting { ..batch, seen: current })
+  }
 
-  expect reply.status() == if is_current { 200 } else { 409 }
-  if not is_current { return @preview(id) }
-
-  for outline_id, drawn in @uploaded {
-    if not outline_id.starts_with(id) or settlements.any(it => it.discard.has(outline_id)) {
-      continue
+  @check_preview(batch)
+  @check_refusals(batch, settlements)
+  expect @send_commit(batch, settlements).status() == 200
+  for group in batch.seen.groups {
+    if settlements.first_where(it => it.group == group.group) is some(settlement) {
+      @merge(batch, group, settlement.keep)
+    } else if group.buildings is [building] {
+      @merge(batch, group, [Keep { id: building.id, includes: [group.outlines[0].id] }])
+    } else {
+      @merge(batch, group, [Keep { id: group.outlines[0].id }])
     }
-
-    corners = drawn.corners.map(((x, y)) => (x + F64(seen.shift.dx), y + F64(seen.shift.dy)))
-    @committed[outline_id] = Drawn { ..drawn, corners }
   }
 }
 
-fn Campaign.check_map(self, allowed_percent: Int) {
-  standing = json.decode<SeenMap>(@cora.get("{@path}/buildings?limit=1000").body).items
-  for i, building in standing {
-    for other in standing[..i] {
-      smaller = min(plain_area(building.corners), plain_area(other.corners))
-      expect plain_shared_area(building.corners, other.corners)
-        <= smaller * F64(allowed_percent) / 100 + 1e-9
-    }
-
-    source = @committed.get(building.id) else panic("a building is a committed outline")
-    for j, (x, y) in source.corners {
-      expect (building.corners[j].0 - x).abs() < 0.00051
-        and (building.corners[j].1 - y).abs() < 0.00051
-    }
+// Does to the model what README.md says that a settlement does to the map.
+fn Campaign.merge(edit self, batch: Waiting, group: GroupView, keeps: [Keep]) {
+  var shapes = Map.of(batch.placed(), it => (it.id, it))
+  for ShapeView { id, .. } in group.buildings {
+    shapes[id] = @standing.swap_remove(id) else panic("a previewed building is on the map")
+    replaced_by = keeps.filter(it => it.includes.has(id)).map(it => it.id)
+    if not replaced_by.is_empty() { @replaced.push(SeenBuilding { ..shapes[id], replaced_by }) }
   }
 
-  expected = @committed.map((id, drawn) => SeenReport { outline: id, damage: drawn.damage })
-  expect Set.of(standing.flat_map(building => building.reports)) == Set.of(expected)
+  for keep in keeps {
+    var building = shapes[keep.id]
+    for id in keep.includes {
+      building.damage = building.damage else shapes[id].damage
+      building.reports.append(shapes[id].reports.filter(it => not building.reports.has(it)))
+    }
+
+    building.damage = keep.damage else building.damage
+    @standing[keep.id] = building
+  }
 }
 
-test "however commits interleave, nothing overlaps too much and no label is lost" (seed: u64)
-    with scenarios {
-  set_time_limit(120s)
+fn expect_same(found: SeenBuilding, modeled: SeenBuilding) {
+  expect is_same_ring(found.corners, modeled.corners)
+  expect found == SeenBuilding { ..modeled, corners: found.corners }
+}
+
+fn Campaign.check_map(self) {
+  found = @fetch_map()
+  expect found.map(it => it.id).sorted() == @standing.keys().sorted()
+  for i, building in found {
+    expect_same(building, @standing[building.id])
+    for other in found[..i] { expect @excess(building.corners, other.corners) <= 1e-9 }
+  }
+}
+
+fn play_campaign(seed: u64, check_end: fn(Campaign)) {
   settings = ["COORDINATOR_NAME=cora", "COORDINATOR_PASSWORD=cora password"]
   scenarios.run(main.main, settings: settings, () => {
-    cora = as_user("cora")
-      .with_login(anonymous().post("/login", "name=cora&password=cora+password", :form))
-    allowed = [0, 10, 50][Int(seed % 3)]
-    made = cora.post(
+    volunteers = [("/login", "cora"), ("/join", "ann")].map(((route, name)) => {
+      reply = anonymous().post(route, "name={name}&password={name}+password", :form)
+      (reply.text_at("id"), as_user(name).with_login(reply))
+    })
+
+    (validator, allowed_percent) = (volunteers[0].1, [0, 10, 50][Int(seed % 3)])
+    made = validator.post(
       "/maps",
-      "\{\"name\":\"Riverside\",\"policy\":\{\"allowed_overlap_percent\":{allowed}}}",
+      "\{\"name\":\"Riverside\",\"policy\":\{\"allowed_overlap_percent\":{allowed_percent}}}",
     )
-    var campaign = Campaign { cora, path: "/maps/{made.text_at("id")}", rng: random.new(seed) }
+
+    var rng = random.new(seed)
+    middle = (64 * F64(rng.below(3) - 1), 64 * F64(rng.below(3) - 1))
+    path = "/maps/{made.text_at("id")}"
+    var campaign = Campaign { validator, volunteers, path, allowed_percent, middle, rng }
     for _ in 0..14 {
-      if campaign.previews.size <= campaign.rng.below(3) { campaign.upload() }
+      if campaign.waiting.size <= campaign.rng.below(3) { campaign.upload() }
       campaign.commit()
-      campaign.check_map(allowed)
+      campaign.check_map()
     }
 
-    expect not campaign.committed.is_empty()
+    for gone in campaign.replaced {
+      expect_same(json.decode<SeenBuilding>(validator.get("{path}/buildings/{gone.id}").body), gone)
+    }
+
+    check_end(campaign)
+  })
+}
+
+test "however commits interleave, nothing overlaps too much and each label stays with its building" (
+  seed: u64,
+) with scenarios {
+  set_time_limit(120s)
+  play_campaign(seed, campaign => { expect not campaign.standing.is_empty() })
+}
+
+// A change to the generators could otherwise leave the campaigns passing, with nothing hard in
+// them.
+test "a campaign has a split, an overruled label and a building that spans cells" with scenarios {
+  set_time_limit(120s)
+  play_campaign(1, campaign => {
+    expect campaign.replaced.any(it => it.replaced_by.size > 1)
+
+    standing = campaign.standing.values()
+    expect standing.any(it => it.reports[0].damage is some(first) and it.damage != first)
+    expect standing.any(it => plain_area(it.corners) > 2 * 64 * 64)
   })
 }
