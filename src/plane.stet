@@ -18,6 +18,11 @@ pub fn Point.is_within(self, distance: Int, other: Point) -> Bool {
   @minus(other).length_squared() <= distance * distance
 }
 
+// Whether an offset goes no farther than this along either axis.
+pub spec fn Point.is_at_most(self, limit: Int) -> Bool {
+  -limit <= @x <= limit and -limit <= @y <= limit
+}
+
 // Twice the area of the triangle. It's positive if `point` is to the left of the line from `start`
 // to `end`, and negative if it's to the right.
 pub fn turn(start: Point, end: Point, point: Point) -> Int {

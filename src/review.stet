@@ -31,7 +31,12 @@ pub fn review_batch(state: State, map_id: Str, batch_id: Str, option: Size?) -> 
 fn review(drawn: [Shape], nearby: [Shape], policy: Policy, wanted: Size?) -> Review {
   claim if succeeds {
     result.offset == plane.origin or any agreed in result.estimate.shifts {
-      agreed.offset == result.offset and shift.is_agreed(agreed, policy)
+      agreed.offset == result.offset
+        and shift.is_agreed(
+          agreed,
+          shift.collect_votes(drawn.map(it => it.outline), nearby.map(it => it.outline), policy),
+          policy,
+        )
     }
   }
 

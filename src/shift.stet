@@ -15,11 +15,40 @@ pub data Shift { offset: Point, agreeing: List<Vote> }
 
 pub data Estimate { shifts: List<Shift>, is_doubtful: Bool }
 
-// Enough different buildings vote for about this offset, each with a different outline.
-pub spec fn is_agreed(shift: Shift, policy: Policy) -> Bool {
+// Enough different buildings vote for about this offset, each with a different outline, and those
+// are more than half of the outlines that vote at all.
+pub spec fn is_agreed(shift: Shift, votes: [Vote], policy: Policy) -> Bool {
   shift.agreeing.size >= policy.min_agreeing
+    and 2 * shift.agreeing.size > voter_count(votes)
     and is_one_to_one(shift.agreeing)
-    and every vote in shift.agreeing { is_near(vote.offset, shift.offset, policy) }
+    and every vote in shift.agreeing {
+      votes.has(vote) and is_near(vote.offset, shift.offset, policy)
+    }
+}
+
+// How many different outlines have a vote.
+spec fn voter_count(votes: [Vote]) -> Int {
+  last = votes.last() else return 0
+  earlier = votes[..votes.size - 1]
+  voter_count(earlier) + if any vote in earlier { vote.outline == last.outline } { 0 } else { 1 }
+}
+
+// The offset is at most `max_shift` long, and puts the outline's center on the building's. There
+// the two share 60% of the ground that they cover.
+spec fn is_look_alike(
+  vote: Vote,
+  outlines: [Outline],
+  buildings: [Outline],
+  policy: Policy,
+) -> Bool {
+  outline = outlines.get(vote.outline) else return false
+  building = buildings.get(vote.building) else return false
+  (from, to, offset) = (outline.center(), building.center(), vote.offset)
+  if offset.x != to.x - from.x or offset.y != to.y - from.y { return false }
+  reach = policy.max_shift.units
+  if offset.x * offset.x + offset.y * offset.y > reach * reach { return false }
+  shared = Overlap(outline.moved(offset), building).shared
+  100 * shared >= 60 * (outline.double_area + building.double_area - shared)
 }
 
 spec fn is_one_to_one(votes: [Vote]) -> Bool {
@@ -41,7 +70,12 @@ spec fn is_near(a: Point, b: Point, policy: Policy) -> Bool {
 // copy of the row next door. So the best shift is doubtful if it has a rival, or if most of its
 // pairs could pass for true neighbors where they were drawn.
 pub fn estimate(outlines: [Outline], buildings: [Outline], policy: Policy) -> Estimate {
-  claim every shift in result.shifts { is_agreed(shift, policy) }
+  claim every shift in result.shifts {
+    is_agreed(shift, collect_votes(outlines, buildings, policy), policy)
+  }
+
+  // A review relies on this to know which buildings a moved outline might meet.
+  claim every shift in result.shifts { shift.offset.is_at_most(policy.max_shift.units) }
 
   shifts = agreed_shifts(collect_votes(outlines, buildings, policy), policy)
   best = shifts.first() else return Estimate { shifts: [], is_doubtful: false }
@@ -55,13 +89,30 @@ pub fn estimate(outlines: [Outline], buildings: [Outline], policy: Policy) -> Es
 // In a dense camp, a long `max_shift` would otherwise pair each tent with hundreds of others.
 const max_compared = 32
 
-fn collect_votes(outlines: [Outline], buildings: [Outline], policy: Policy) -> List<Vote> {
+pub fn collect_votes(outlines: [Outline], buildings: [Outline], policy: Policy) -> List<Vote> {
+  claim every vote in result { is_look_alike(vote, outlines, buildings, policy) }
+  claim every vote in result { vote.offset.is_at_most(policy.max_shift.units) }
+
   building_centers = buildings.map(building => building.center())
   var votes = List<Vote>()
   for i, outline in outlines {
+    invariant every vote in votes { is_look_alike(vote, outlines, buildings, policy) }
+    invariant every vote in votes { vote.offset.is_at_most(policy.max_shift.units) }
+
     center = outline.center()
     var possible = List<Vote>()
     for j, building_center in building_centers {
+      invariant every vote in possible {
+        vote.outline == i
+          and vote.building < buildings.size
+          and vote.offset.x == building_centers[vote.building].x - center.x
+          and vote.offset.y == building_centers[vote.building].y - center.y
+          and vote.offset.x * vote.offset.x + vote.offset.y * vote.offset.y
+            <= policy.max_shift.units * policy.max_shift.units
+      }
+
+      invariant every vote in possible { vote.offset.is_at_most(policy.max_shift.units) }
+
       if center.is_within(policy.max_shift.units, building_center)
           and overlap.sizes_can_match(outline, buildings[j]) {
         possible.push(Vote { outline: i, building: j, offset: building_center.minus(center) })
@@ -70,6 +121,9 @@ fn collect_votes(outlines: [Outline], buildings: [Outline], policy: Policy) -> L
 
     possible.sort_by(vote => vote.offset.length_squared())
     for vote in possible.first_items(max_compared) {
+      invariant every it in votes { is_look_alike(it, outlines, buildings, policy) }
+      invariant every it in votes { it.offset.is_at_most(policy.max_shift.units) }
+
       if Overlap(outline.moved(vote.offset), buildings[vote.building]).is_match() {
         votes.push(vote)
       }
@@ -80,14 +134,15 @@ fn collect_votes(outlines: [Outline], buildings: [Outline], policy: Policy) -> L
 }
 
 fn agreed_shifts(votes: [Vote], policy: Policy) -> List<Shift> {
-  claim every shift in result { is_agreed(shift, policy) }
+  proved require every vote in votes { vote.offset.is_at_most(policy.max_shift.units) }
+  claim every shift in result { is_agreed(shift, votes, policy) }
+  claim every shift in result { shift.offset.is_at_most(policy.max_shift.units) }
 
   // In a large batch, a few pairs would agree by chance. So it takes a majority of the voters too.
-  voters = Set.of(votes.map(vote => vote.outline)).size
-  needed = max(policy.min_agreeing, voters / 2 + 1)
+  needed = max(policy.min_agreeing, count_voters(votes) / 2 + 1)
   tolerance = policy.shift_tolerance.units
 
-  var candidates = crowded_offsets(votes, tolerance, needed)
+  var candidates = crowded_offsets(votes, policy, needed)
     .map(offset => (offset, supporters(votes, offset, policy).size))
   candidates.sort_by(((offset, count)) => (-count, offset.length_squared(), offset.x, offset.y))
 
@@ -102,13 +157,33 @@ fn agreed_shifts(votes: [Vote], policy: Policy) -> List<Shift> {
   shifts
 }
 
+fn count_voters(votes: [Vote]) -> Size {
+  claim result == voter_count(votes)
+
+  var voters = Set<Size>()
+  for at, vote in votes {
+    invariant voters.size == voter_count(votes[..at])
+    invariant every outline: Size {
+      voters.has(outline) == any it in votes[..at] { it.outline == outline }
+    }
+
+    voters.add(vote.outline)
+  }
+
+  voters.size
+}
+
 // The votes that are near the offset. A building that was traced twice counts once.
 fn supporters(votes: [Vote], offset: Point, policy: Policy) -> List<Vote> {
   claim is_one_to_one(result)
-  claim every vote in result { is_near(vote.offset, offset, policy) }
+  claim every vote in result { votes.has(vote) and is_near(vote.offset, offset, policy) }
 
   var found = List<Vote>(), outlines = Set<Size>(), buildings = Set<Size>()
   for vote in votes {
+    invariant is_one_to_one(found)
+    invariant every it in found { outlines.has(it.outline) and buildings.has(it.building) }
+    invariant every it in found { votes.has(it) and is_near(it.offset, offset, policy) }
+
     if not vote.offset.is_within(policy.shift_tolerance.units, offset) { continue }
     if outlines.has(vote.outline) or buildings.has(vote.building) { continue }
     outlines.add(vote.outline)
@@ -120,26 +195,41 @@ fn supporters(votes: [Vote], offset: Point, policy: Policy) -> List<Vote> {
 }
 
 // Sorts the votes into squares, and returns the middle of each crowd that might be large enough.
-fn crowded_offsets(votes: [Vote], tolerance: Int, needed: Int) -> List<Point> {
+fn crowded_offsets(votes: [Vote], policy: Policy, needed: Int) -> List<Point> {
+  spec reach = policy.max_shift.units
+  proved require every vote in votes { vote.offset.is_at_most(reach) }
+  claim every middle in result { middle.is_at_most(reach) }
+
+  tolerance = policy.shift_tolerance.units
   var squares = Map<(Int, Int), List<Point>>()
   for vote in votes {
+    invariant every _, offsets in squares {
+      every offset in offsets { offset.is_at_most(reach) }
+    }
+
     square = (vote.offset.x.floor_div(tolerance), vote.offset.y.floor_div(tolerance))
     squares.get_or_insert(square, []).push(vote.offset)
   }
 
   var middles = Set<Point>()
   for (column, row), _ in squares {
+    invariant every middle in middles { middle.is_at_most(reach) }
+
     var crowd = List<Point>()
     for x in column - 1..=column + 1 {
+      invariant every offset in crowd { offset.is_at_most(reach) }
+
       for y in row - 1..=row + 1 {
+        invariant every offset in crowd { offset.is_at_most(reach) }
+
         if squares.get((x, y)) is some(offsets) { crowd.extend(offsets) }
       }
     }
 
     if crowd.size < needed { continue }
     rough = median(crowd)
-    crowd.retain(offset => offset.is_within(tolerance, rough))
-    if not crowd.is_empty() { middles.add(median(crowd)) }
+    core = crowd.filter(offset => offset.is_within(tolerance, rough))
+    if not core.is_empty() { middles.add(median(core)) }
   }
 
   middles.keys()
@@ -147,6 +237,9 @@ fn crowded_offsets(votes: [Vote], tolerance: Int, needed: Int) -> List<Point> {
 
 fn median(points: [Point]) -> Point {
   require not points.is_empty()
+  claim every limit: Int {
+    if every point in points { point.is_at_most(limit) } { result.is_at_most(limit) }
+  }
 
   (xs, ys) = (points.map(point => point.x).sorted(), points.map(point => point.y).sorted())
   (lower, upper) = ((points.size - 1) / 2, points.size / 2)
