@@ -15,6 +15,16 @@ pub data Link { first: Size, second: Size, overlap: Overlap }
 // each group can be settled by itself.
 pub data Group { shapes: List<Shape>, links: List<Link> }
 
+pub spec fn Group.are_linked(self, a: Int, b: Int) -> Bool {
+  any link in @links { link.first == min(a, b) and link.second == max(a, b) }
+}
+
+pub spec fn Group.has_distinct_ids(self) -> Bool {
+  every j in 0..@shapes.size {
+    every i in 0..j { @shapes[i].id != @shapes[j].id }
+  }
+}
+
 pub type Class = new | duplicate | possible_split
 pub type Doubt = possible_split | several_outlines | several_buildings | conflicting_damage
 

@@ -1,4 +1,6 @@
 // Checks a validator's decision about a group, and works out the buildings that it leaves.
+part settle_spec
+
 import json { Json }
 import ./damage { Damage }
 import ./groups { Group }
@@ -33,6 +35,29 @@ pub data Refusal { problem: Problem, id: Text }
 pub fn settle(group: Group, settlement: Settlement?) -> Outcome {
   claim if settlement is none and not group.doubts().is_empty() { fails }
   claim if succeeds { is_sound(group, result) }
+  claim if succeeds and settlement is some(given) { obeys(group, given, result) }
+  claim if succeeds {
+    every survivor in result.survivors { is_labeled_fairly(group, settlement, survivor) }
+  }
+
+  // A settlement that follows the rules is accepted, and so is a clear group without one.
+  claim if settlement is some(given) and group.has_distinct_ids() and is_valid(group, given) {
+    succeeds
+  }
+
+  claim if settlement is none
+      and group.has_distinct_ids()
+      and group.doubts().is_empty()
+      and is_single_or_pair(group) {
+    succeeds
+  }
+
+  // Left to itself, it discards nothing, and a duplicate doesn't change its building's shape.
+  claim if succeeds and settlement is none {
+    result.discarded.is_empty()
+      and result.survivors is [only]
+      and is_named(group, only.kept, group.shapes[group.shapes.size - 1].id)
+  }
 
   if settlement is some(given) { return follow(group, given) }
   if not group.doubts().is_empty() { fail Refusal { problem: :unsettled, id: group.shapes[0].id } }
@@ -41,15 +66,6 @@ pub fn settle(group: Group, settlement: Settlement?) -> Outcome {
   var ids = group.shapes.map(shape => shape.id)
   id = ids.pop() else panic("a group has an outline")
   follow(group, Settlement { group: 0, keep: [Keep { id, includes: ids }] })
-}
-
-spec fn is_sound(group: Group, outcome: Outcome) -> Bool {
-  (every link in group.links {
-    not (outcome.keeps(link.first) and outcome.keeps(link.second))
-  })
-    and every i, shape in group.shapes {
-      outcome.keeps(i) or outcome.includes(i) or (outcome.discarded.has(i) and not shape.is_mapped)
-    }
 }
 
 fn Outcome.keeps(self, position: Int) -> Bool {
@@ -62,8 +78,12 @@ fn Outcome.includes(self, position: Int) -> Bool {
 
 fn follow(group: Group, settlement: Settlement) -> Outcome {
   claim if succeeds { is_sound(group, result) }
+  claim if succeeds { obeys(group, settlement, result) }
+  claim if group.has_distinct_ids() and is_valid(group, settlement) { succeeds }
 
   outcome = resolve(group, settlement)
+  proof valid_is_sound(group, settlement, outcome)
+
   for i, shape in group.shapes {
     if outcome.keeps(i) or outcome.includes(i) { continue }
     if not outcome.discarded.has(i) { fail Refusal { problem: :left_out, id: shape.id } }
@@ -81,39 +101,130 @@ fn follow(group: Group, settlement: Settlement) -> Outcome {
 
 // Turns the settlement's ids into positions, and gives each survivor its label.
 fn resolve(group: Group, settlement: Settlement) -> Outcome {
+  claim if succeeds { obeys(group, settlement, result) }
+  claim if group.has_distinct_ids() and is_resolvable(group, settlement) { succeeds }
+
   // A shape that's kept or discarded is taken out, so that it can't be listed again.
-  var available = Map<Text, Size>()
-  for i, shape in group.shapes { available[shape.id] = i }
-  kept = settlement.keep.map(keep => take_out(edit available, group, keep.id))
-  discarded = settlement.discard.map(id => take_out(edit available, group, id))
+  var available = positions_by_id(group)
+  kept = take_out(edit available, group, settlement.keep.map(keep => keep.id))
+  discarded = take_out(edit available, group, settlement.discard)
 
   linked = Set.of(group.links.map(link => (link.first, link.second)))
   var survivors = List<Survivor>()
   for i, keep in settlement.keep {
-    var includes = Set<Size>(), labels = List.filled(1, group.shapes[kept[i]].damage)
-    for id in keep.includes {
-      position = available.get(id) else fail unavailable(group, id)
-      if includes.has(position) { fail Refusal { problem: :listed_twice, id } }
-      if not linked.has((min(position, kept[i]), max(position, kept[i]))) {
-        fail Refusal { problem: :does_not_overlap, id }
-      }
+    invariant survivors.size == i
+    invariant every k in 0..i { includes_only_the_rest(settlement, settlement.keep[k]) }
+    invariant every k, survivor in survivors { obeys_keep(group, settlement.keep[k], survivor) }
 
-      includes.add(position)
-      labels.push(group.shapes[position].damage)
-    }
-
-    label = choose_label(labels, keep.damage) catch problem {
-      fail Refusal { problem, id: keep.id }
-    }
-
-    survivors.push(Survivor { kept: kept[i], includes: includes.keys(), damage: label })
+    includes = find_included(group, keep.includes, kept[i], available, linked)
+    label = label_for(group, keep, kept[i], includes)
+    survivors.push(Survivor { kept: kept[i], includes, damage: label })
   }
 
   Outcome { survivors, discarded }
 }
 
-fn take_out(edit available: Map<Text, Size>, group: Group, id: Str) -> Size {
-  available.swap_remove(id) else fail unavailable(group, id)
+fn positions_by_id(group: Group) -> Map<Text, Size> {
+  claim finds_shapes(result, group)
+  claim every shape in group.shapes { result.has(shape.id) }
+
+  var positions = Map<Text, Size>()
+  for i, shape in group.shapes { positions[shape.id] = i }
+  positions
+}
+
+fn take_out(edit available: Map<Text, Size>, group: Group, ids: [Text]) -> List<Size> {
+  proved require finds_shapes(available, group)
+  claim finds_shapes(available, group)
+  claim if succeeds { are_named(group, result, ids) and are_different(ids) }
+  claim if succeeds {
+    every id: Text {
+      available.has(id) == ((old available).has(id) and not ids.has(id))
+    }
+  }
+
+  claim if are_different(ids) and every id in ids { (old available).has(id) } { succeeds }
+
+  var positions = List<Size>()
+  for at, id in ids {
+    invariant finds_shapes(available, group)
+    invariant are_named(group, positions, ids[..at]) and are_different(ids[..at])
+    invariant every it: Text {
+      available.has(it) == ((old available).has(it) and not ids[..at].has(it))
+    }
+
+    positions.push(available.swap_remove(id) else fail unavailable(group, id))
+  }
+
+  positions
+}
+
+fn find_included(
+  group: Group,
+  ids: [Text],
+  kept: Size,
+  available: Map<Text, Size>,
+  linked: Set<(Size, Size)>,
+) -> List<Size> {
+  proved require finds_shapes(available, group)
+  claim if succeeds { are_named(group, result, ids) }
+  claim if succeeds {
+    every id in ids { available.has(id) }
+  }
+
+  claim if succeeds {
+    every it in result { linked.has((min(it, kept), max(it, kept))) }
+  }
+
+  claim if are_different(ids) and every id in ids {
+    available.get(id) is some(it) and linked.has((min(it, kept), max(it, kept)))
+  } {
+    succeeds
+  }
+
+  var positions = List<Size>(), seen = Set<Size>()
+  for at, id in ids {
+    invariant are_named(group, positions, ids[..at])
+    invariant every it in seen { positions.has(it) }
+    invariant every it in positions { linked.has((min(it, kept), max(it, kept))) }
+
+    position = available.get(id) else fail unavailable(group, id)
+    if seen.has(position) { fail Refusal { problem: :listed_twice, id } }
+    if not linked.has((min(position, kept), max(position, kept))) {
+      fail Refusal { problem: :does_not_overlap, id }
+    }
+
+    seen.add(position)
+    positions.push(position)
+  }
+
+  positions
+}
+
+fn label_for(group: Group, keep: Keep, kept: Size, includes: List<Size>) -> Damage? {
+  proved require is_named(group, kept, keep.id) and are_named(group, includes, keep.includes)
+  claim if succeeds {
+    shows_own_label(group, Survivor { kept, includes, damage: result })
+  }
+
+  claim if succeeds {
+    if keep.damage is none {
+      overrules_nobody(group, Survivor { kept, includes, damage: result })
+    } else {
+      result == keep.damage
+    }
+  }
+
+  claim if group.has_distinct_ids() and has_valid_label(group, keep) { succeeds }
+
+  var labels = includes.map(position => group.shapes[position].damage)
+  labels.push(group.shapes[kept].damage)
+  prove labels[includes.size] == group.shapes[kept].damage
+  prove every i, position in includes {
+    labels[i] == group.shapes[position].damage and keep.merges(group.shapes[position].id)
+  }
+
+  choose_label(labels, keep.damage) catch problem { fail Refusal { problem, id: keep.id } }
 }
 
 fn unavailable(group: Group, id: Str) -> Refusal {
