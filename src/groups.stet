@@ -1,8 +1,10 @@
 // Sorts a batch's outlines into groups with whatever they overlap, and says which are doubtful.
+part groups_spec
+
 import graph
 import ./damage { Damage, disagree }
 import ./outline { Outline }
-import ./overlap { clash, Overlap }
+import ./overlap { clash, Overlap, overlap_too_much }
 import ./policy { AllowedPercent }
 
 // An outline of the batch, after the shift, or else a building that's on the map.
@@ -15,47 +17,106 @@ pub data Link { first: Size, second: Size, overlap: Overlap }
 // each group can be settled by itself.
 pub data Group { shapes: List<Shape>, links: List<Link> }
 
-pub spec fn Group.are_linked(self, a: Int, b: Int) -> Bool {
-  any link in @links { link.first == min(a, b) and link.second == max(a, b) }
-}
-
-pub spec fn Group.has_distinct_ids(self) -> Bool {
-  every j in 0..@shapes.size {
-    every i in 0..j { @shapes[i].id != @shapes[j].id }
-  }
-}
-
 pub type Class = new | duplicate | possible_split
 pub type Doubt = possible_split | several_outlines | several_buildings | conflicting_damage
 
 // Every outline is in one group, and the groups are in the order of their first outlines.
 // Buildings that no outline clashes with are left out.
 pub fn find_groups(outlines: [Shape], buildings: [Shape], allowed: AllowedPercent) -> List<Group> {
+  proved require have_distinct_ids(outlines + buildings)
+  proved require every shape in outlines { not shape.is_mapped }
+  proved require every shape in buildings { shape.is_mapped }
+  claim is_grouping(result, outlines + buildings, allowed)
+
   shapes = outlines + buildings
   links = find_links(shapes, outlines.size, allowed)
-  edges = links.map(link => (Int(link.first), Int(link.second)))
-  linked = graph.Graph.from_edges(shapes.size, edges) else panic("links join shapes of the list")
-  components = linked.connected_components()
-
-  var groups = List.filled(components.count, Group { shapes: [], links: [] })
-  var positions = List<Size>()  // each shape's, within its group
-  for i, shape in shapes {
-    edit group = groups[components.labels[i]]
-    positions.push(group.shapes.size)
-    group.shapes.push(shape)
-  }
-
-  for Link { first, second, overlap } in links {
-    renumbered = Link { first: positions[first], second: positions[second], overlap }
-    groups[components.labels[first]].links.push(renumbered)
-  }
-
+  var groups = split(Group { shapes, links }, find_roots(shapes.size, links), allowed)
   groups.retain(group => group.shapes.any(shape => not shape.is_mapped))
   groups
 }
 
+// For each shape, the first of those that it's joined to by a chain of links.
+fn find_roots(shape_count: Size, links: [Link]) -> List<Size> {
+  proved require every link in links { link.first < link.second < shape_count }
+  claim result.size == shape_count
+  claim every link in links { result[link.first] == result[link.second] }
+
+  var sets = graph.UnionFind()
+  for at, link in links {
+    invariant every it in links[..at] {
+      sets.smallest_in_set(it.first) == sets.smallest_in_set(it.second)
+    }
+
+    _ = sets.union(link.first, link.second)
+  }
+
+  sets.labels(shape_count)
+}
+
+// Puts each shape and link in the group that its root numbers. The other groups are left empty.
+fn split(whole: Group, roots: [Size], allowed: AllowedPercent) -> List<Group> {
+  proved require roots.size == whole.shapes.size and whole.has_distinct_ids()
+  proved require whole.has_true_links(allowed) and whole.is_closed(whole.shapes, allowed)
+  proved require every link in whole.links { roots[link.first] == roots[link.second] }
+  claim is_grouping(result, whole.shapes, allowed)
+
+  (shapes, positions) = split_shapes(whole.shapes, roots)
+  links = split_links(whole.links, roots, positions)
+  groups = List.filled_by(roots.size, root => Group { shapes: shapes[root], links: links[root] })
+  prove every root, group in groups {
+    group.is_drawn_from(whole.shapes)
+      and group.is_closed(whole.shapes, allowed)
+      and group.has_true_links(allowed)
+  } by {
+    part_is_a_group(whole, roots, positions, root, group, allowed)
+  }
+
+  prove every i, shape in whole.shapes { groups[roots[i]].shapes.has(shape) }
+  groups
+}
+
+// Also returns each shape's position within its group.
+fn split_shapes(shapes: [Shape], roots: [Size]) -> (List<List<Shape>>, List<Size>) {
+  proved require roots.size == shapes.size
+  claim result.0.size == shapes.size and result.1.size == shapes.size
+  claim every root in roots { root < shapes.size }
+  claim every root, part in result.0 { has_shapes_of(part, root, shapes, roots, result.1) }
+
+  var parts = List.filled(shapes.size, List<Shape>()), positions = List<Size>()
+  for i, shape in shapes {
+    invariant parts.size == shapes.size and positions.size == i
+    invariant every k in 0..i { roots[k] < shapes.size }
+    invariant every root, part in parts { has_shapes_of(part, root, shapes, roots, positions) }
+
+    positions.push(parts[roots[i]].size)
+    parts[roots[i]].push(shape)
+  }
+
+  (parts, positions)
+}
+
+fn split_links(links: [Link], roots: [Size], positions: [Size]) -> List<List<Link>> {
+  proved require positions.size == roots.size
+  proved require every link in links { link.first < link.second < roots.size }
+  claim result.size == roots.size
+  claim every root, part in result { has_links_of(part, root, links, roots, positions) }
+
+  var parts = List.filled(roots.size, List<Link>())
+  for at, Link { first, second, overlap } in links {
+    invariant parts.size == roots.size
+    invariant every root, part in parts { has_links_of(part, root, links[..at], roots, positions) }
+
+    parts[roots[first]].push(Link { first: positions[first], second: positions[second], overlap })
+  }
+
+  parts
+}
+
 // The batch's outlines come first in `shapes`. Mapped buildings never clash with each other.
 fn find_links(shapes: [Shape], outline_count: Size, allowed: AllowedPercent) -> List<Link> {
+  proved require outline_count <= shapes.size
+  proved require every i in 0..outline_count { not shapes[i].is_mapped }
+  claim every link in result { is_true_link(link, shapes, allowed) }
   claim every i in 0..outline_count {
     every j in i + 1..shapes.size {
       if clash(shapes[i].outline, shapes[j].outline, allowed) {

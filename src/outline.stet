@@ -73,11 +73,18 @@ pub fn corner_after(corners: [Point], i: Size) -> Point {
   corners[if i + 1 == corners.size { 0 } else { i + 1 }]
 }
 
+pub spec fn Outline.is_moved(self, from: Outline, by: Point) -> Bool {
+  @corners.size == from.corners.size
+    and @double_area == from.double_area
+    and is_sum(@bounds.low, from.bounds.low, by)
+    and is_sum(@bounds.high, from.bounds.high, by)
+    and every i, corner in @corners { is_sum(corner, from.corners[i], by) }
+}
+
+spec fn is_sum(sum: Point, a: Point, b: Point) -> Bool { sum.x == a.x + b.x and sum.y == a.y + b.y }
+
 pub fn Outline.moved(self, by: Point) -> Outline {
-  claim result.corners.size == @corners.size
-  claim every i, corner in @corners {
-    result.corners[i].x == corner.x + by.x and result.corners[i].y == corner.y + by.y
-  }
+  claim result.is_moved(self, by)
 
   corners = @corners.map(corner => corner.plus(by))
   Outline { corners, bounds: @bounds.moved(by), double_area: @double_area }

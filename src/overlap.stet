@@ -37,6 +37,12 @@ pub fn clash(a: Outline, b: Outline, allowed: AllowedPercent) -> Bool {
     and 100 * shared_double_area(a, b) > allowed * min(a.double_area, b.double_area)
 }
 
+// `clash` for claims, in which the order of the two can't matter. That it never does to `clash`
+// itself is only tested.
+pub spec fn overlap_too_much(a: Outline, b: Outline, allowed: AllowedPercent) -> Bool {
+  a.bounds.overlaps(b.bounds) and clash(a, b, allowed) and clash(b, a, allowed)
+}
+
 // The shared region is bounded by the parts of each outline's walls that lie inside the other. Its
 // area is the sum of the triangles that those parts make with any one point, in any order.
 fn shared_double_area(a: Outline, b: Outline) -> Int {

@@ -63,11 +63,31 @@ pub fn Bounds.grown(self, margin: Int) -> Bounds {
 
 const cell_size = 64_000
 
+pub spec fn Bounds.touches(self, cell: (Int, Int)) -> Bool {
+  (column, row) = cell
+  @low.x.floor_div(cell_size) <= column <= @high.x.floor_div(cell_size)
+    and @low.y.floor_div(cell_size) <= row <= @high.y.floor_div(cell_size)
+}
+
 // The squares of a grid that the box touches. Boxes that overlap have a square in common.
 pub fn Bounds.cells(self) -> List<(Int, Int)> {
+  claim every cell: (Int, Int) {
+    if @touches(cell) { result.has(cell) }
+  }
+
   var cells = List<(Int, Int)>()
   for column in @low.x.floor_div(cell_size)..=@high.x.floor_div(cell_size) {
+    invariant every cell: (Int, Int) {
+      if @touches(cell) and cell.0 < column { cells.has(cell) }
+    }
+
     for row in @low.y.floor_div(cell_size)..=@high.y.floor_div(cell_size) {
+      invariant every cell: (Int, Int) {
+        if @touches(cell) and (cell.0 < column or (cell.0 == column and cell.1 < row)) {
+          cells.has(cell)
+        }
+      }
+
       cells.push((column, row))
     }
   }

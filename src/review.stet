@@ -1,6 +1,6 @@
 // Reviews a batch against the map as it is now. A preview shows a review, and a commit makes it
 // again, so nothing about it is stored.
-import ./groups { Group, Shape }
+import ./groups { Group, have_distinct_ids, is_grouping, Shape }
 import ./plane { Point }
 import ./policy { Policy }
 import ./shift { Estimate }
@@ -12,23 +12,48 @@ pub data Review { estimate: Estimate, option: Size, offset: Point, groups: List<
 
 pub data NoSuchShift {}
 
-// The batch has to exist. With no `option`, it's moved by the best shift, if there is one.
+// The batch has to be pending. With no `option`, it's moved by the best shift, if there is one.
 pub fn review_batch(state: State, map_id: Str, batch_id: Str, option: Size?) -> Review {
   map = state.maps.get(map_id) else panic("a batch's map exists")
-  drawn = state.traces_of(map_id, batch_id).map(((id, trace)) => {
+  drawn = load_drawn(state, map_id, batch_id)
+  review(drawn, load_nearby(state, map_id, drawn, map.policy), map.policy, option)
+}
+
+fn load_drawn(state: State, map_id: Str, batch_id: Str) -> List<Shape> {
+  claim have_distinct_ids(result)
+  claim every shape in result {
+    not shape.is_mapped and state.buildings.row((map_id, shape.id)) is none
+  }
+
+  state.traces_of(map_id, batch_id).map(((id, trace)) => {
+    if state.buildings.has((map_id, id)) { panic("a pending batch has made no buildings") }
     Shape { id, outline: trace.outline, damage: trace.damage, is_mapped: false }
   })
+}
+
+fn load_nearby(state: State, map_id: Str, drawn: [Shape], policy: Policy) -> List<Shape> {
+  claim have_distinct_ids(result)
+  claim every shape in result {
+    shape.is_mapped and state.buildings.row((map_id, shape.id)) is not none
+  }
 
   // No shift is longer than `max_shift` along either axis, so this has all that they might meet.
-  reach = drawn.map(shape => shape.outline.bounds.grown(map.policy.max_shift.units))
-  nearby = state.buildings_near(map_id, reach).map(((id, building)) => {
+  reach = drawn.map(shape => shape.outline.bounds.grown(policy.max_shift.units))
+  state.buildings_near(map_id, reach).map(((id, building)) => {
     Shape { id, outline: building.outline, damage: building.damage, is_mapped: true }
   })
-
-  review(drawn, nearby, map.policy, option)
 }
 
 fn review(drawn: [Shape], nearby: [Shape], policy: Policy, wanted: Size?) -> Review {
+  proved require have_distinct_ids(drawn + nearby)
+  proved require every shape in drawn { not shape.is_mapped }
+  proved require every shape in nearby { shape.is_mapped }
+
+  // The groups hold every outline once, moved by the review's one offset.
+  claim if succeeds {
+    is_grouping(result.groups, place(drawn, result.offset) + nearby, policy.allowed_overlap_percent)
+  }
+
   claim if succeeds {
     result.offset == plane.origin or any agreed in result.estimate.shifts {
       agreed.offset == result.offset
@@ -45,7 +70,16 @@ fn review(drawn: [Shape], nearby: [Shape], policy: Policy, wanted: Size?) -> Rev
   if option > estimate.shifts.size { fail NoSuchShift {} }
   offset = if option == 0 { plane.origin } else { estimate.shifts[option - 1].offset }
 
-  placed = drawn.map(shape => Shape { ..shape, outline: shape.outline.moved(offset) })
-  found = groups.find_groups(placed, nearby, policy.allowed_overlap_percent)
+  found = groups.find_groups(place(drawn, offset), nearby, policy.allowed_overlap_percent)
   Review { estimate, option, offset, groups: found }
+}
+
+fn place(drawn: [Shape], offset: Point) -> List<Shape> {
+  claim result.size == drawn.size
+  claim every i, shape in result {
+    shape == Shape { ..drawn[i], outline: shape.outline }
+      and shape.outline.is_moved(drawn[i].outline, offset)
+  }
+
+  drawn.map(shape => Shape { ..shape, outline: shape.outline.moved(offset) })
 }

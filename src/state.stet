@@ -71,6 +71,16 @@ pub data BuildingIndexes { on_map: store.Index<Text>, cell: store.Index<(Text, I
 
 pub BuildingIndexes is store.Indexes<(Text, Text), Building> {
   fn add_keys(edit self, key: (Text, Text), building: Building) {
+    claim every cell: (Text, Int, Int) {
+      if @cell.has(cell) and not (old @cell).has(cell) { cell.0 == key.0 and building.is_on_map() }
+    }
+
+    claim every cell: (Int, Int) {
+      if building.is_on_map() and building.outline.bounds.touches(cell) {
+        @cell.has((key.0, cell.0, cell.1))
+      }
+    }
+
     if not building.is_on_map() { return }
     @on_map.add(key.0)
     for (column, row) in building.outline.bounds.cells() { @cell.add((key.0, column, row)) }
@@ -90,6 +100,10 @@ pub State is store.Tables
 
 // A batch's outlines and their ids, in the order of its upload.
 pub fn State.traces_of(self, map_id: Str, batch_id: Str) -> List<(Text, Trace)> {
+  claim every j in 0..result.size {
+    every i in 0..j { result[i].0 != result[j].0 }
+  }
+
   batch = @batches.get((map_id, batch_id)) else panic("the batch exists")
   List.filled_by(batch.outline_count, i => {
     id = trace_id(batch_id, i)
@@ -99,6 +113,12 @@ pub fn State.traces_of(self, map_id: Str, batch_id: Str) -> List<(Text, Trace)> 
 
 // The buildings on the map whose bounds reach into one of the areas, in the order of their ids.
 pub fn State.buildings_near(self, map_id: Str, areas: [Bounds]) -> List<(Text, Building)> {
+  claim every j in 0..result.size {
+    every i in 0..j { result[i].0 != result[j].0 }
+  }
+
+  claim every (id, building) in result { @buildings.row((map_id, id)) == building }
+
   var areas_by_cell = Map<(Int, Int), List<Bounds>>()
   for area in areas {
     for cell in area.cells() { areas_by_cell.get_or_insert(cell, []).push(area) }
@@ -106,7 +126,11 @@ pub fn State.buildings_near(self, map_id: Str, areas: [Bounds]) -> List<(Text, B
 
   var found = Map<Text, Building>()
   for (column, row), areas_here in areas_by_cell {
+    invariant every id, building in found { @buildings.row((map_id, id)) == building }
+
     for stored in @buildings.all_with_key(it => it.cell, (map_id, column, row)) {
+      invariant every it, building in found { @buildings.row((map_id, it)) == building }
+
       (_, id) = stored.key()
       if found.has(id) { continue }
       building = stored.value()
