@@ -40,7 +40,7 @@ pub fn clash(a: Outline, b: Outline, allowed: AllowedPercent) -> Bool {
 // `clash` for claims, in which the order of the two can't matter. That it never does to `clash`
 // itself is only tested.
 pub spec fn overlap_too_much(a: Outline, b: Outline, allowed: AllowedPercent) -> Bool {
-  a.bounds.overlaps(b.bounds) and clash(a, b, allowed) and clash(b, a, allowed)
+  a.bounds.shares_ground(b.bounds) and clash(a, b, allowed) and clash(b, a, allowed)
 }
 
 // The shared region is bounded by the parts of each outline's walls that lie inside the other. Its

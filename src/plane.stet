@@ -48,6 +48,11 @@ pub fn Bounds.moved(self, by: Point) -> Bounds {
   Bounds { low: @low.plus(by), high: @high.plus(by) }
 }
 
+pub spec fn Bounds.shares_ground(self, other: Bounds) -> Bool {
+  max(@low.x, other.low.x) < min(@high.x, other.high.x)
+    and max(@low.y, other.low.y) < min(@high.y, other.high.y)
+}
+
 // Boxes that only touch don't overlap.
 pub fn Bounds.overlaps(self, other: Bounds) -> Bool {
   @low.x < other.high.x
@@ -93,6 +98,12 @@ pub fn Bounds.cells(self) -> List<(Int, Int)> {
   }
 
   cells
+}
+
+pub spec fn common_cell(a: Bounds, b: Bounds) -> (Int, Int) {
+  claim if a.shares_ground(b) { a.touches(result) and b.touches(result) }
+
+  (max(a.low.x, b.low.x).floor_div(cell_size), max(a.low.y, b.low.y).floor_div(cell_size))
 }
 
 test "boxes that overlap have a cell in common" (xs: [i16; 4], ys: [i16; 4]) {

@@ -1,4 +1,6 @@
 // The stored data, and the rules that every change to it has to pass.
+part state_search
+
 import server/saved_state { Tx }
 import server/store
 import ./damage { Damage }
@@ -111,34 +113,13 @@ pub fn State.traces_of(self, map_id: Str, batch_id: Str) -> List<(Text, Trace)> 
   })
 }
 
-// The buildings on the map whose bounds reach into one of the areas, in the order of their ids.
-pub fn State.buildings_near(self, map_id: Str, areas: [Bounds]) -> List<(Text, Building)> {
-  claim every j in 0..result.size {
-    every i in 0..j { result[i].0 != result[j].0 }
+// The building with this id, unless it has been replaced.
+pub spec fn State.standing(self, map_id: Str, id: Str) -> Building? {
+  if @buildings.row((map_id, id)) is some(building) and building.is_on_map() {
+    building
+  } else {
+    none
   }
-
-  claim every (id, building) in result { @buildings.row((map_id, id)) == building }
-
-  var areas_by_cell = Map<(Int, Int), List<Bounds>>()
-  for area in areas {
-    for cell in area.cells() { areas_by_cell.get_or_insert(cell, []).push(area) }
-  }
-
-  var found = Map<Text, Building>()
-  for (column, row), areas_here in areas_by_cell {
-    invariant every id, building in found { @buildings.row((map_id, id)) == building }
-
-    for stored in @buildings.all_with_key(it => it.cell, (map_id, column, row)) {
-      invariant every it, building in found { @buildings.row((map_id, it)) == building }
-
-      (_, id) = stored.key()
-      if found.has(id) { continue }
-      building = stored.value()
-      if areas_here.any(area => area.overlaps(building.outline.bounds)) { found[id] = building }
-    }
-  }
-
-  found.map((id, building) => (id, building)).sorted_by(((id, _)) => id[..])
 }
 
 pub const database = saved_state.Database<State>.new()
