@@ -61,6 +61,12 @@ pub fn Bounds.overlaps(self, other: Bounds) -> Bool {
     and other.low.y < @high.y
 }
 
+// Whether the two would share ground if this one were grown by the margin.
+pub spec fn Bounds.could_meet(self, other: Bounds, margin: Int) -> Bool {
+  max(@low.x - margin, other.low.x) < min(@high.x + margin, other.high.x)
+    and max(@low.y - margin, other.low.y) < min(@high.y + margin, other.high.y)
+}
+
 pub fn Bounds.grown(self, margin: Int) -> Bounds {
   step = Point { x: margin, y: margin }
   Bounds { low: @low.minus(step), high: @high.plus(step) }

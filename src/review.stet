@@ -1,10 +1,13 @@
 // Reviews a batch against the map as it is now. A preview shows a review, and a commit makes it
 // again, so nothing about it is stored.
+part review_spec
+
 import ./groups { Group, have_distinct_ids, is_grouping, Shape }
+import ./overlap { overlap_too_much }
 import ./plane { Point }
-import ./policy { Policy }
+import ./policy { AllowedPercent, Policy }
 import ./shift { Estimate }
-import ./state { State }
+import ./state { State, Trace }
 
 // A validator picks a shift by its number: 0 for none, or else its place in `estimate.shifts`,
 // counting from 1.
@@ -14,18 +17,38 @@ pub data NoSuchShift {}
 
 // The batch has to be pending. With no `option`, it's moved by the best shift, if there is one.
 pub fn review_batch(state: State, map_id: Str, batch_id: Str, option: Size?) -> Review {
-  map = state.maps.get(map_id) else panic("a batch's map exists")
-  drawn = load_drawn(state, map_id, batch_id)
-  review(drawn, load_nearby(state, map_id, drawn, map.policy), map.policy, option)
-}
-
-fn load_drawn(state: State, map_id: Str, batch_id: Str) -> List<Shape> {
-  claim have_distinct_ids(result)
-  claim every shape in result {
-    not shape.is_mapped and state.buildings.row((map_id, shape.id)) is none
+  claim if succeeds {
+    hold_the_uploads(result.groups, state.traces_of(map_id, batch_id), result.offset)
   }
 
-  state.traces_of(map_id, batch_id).map(((id, trace)) => {
+  claim if succeeds {
+    state.maps.row(map_id) is some(map)
+      and fit_the_map(result.groups, state, map_id, map.policy.allowed_overlap_percent)
+  }
+
+  policy = state.maps.get(map_id)?.policy else panic("a batch's map exists")
+  uploads = state.traces_of(map_id, batch_id)
+  drawn = as_drawn(uploads, state, map_id)
+  nearby = load_nearby(state, map_id, drawn, policy)
+  reviewed = review(drawn, nearby, policy, option)
+
+  spec placed = place(drawn, reviewed.offset)
+  proof nearby_is_enough(
+    reviewed.groups, drawn, placed, reviewed.offset, nearby, state, map_id, policy,
+  )
+  prove every i, upload in uploads { is_upload((placed + nearby)[i], upload, reviewed.offset) }
+  reviewed
+}
+
+fn as_drawn(uploads: [(Text, Trace)], state: State, map_id: Str) -> List<Shape> {
+  claim result.size == uploads.size
+  claim every i, (id, trace) in uploads {
+    result[i] == Shape { id, outline: trace.outline, damage: trace.damage, is_mapped: false }
+  }
+
+  claim every shape in result { not shape.is_mapped and is_as_stored(shape, state, map_id) }
+
+  uploads.map(((id, trace)) => {
     if state.buildings.has((map_id, id)) { panic("a pending batch has made no buildings") }
     Shape { id, outline: trace.outline, damage: trace.damage, is_mapped: false }
   })
@@ -33,9 +56,8 @@ fn load_drawn(state: State, map_id: Str, batch_id: Str) -> List<Shape> {
 
 fn load_nearby(state: State, map_id: Str, drawn: [Shape], policy: Policy) -> List<Shape> {
   claim have_distinct_ids(result)
-  claim every shape in result {
-    shape.is_mapped and state.buildings.row((map_id, shape.id)) is not none
-  }
+  claim every shape in result { shape.is_mapped and is_as_stored(shape, state, map_id) }
+  claim has_all_in_reach(result, drawn, state, map_id, policy.max_shift.units)
 
   // No shift is longer than `max_shift` along either axis, so this has all that they might meet.
   reach = drawn.map(shape => shape.outline.bounds.grown(policy.max_shift.units))
@@ -48,6 +70,8 @@ fn review(drawn: [Shape], nearby: [Shape], policy: Policy, wanted: Size?) -> Rev
   proved require have_distinct_ids(drawn + nearby)
   proved require every shape in drawn { not shape.is_mapped }
   proved require every shape in nearby { shape.is_mapped }
+
+  claim if succeeds { result.offset.is_at_most(policy.max_shift.units) }
 
   // The groups hold every outline once, moved by the review's one offset.
   claim if succeeds {
@@ -75,11 +99,7 @@ fn review(drawn: [Shape], nearby: [Shape], policy: Policy, wanted: Size?) -> Rev
 }
 
 fn place(drawn: [Shape], offset: Point) -> List<Shape> {
-  claim result.size == drawn.size
-  claim every i, shape in result {
-    shape == Shape { ..drawn[i], outline: shape.outline }
-      and shape.outline.is_moved(drawn[i].outline, offset)
-  }
+  claim are_moved(result, drawn, offset)
 
   drawn.map(shape => Shape { ..shape, outline: shape.outline.moved(offset) })
 }

@@ -102,6 +102,11 @@ pub State is store.Tables
 
 // A batch's outlines and their ids, in the order of its upload.
 pub fn State.traces_of(self, map_id: Str, batch_id: Str) -> List<(Text, Trace)> {
+  claim @batches.row((map_id, batch_id))?.outline_count == result.size
+  claim every i, (id, trace) in result {
+    id == trace_id(batch_id, i) and @traces.row((map_id, id)) == trace
+  }
+
   claim every j in 0..result.size {
     every i in 0..j { result[i].0 != result[j].0 }
   }
