@@ -34,7 +34,7 @@ pub data Refusal { problem: Problem, id: Text }
 // A group with no doubts needs no settlement, though a validator may still give it one.
 pub fn settle(group: Group, settlement: Settlement?) -> Outcome {
   claim if settlement is none and not group.doubts().is_empty() { fails }
-  claim if succeeds { is_sound(group, result) }
+  claim if succeeds { is_sound(group, result) and is_tidy(group, result) }
   claim if succeeds and settlement is some(given) { obeys(group, given, result) }
   claim if succeeds {
     every survivor in result.survivors { is_labeled_fairly(group, settlement, survivor) }

@@ -11,6 +11,17 @@ pub spec fn is_sound(group: Group, outcome: Outcome) -> Bool {
     }
 }
 
+// No shape is kept twice, or is both kept and included in another.
+pub spec fn is_tidy(group: Group, outcome: Outcome) -> Bool {
+  every j, survivor in outcome.survivors {
+    survivor.kept < group.shapes.size
+      and (every i in 0..j { outcome.survivors[i].kept != survivor.kept })
+      and every position in survivor.includes {
+        position < group.shapes.size and every other in outcome.survivors { other.kept != position }
+      }
+  }
+}
+
 spec fn is_named(group: Group, position: Int, id: Str) -> Bool {
   0 <= position < group.shapes.size and group.shapes[position].id == id
 }
@@ -24,6 +35,7 @@ spec fn are_named(group: Group, positions: [Size], ids: [Text]) -> Bool {
 spec fn obeys(group: Group, settlement: Settlement, outcome: Outcome) -> Bool {
   are_named(group, outcome.discarded, settlement.discard)
     and outcome.survivors.size == settlement.keep.size
+    and are_different(settlement.keep.map(keep => keep.id))
     and (every i, survivor in outcome.survivors { obeys_keep(group, settlement.keep[i], survivor) })
     and every keep in settlement.keep { includes_only_the_rest(settlement, keep) }
 }
@@ -46,7 +58,7 @@ spec fn obeys_keep(group: Group, keep: Keep, survivor: Survivor) -> Bool {
     }
 }
 
-spec fn Survivor.merges(self, position: Int) -> Bool {
+pub spec fn Survivor.merges(self, position: Int) -> Bool {
   position == @kept or any included in @includes { included == position }
 }
 

@@ -5,9 +5,10 @@ import server/http { Request, Response, SignedIn, Staff }
 import server/verbs { Verbs }
 import ./batches
 import ./commit
+import ./groups { Group }
 import ./preview { Preview }
 import ./review { NoSuchShift, Review }
-import ./settle { Outcome, Problem, Refusal, Settlement }
+import ./settle { is_sound, is_tidy, Outcome, Problem, Refusal, Settlement }
 import ./state { Batch, database, Reason, Signature, State }
 
 pub fn add_routes(edit router: http.Router<Text>) {
@@ -63,13 +64,8 @@ fn commit_batch(
   database.write(request, validator, (state, tx) => {
     _ = pending_batch(state, map_id, batch_id)
     reviewed = confirmed_review(state, map_id, batch_id, sent)
-    var outcomes = List<Outcome>()
-    for i, settlement in settlements_by_group(sent.settlements, reviewed.groups.size) {
-      outcome = settle.settle(reviewed.groups[i], settlement) catch refusal {
-        return refusal_response(i, refusal)
-      }
-
-      outcomes.push(outcome)
+    outcomes = settle_all(reviewed.groups, sent.settlements) catch GroupRefusal(refused) {
+      return refusal_response(refused.group, refused.refusal)
     }
 
     batch = commit.commit_batch(edit state, tx, map_id, batch_id, reviewed, outcomes)
@@ -101,9 +97,59 @@ fn confirmed_review(state: State, map_id: Str, batch_id: Str, sent: Commit) -> R
   reviewed
 }
 
+data GroupRefusal { group: Int, refusal: Refusal }
+
+fn settle_all(found: [Group], settlements: [Settlement]) -> List<Outcome> {
+  claim if succeeds {
+    result.size == found.size and every i, group in found {
+      settle.settle(group, settlement_for(settlements, i)) == result[i]
+    }
+  }
+
+  claim if succeeds {
+    result.size == found.size
+      and every i, group in found { is_sound(group, result[i]) and is_tidy(group, result[i]) }
+  }
+
+  var outcomes = List<Outcome>()
+  for i, settlement in settlements_by_group(settlements, found.size) {
+    invariant outcomes.size == i
+    invariant every k, it in outcomes {
+      settle.settle(found[k], settlement_for(settlements, k)) == it
+    }
+
+    invariant every k, it in outcomes { is_sound(found[k], it) and is_tidy(found[k], it) }
+
+    outcome = settle.settle(found[i], settlement) catch refusal {
+      fail GroupRefusal { group: i, refusal }
+    }
+
+    outcomes.push(outcome)
+  }
+
+  outcomes
+}
+
+// The settlement that the validator sent for this group, if any.
+spec fn settlement_for(settlements: [Settlement], group: Int) -> Settlement? {
+  last = try settlements.last()
+  if last.group == group {
+    last
+  } else {
+    settlement_for(settlements[..settlements.size - 1], group)
+  }
+}
+
 fn settlements_by_group(settlements: [Settlement], group_count: Size) -> List<Settlement?> {
+  claim if succeeds {
+    result.size == group_count and every i, it in result { it == settlement_for(settlements, i) }
+  }
+
   var by_group = List<Settlement?>.filled(group_count, none)
-  for settlement in settlements {
+  for at, settlement in settlements {
+    invariant by_group.size == group_count
+    invariant every i, it in by_group { it == settlement_for(settlements[..at], i) }
+
     number = settlement.group
     if number >= group_count {
       fail error.new(422, "The preview has no group {number}.", code: "no_such_group")
