@@ -3,7 +3,9 @@ part commit_spec
 
 import server/saved_state { Tx }
 import ./groups { Group, Shape }
-import ./review { is_current, Review }
+import ./map_rules { are_apart, is_free_of_overlaps }
+import ./policy { AllowedPercent }
+import ./review { fit_the_map, is_current, Review }
 import ./settle { is_sound, is_tidy, Outcome, Survivor }
 import ./state { Batch, Building, Report, Signature, State }
 
@@ -17,13 +19,9 @@ pub fn commit_batch(
   outcomes: [Outcome],
 ) -> Batch {
   require outcomes.size == review.groups.size
-  proved require groups.are_disjoint(review.groups)
-  proved require every i, group in review.groups {
-    is_current(group, state, map_id)
-      and is_sound(group, outcomes[i])
-      and is_tidy(group, outcomes[i])
-  }
-
+  proved require is_ready(state, map_id, review.groups, outcomes)
+  claim if is_free_of_overlaps(old state) { is_free_of_overlaps(state) }
+  claim leaves_the_rest(old state, state, map_id, review.groups)
   claim every i, group in review.groups {
     is_written(old state, state, map_id, result.volunteer, group, outcomes[i])
   }
@@ -31,6 +29,7 @@ pub fn commit_batch(
   var batch = state.batches.get((map_id, batch_id)) else panic("the batch exists")
   var discarded = List<Text>()
   for i, group in review.groups {
+    invariant leaves_the_rest(old state, state, map_id, review.groups)
     invariant every k in 0..i {
       is_written(old state, state, map_id, batch.volunteer, review.groups[k], outcomes[k])
     }
@@ -49,6 +48,7 @@ pub fn commit_batch(
   signature = Signature { validator: tx.user_id, at: tx.now }
   batch.status = :committed(signature, shift: review.offset, discarded: discarded)
   state.batches.put((map_id, batch_id), batch)
+  proof commit_adds_no_overlap(old state, state, map_id, batch.volunteer, review.groups, outcomes)
   batch
 }
 

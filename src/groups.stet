@@ -119,7 +119,7 @@ fn find_links(shapes: [Shape], outline_count: Size, allowed: AllowedPercent) -> 
   claim every link in result { is_true_link(link, shapes, allowed) }
   claim every i in 0..outline_count {
     every j in i + 1..shapes.size {
-      if clash(shapes[i].outline, shapes[j].outline, allowed) {
+      if overlap.may_clash(shapes[i].outline, shapes[j].outline, allowed) {
         any link in result { link.first == i and link.second == j }
       }
     }

@@ -1,6 +1,6 @@
 // The rules about buildings that `State.rules` tests at every change. They look only at the rows
 // before and after, so a slip in reviewing, settling or committing can't get past them.
-import ./overlap { clash }
+import ./overlap { clash, overlap_too_much }
 import ./state { Batch, Building, Report, State }
 
 // A row that a change added or edited. `was` is none for a new one.
@@ -16,6 +16,24 @@ pub fn changed_buildings(before: State, after: State) -> List<Changed>? {
 
   if none_removed { changed } else { none }
 }
+
+// On every map, no two buildings overlap by more than its allowed share.
+pub spec fn is_free_of_overlaps(state: State) -> Bool {
+  every map_id: Text {
+    every a: Text {
+      every b: Text { a == b or are_apart(state, map_id, a, b) }
+    }
+  }
+}
+
+pub spec fn are_apart(state: State, map_id: Str, a: Str, b: Str) -> Bool {
+  first = state.standing(map_id, a) else return true
+  second = state.standing(map_id, b) else return true
+  state.maps.row(map_id) is some(map)
+    and not overlap_too_much(first.outline, second.outline, map.policy.allowed_overlap_percent)
+}
+
+pub proof fn new_store_is_free_of_overlaps() { claim is_free_of_overlaps(State {}) }
 
 // Outlines never change and no building comes back, so only a new one can bring an overlap.
 pub fn no_clashes(after: State, changed: [Changed]) -> Bool {

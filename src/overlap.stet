@@ -40,7 +40,12 @@ pub fn clash(a: Outline, b: Outline, allowed: AllowedPercent) -> Bool {
 // `clash` for claims, in which the order of the two can't matter. That it never does to `clash`
 // itself is only tested.
 pub spec fn overlap_too_much(a: Outline, b: Outline, allowed: AllowedPercent) -> Bool {
-  a.bounds.shares_ground(b.bounds) and clash(a, b, allowed) and clash(b, a, allowed)
+  a.bounds.shares_ground(b.bounds) and may_clash(a, b, allowed) and may_clash(b, a, allowed)
+}
+
+// A pair that can't be measured without a panic counts as clashing.
+pub spec fn may_clash(a: Outline, b: Outline, allowed: AllowedPercent) -> Bool {
+  if clash(a, b, allowed) returns clashes { clashes }
 }
 
 // The shared region is bounded by the parts of each outline's walls that lie inside the other. Its

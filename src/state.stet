@@ -120,6 +120,7 @@ pub fn State.traces_of(self, map_id: Str, batch_id: Str) -> List<(Text, Trace)> 
 
 // The building with this id, unless it has been replaced.
 pub spec fn State.standing(self, map_id: Str, id: Str) -> Building? {
+  if max(map_id.size, id.size) > Size.max_items() { return none }  // No real text is that long.
   if @buildings.row((map_id, id)) is some(building) and building.is_on_map() {
     building
   } else {
@@ -172,5 +173,12 @@ pub State is saved_state.Stored {
     })
 
     tx.guard_rule("a commit accounts for every outline", all_accounted_for)
+
+    // This is proved of every route, and never runs. Only the tests' changes skip it.
+    if not tx.skips_proof {
+      proved require if map_rules.is_free_of_overlaps(before) {
+        map_rules.is_free_of_overlaps(after)
+      }
+    }
   }
 }
