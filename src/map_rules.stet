@@ -72,8 +72,42 @@ pub fn keeps_reports(after: State, changed: Changed) -> Bool {
     and (was?.reports else []).all(report => now.reports.has(report))
     and now.replaced_by.all(id => {
       after.buildings.get((map_id, id)) is some(heir)
+        and heir.is_on_map()
         and now.reports.all(report => heir.reports.has(report))
     })
+}
+
+// A building gains reports only from the buildings that it replaces, and from the outlines that
+// this change commits. It shows a label that it or one of those showed, so one that was overruled
+// can't come back by itself. A rule can't see the request, so which label the validator chose is
+// left to the claims on `settle`.
+pub fn labels_have_sources(before: State, after: State, changed: [Changed]) -> Bool {
+  var sources = Map<(Text, Text), List<Building>>()
+  for Changed { map_id, id, was, now } in changed {
+    earlier = was else continue
+    for heir in now.replaced_by + [id] { sources.get_or_insert((map_id, heir), []).push(earlier) }
+  }
+
+  for Changed { map_id, id, now, .. } in changed {
+    merged = sources.swap_remove((map_id, id)) else []
+    fresh = now.reports.filter(report => not merged.any(it => it.reports.has(report)))
+    if not fresh.all(report => is_being_committed(before, after, map_id, report)) { return false }
+
+    labels = merged.map(it => it.damage) + fresh.map(report => report.damage)
+    if not labels.has(now.damage) { return false }
+  }
+
+  true
+}
+
+// The report is just what a volunteer uploaded, in a batch that this change commits.
+fn is_being_committed(before: State, after: State, map_id: Str, report: Report) -> Bool {
+  trace = after.traces.get((map_id, report.outline)) else return false
+  batch = after.batches.get((map_id, trace.batch)) else return false
+  before.batches.get((map_id, trace.batch))?.status is some(:pending)
+    and batch.status is :committed(_, _, _)
+    and report.volunteer == batch.volunteer
+    and report.damage == trace.damage
 }
 
 // Each outline of a committed batch is reported on a building, or else was discarded by name.

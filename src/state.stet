@@ -168,6 +168,9 @@ pub State is saved_state.Stored {
     reports_kept = changed.all(it => map_rules.keeps_reports(after, it))
     tx.guard_rule("a building keeps its volunteers' labels", reports_kept)
 
+    have_sources = map_rules.labels_have_sources(before, after, changed)
+    tx.guard_rule("a building's labels come from the shapes that it merges", have_sources)
+
     all_accounted_for = batches.all_changes(before.batches, ((map_id, id), _, now) => {
       now is some(batch) and map_rules.is_accounted_for(after, map_id, id, batch, changed)
     })

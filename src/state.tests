@@ -146,7 +146,7 @@ test "a building is where its batch's shift put it" {
   expect broken == "a building is where its batch's shift put it"
 }
 
-type Loss = erased | invented | hidden | not_handed_down
+type Loss = erased | invented | hidden | not_handed_down | own_heir
 
 test "a building keeps its volunteers' labels" {
   loss = each(Loss.all)
@@ -157,10 +157,66 @@ test "a building keeps its volunteers' labels" {
       :invented => house.damage = :intact
       :hidden => house.damage = none
       :not_handed_down => house.replaced_by = ["b-0"]
+      :own_heir => house.replaced_by = ["a-0"]
     })
   })
 
   expect broken == "a building keeps its volunteers' labels"
+}
+
+const label_sources = "a building's labels come from the shapes that it merges"
+const second_opinion = Report { outline: "b-0", volunteer: "ann", damage: :minor }
+
+// Commits batch "b" as a duplicate of the house.
+fn merge_duplicate(edit state: State, shown: Damage) {
+  mark_committed(edit state, "b")
+  edit_building(edit state, "a-0", house => {
+    house.reports.push(second_opinion)
+    house.damage = shown
+  })
+}
+
+test "a label that was overruled doesn't come back by itself" {
+  var state = with_house_and(block(-5, -5, 10, 10))
+  (chosen, overruled) = each((Damage.major, Damage.minor), (Damage.minor, Damage.major))
+  expect broken_rule(state, :validator, it => merge_duplicate(edit it, chosen)) is none
+
+  merge_duplicate(edit state, chosen)
+  expect broken_rule(state, :validator, it => {
+    edit_building(edit it, "a-0", house => house.damage = overruled)
+  }) == label_sources
+
+  // Nor does it when an outline with no label replaces the building.
+  add_batch(edit state, "c", block(-5, -5, 9, 9))
+  inherited = state.buildings.get(("map", "a-0"))?.reports else panic("it was added")
+  for shown in [chosen, overruled] {
+    broken = broken_rule(state, :validator, it => {
+      force_commit(edit it, "c")
+      edit_building(edit it, "a-0", house => house.replaced_by = ["c-0"])
+      edit_building(edit it, "c-0", heir => {
+        heir.reports.extend(inherited)
+        heir.damage = shown
+      })
+    })
+
+    expect if shown == chosen { broken is none } else { broken == label_sources }
+  }
+}
+
+test "a report can't be forged, or taken from a batch that's still waiting" {
+  var state = with_house_and(block(-5, -5, 10, 10))
+  add_batch(edit state, "c", block(-5, -5, 10, 10), :minor)
+  forged = each(
+    Report { ..second_opinion, damage: :intact },
+    Report { ..second_opinion, volunteer: "bo" },
+    Report { ..second_opinion, outline: "c-0" },
+    Report { ..second_opinion, outline: "nothing" },
+  )
+
+  expect broken_rule(state, :validator, it => {
+    merge_duplicate(edit it, :major)
+    edit_building(edit it, "a-0", house => house.reports.push(forged))
+  }) == label_sources
 }
 
 test "a commit accounts for every outline" {
