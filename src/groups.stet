@@ -140,6 +140,9 @@ fn find_links(shapes: [Shape], outline_count: Size, allowed: AllowedPercent) -> 
 
 // The class of each shape, which is none for a mapped building.
 pub fn Group.classes(self) -> List<Class?> {
+  claim result.size == @shapes.size
+  claim every i, class in result { @suits_class(i, class) }
+
   onto_map = @links.filter(link => @shapes[link.second].is_mapped)
   matched = Set.of(onto_map.filter(link => link.overlap.is_match()).map(link => link.first))
 
@@ -150,7 +153,18 @@ pub fn Group.classes(self) -> List<Class?> {
   }))
 
   var classes = @shapes.map(shape => if shape.is_mapped { none } else { some(Class.new) })
-  for link in onto_map {
+  for at, link in onto_map {
+    invariant classes.size == @shapes.size
+    invariant every i, class in classes {
+      if not @shapes[i].is_mapped {
+        class is not none and (class is some(:new)) == every it in onto_map[..at] { it.first != i }
+      }
+    }
+
+    invariant every i, class in classes {
+      if class is some(:duplicate) { @matches_a_building(i) }
+    }
+
     if link.overlap.is_match() and not divided.has(link.second) {
       classes[link.first] = :duplicate
     } else if classes[link.first] is some(:new) {
@@ -168,6 +182,15 @@ pub fn Group.doubts(self) -> List<Doubt> {
     every a in @shapes {
       every b in @shapes { not disagree(a.damage, b.damage) }
     }
+  }
+
+  // A true neighbor isn't swallowed: an outline that overlaps a building has to match it.
+  claim if result.is_empty() {
+    @shapes.count(shape => shape.is_mapped) <= 1
+      and @shapes.count(shape => not shape.is_mapped) <= 1
+      and every i, shape in @shapes {
+        if not shape.is_mapped and @meets_a_building(i) { @matches_a_building(i) }
+      }
   }
 
   var doubts = List<Doubt>()

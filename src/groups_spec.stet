@@ -68,6 +68,33 @@ spec fn is_true_link(link: Link, shapes: [Shape], allowed: AllowedPercent) -> Bo
     and link.overlap == Overlap(shapes[link.first].outline, shapes[link.second].outline)
 }
 
+// An outline is new just if it's linked to no building, and is a duplicate only if it matches one.
+spec fn Group.suits_class(self, position: Int, class: Class?) -> Bool {
+  if @shapes.get(position)?.is_mapped != false { return true }
+  match class {
+    none => false
+    some(:new) => not @meets_a_building(position)
+    some(:duplicate) => @matches_a_building(position)
+    some(:possible_split) => @meets_a_building(position)
+  }
+}
+
+spec fn Group.meets_a_building(self, position: Int) -> Bool {
+  any link in @links {
+    link.first == position and @shapes.get(link.second)?.is_mapped == true
+  }
+}
+
+// It shares 60% of the ground that the two cover.
+spec fn Group.matches_a_building(self, position: Int) -> Bool {
+  any link in @links {
+    Overlap { shared, smaller, larger } = link.overlap
+    link.first == position
+      and @shapes.get(link.second)?.is_mapped == true
+      and 100 * shared >= 60 * (smaller + larger - shared)
+  }
+}
+
 // Of the shapes that have a position so far, `part` has just those with this root, in their order.
 spec fn has_shapes_of(
   part: [Shape],

@@ -33,6 +33,12 @@ pub fn sizes_can_match(a: Outline, b: Outline) -> Bool {
 
 // Whether the two overlap beyond the allowed share, and so can't both be on a map.
 pub fn clash(a: Outline, b: Outline, allowed: AllowedPercent) -> Bool {
+  // Neither outline has more than the allowed share of itself under the other, unless they clash.
+  claim if not result and a.double_area > 0 and b.double_area > 0 {
+    shared = shared_double_area(a, b)
+    100 * shared <= allowed * a.double_area and 100 * shared <= allowed * b.double_area
+  }
+
   a.bounds.overlaps(b.bounds)
     and 100 * shared_double_area(a, b) > allowed * min(a.double_area, b.double_area)
 }

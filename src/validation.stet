@@ -75,6 +75,11 @@ fn commit_batch(
 
 fn confirmed_review(state: State, map_id: Str, batch_id: Str, sent: Commit) -> Review {
   claim if succeeds and result.estimate.is_doubtful { sent.shift is not none }
+  claim if succeeds {
+    result == review.review_batch(state, map_id, batch_id, sent.shift)
+  }
+
+  claim if succeeds { Preview(result).token == sent.token }
 
   stale = error.conflict(
     "The token isn't that of this batch's current preview with this shift. Preview it again.",
