@@ -156,6 +156,15 @@ pub State is saved_state.Stored {
       batches.all_old_rows(before.batches, it => is_validator and it.status is :pending)
     tx.guard_rule("a batch is decided once, by a validator", decided_once)
 
+    // A lower `outline_count` would hide outlines from the last rule here.
+    only_status = batches.all_changes(before.batches, (_, was, now) => {
+      batch = now else return false
+      earlier = was else return batch.status is :pending
+      batch == Batch { ..earlier, status: batch.status }
+    })
+
+    tx.guard_rule("a batch starts as pending, and only its status changes", only_status)
+
     changed = map_rules.changed_buildings(before, after)
       else return tx.guard_rule("a building is replaced, and never removed", false)
 

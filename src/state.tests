@@ -133,6 +133,27 @@ test "only a validator decides a batch or changes a building" {
     == "a building is replaced, and never removed"
 }
 
+type Tampering = shortened | taken_over | removed | never_pending
+
+test "a batch starts as pending, and only its status changes" {
+  tampering = each(Tampering.all)
+  var before = with_house_and(block(50, 0, 5, 5))
+  add_batch(edit before, "c", block(60, 0, 5, 5), by: "bo")
+  broken = broken_rule(before, :validator, state => match tampering {
+    :shortened => _ = state.batches.update(("map", "b"), it => { it.outline_count = 0 })
+    :taken_over => {
+      _ = state.batches.update(("map", "c"), it => { it.volunteer = "ann" })
+    }
+    :removed => state.batches.remove(("map", "b"))
+    :never_pending => {
+      add_batch(edit state, "d", block(70, 0, 5, 5))
+      mark_committed(edit state, "d", discarded: ["d-0"])
+    }
+  })
+
+  expect broken == "a batch starts as pending, and only its status changes"
+}
+
 test "a building is where its batch's shift put it" {
   (before, east) = (with_house_and(block(50, 0, 5, 5)), Point { x: 1_000, y: 0 })
   expect broken_rule(before, :validator, it => force_commit(edit it, "b", east)) is none
