@@ -82,15 +82,16 @@ pub fn keeps_reports(after: State, changed: Changed) -> Bool {
 // can't come back by itself. A rule can't see the request, so which label the validator chose is
 // left to the claims on `settle`.
 pub fn labels_have_sources(before: State, after: State, changed: [Changed]) -> Bool {
-  var sources = Map<(Text, Text), List<Building>>()
-  for Changed { map_id, id, was, now } in changed {
-    earlier = was else continue
-    for heir in now.replaced_by + [id] { sources.get_or_insert((map_id, heir), []).push(earlier) }
+  var sources = Map<(Text, Text), List<Size>>()  // positions in `changed`, by the heir's key
+  for at, Changed { map_id, id, was, now } in changed {
+    if was is none { continue }
+    for heir in now.replaced_by + [id] { sources.get_or_insert((map_id, heir), []).push(at) }
   }
 
   for Changed { map_id, id, now, .. } in changed {
-    merged = sources.swap_remove((map_id, id)) else []
-    fresh = now.reports.filter(report => not merged.any(it => it.reports.has(report)))
+    merged = (sources.swap_remove((map_id, id)) else []).filter_map(at => changed[at].was)
+    inherited = Set.of(merged.flat_map(it => it.reports))
+    fresh = now.reports.filter(report => not inherited.has(report))
     if not fresh.all(report => is_being_committed(before, after, map_id, report)) { return false }
 
     labels = merged.map(it => it.damage) + fresh.map(report => report.damage)
