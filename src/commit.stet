@@ -29,7 +29,6 @@ pub fn commit_batch(
   var batch = state.batches.get((map_id, batch_id)) else panic("the batch exists")
   var discarded = List<Text>()
   for i, group in review.groups {
-    invariant leaves_the_rest(old state, state, map_id, review.groups)
     invariant every k in 0..i {
       is_written(old state, state, map_id, batch.volunteer, review.groups[k], outcomes[k])
     }
@@ -38,9 +37,7 @@ pub fn commit_batch(
       is_untouched(review.groups[k], old state, state, map_id)
     }
 
-    spec earlier = state
     write_group(edit state, map_id, batch.volunteer, group, outcomes[i])
-    prove every k, other in review.groups { k == i or is_untouched(other, earlier, state, map_id) }
     prove is_written(old state, state, map_id, batch.volunteer, group, outcomes[i])
     discarded.append(outcomes[i].discarded.map(position => group.shapes[position].id))
   }
@@ -60,12 +57,8 @@ fn write_group(edit state: State, map_id: Str, volunteer: Str, group: Group, out
 
   reports = group.shapes.map(shape => reports_of(state, map_id, volunteer, shape))
   buildings = outcome.survivors.map(survivor => build(group, survivor, reports))
-  prove every k, survivor in outcome.survivors {
-    is_built_from(buildings[k], survivor, old state, map_id, volunteer, group)
-  }
 
   for k, survivor in outcome.survivors {
-    invariant changes_only(group, old state, state, map_id)
     invariant every done in 0..k {
       state.standing(map_id, group.shapes[outcome.survivors[done].kept].id) == buildings[done]
     }
@@ -114,13 +107,7 @@ fn build(group: Group, survivor: Survivor, reports: [List<Report>]) -> Building 
 fn add_reports(edit reports: List<Report>, more: [Report]) {
   claim every it: Report { reports.has(it) == ((old reports).has(it) or more.has(it)) }
 
-  for at, report in more {
-    invariant every it: Report {
-      reports.has(it) == ((old reports).has(it) or more[..at].has(it))
-    }
-
-    _ = reports.push_unique(report)
-  }
+  for report in more { _ = reports.push_unique(report) }
 }
 
 // For each shape, the ids of the survivors that include it.
@@ -133,17 +120,9 @@ fn heirs_of(group: Group, outcome: Outcome) -> List<List<Text>> {
   }
 
   var heirs = List.filled(group.shapes.size, List<Text>())
-  for k, survivor in outcome.survivors {
-    invariant heirs.size == group.shapes.size
-    invariant every i, ids in heirs {
-      ids.is_empty() == every done in outcome.survivors[..k] {
-        every it in done.includes { it != i }
-      }
-    }
-
+  for survivor in outcome.survivors {
     spec earlier = heirs
     for at, position in survivor.includes {
-      invariant heirs.size == group.shapes.size
       invariant every i, ids in heirs {
         ids.is_empty()
           == (earlier[i].is_empty() and every it in survivor.includes[..at] { it != i })
@@ -170,7 +149,6 @@ fn retire(edit state: State, map_id: Str, group: Group, heirs: [List<Text>]) {
   }
 
   for at, included in group.shapes {
-    invariant changes_only(group, old state, state, map_id)
     invariant every i, shape in group.shapes {
       state.standing(map_id, shape.id)
         == if i < at and shape.is_mapped and not heirs[i].is_empty() {

@@ -103,14 +103,8 @@ proof fn commit_adds_no_overlap(
 
   if is_free_of_overlaps(before) and before.maps.row(map_id) is some(map) {
     allowed = map.policy.allowed_overlap_percent
-    prove every g, group in found {
-      every i, shape in group.shapes {
-        if after.standing(map_id, shape.id) is some(building) {
-          building.outline == shape.outline and any it in outcomes[g].survivors { it.kept == i }
-        }
-      }
-    }
 
+    // A new building is apart from every other.
     prove every g, group in found {
       every i, shape in group.shapes {
         every id: Text {
@@ -121,30 +115,11 @@ proof fn commit_adds_no_overlap(
       new_building_is_apart(before, after, map_id, found, outcomes, allowed, g, i, id)
     }
 
+    // The rest have the outlines that they had, so they're still apart from each other.
     prove every a: Text {
       if after.standing(map_id, a) is some(building) {
         before.standing(map_id, a)?.outline == building.outline
           or every b: Text { a == b or are_apart(after, map_id, a, b) }
-      }
-    }
-
-    prove every a: Text {
-      every b: Text {
-        if a != b {
-          are_apart(before, map_id, a, b)
-            and are_apart(after, map_id, b, a)
-            and are_apart(after, map_id, a, b)
-        }
-      }
-    }
-
-    prove every other: Text {
-      every a: Text {
-        every b: Text {
-          if other != map_id and a != b {
-            are_apart(before, other, a, b) and are_apart(after, other, a, b)
-          }
-        }
       }
     }
   }

@@ -84,10 +84,6 @@ fn split_shapes(shapes: [Shape], roots: [Size]) -> (List<List<Shape>>, List<Size
 
   var parts = List.filled(shapes.size, List<Shape>()), positions = List<Size>()
   for i, shape in shapes {
-    invariant parts.size == shapes.size and positions.size == i
-    invariant every k in 0..i { roots[k] < shapes.size }
-    invariant every root, part in parts { has_shapes_of(part, root, shapes, roots, positions) }
-
     positions.push(parts[roots[i]].size)
     parts[roots[i]].push(shape)
   }
@@ -103,7 +99,6 @@ fn split_links(links: [Link], roots: [Size], positions: [Size]) -> List<List<Lin
 
   var parts = List.filled(roots.size, List<Link>())
   for at, Link { first, second, overlap } in links {
-    invariant parts.size == roots.size
     invariant every root, part in parts { has_links_of(part, root, links[..at], roots, positions) }
 
     parts[roots[first]].push(Link { first: positions[first], second: positions[second], overlap })
@@ -154,7 +149,6 @@ pub fn Group.classes(self) -> List<Class?> {
 
   var classes = @shapes.map(shape => if shape.is_mapped { none } else { some(Class.new) })
   for at, link in onto_map {
-    invariant classes.size == @shapes.size
     invariant every i, class in classes {
       if not @shapes[i].is_mapped {
         class is not none and (class is some(:new)) == every it in onto_map[..at] { it.first != i }

@@ -164,6 +164,7 @@ proof fn part_is_a_group(
   claim group.has_true_links(allowed)
   claim group.is_closed(whole.shapes, allowed)
 
+  // No link leaves its group, and renumbering keeps it between the same two shapes.
   prove every i in 0..roots.size {
     every j in 0..roots.size {
       if roots[i] == root and whole.are_linked(i, j) {

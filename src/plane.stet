@@ -88,10 +88,6 @@ pub fn Bounds.cells(self) -> List<(Int, Int)> {
 
   var cells = List<(Int, Int)>()
   for column in @low.x.floor_div(cell_size)..=@high.x.floor_div(cell_size) {
-    invariant every cell: (Int, Int) {
-      if @touches(cell) and cell.0 < column { cells.has(cell) }
-    }
-
     for row in @low.y.floor_div(cell_size)..=@high.y.floor_div(cell_size) {
       invariant every cell: (Int, Int) {
         if @touches(cell) and (cell.0 < column or (cell.0 == column and cell.1 < row)) {

@@ -84,23 +84,6 @@ proof fn nearby_is_enough(
   require has_all_in_reach(nearby, drawn, state, map_id, policy.max_shift.units)
 
   claim fit_the_map(found, state, map_id, allowed)
-
-  prove every shape in placed + nearby { is_as_stored(shape, state, map_id) }
-  prove every shape in placed {
-    every id: Text {
-      if state.standing(map_id, id) is some(building)
-          and shape.outline.bounds.shares_ground(building.outline.bounds) {
-        any it in nearby { it.id == id and it.outline == building.outline }
-      }
-    }
-  }
-
-  prove every group in found {
-    every other in found { group.is_closed(other.shapes, allowed) }
-  }
-
-  prove every group in found { is_current(group, state, map_id) }
-  prove every group in found { misses_nothing(group, state, map_id, allowed) }
 }
 
 spec fn are_moved(placed: [Shape], drawn: [Shape], offset: Point) -> Bool {

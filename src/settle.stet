@@ -147,8 +147,6 @@ fn take_out(edit available: Map<Text, Size>, group: Group, ids: [Text]) -> List<
 
   var positions = List<Size>()
   for at, id in ids {
-    invariant finds_shapes(available, group)
-    invariant are_named(group, positions, ids[..at]) and are_different(ids[..at])
     invariant every it: Text {
       available.has(it) == ((old available).has(it) and not ids[..at].has(it))
     }
@@ -159,6 +157,7 @@ fn take_out(edit available: Map<Text, Size>, group: Group, ids: [Text]) -> List<
   positions
 }
 
+// The positions of the shapes that give way to the one at `kept`.
 fn find_included(
   group: Group,
   ids: [Text],
@@ -186,7 +185,6 @@ fn find_included(
   for at, id in ids {
     invariant are_named(group, positions, ids[..at])
     invariant every it in seen { positions.has(it) }
-    invariant every it in positions { linked.has((min(it, kept), max(it, kept))) }
 
     position = available.get(id) else fail unavailable(group, id)
     if seen.has(position) { fail Refusal { problem: :listed_twice, id } }
@@ -219,10 +217,6 @@ fn label_for(group: Group, keep: Keep, kept: Size, includes: List<Size>) -> Dama
 
   var labels = includes.map(position => group.shapes[position].damage)
   labels.push(group.shapes[kept].damage)
-  prove labels[includes.size] == group.shapes[kept].damage
-  prove every i, position in includes {
-    labels[i] == group.shapes[position].damage and keep.merges(group.shapes[position].id)
-  }
 
   choose_label(labels, keep.damage) catch problem { fail Refusal { problem, id: keep.id } }
 }

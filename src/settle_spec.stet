@@ -154,16 +154,4 @@ spec fn finds_shapes(available: Map<Text, Size>, group: Group) -> Bool {
 proof fn valid_is_sound(group: Group, settlement: Settlement, outcome: Outcome) {
   require obeys(group, settlement, outcome)
   claim if group.has_distinct_ids() and is_valid(group, settlement) { is_sound(group, outcome) }
-
-  if group.has_distinct_ids() {
-    prove every i, shape in group.shapes {
-      every k, keep in settlement.keep {
-        if keep.merges(shape.id) { outcome.survivors[k].merges(i) }
-      }
-    }
-
-    prove every i, shape in group.shapes {
-      if settlement.discard.has(shape.id) { outcome.discarded.has(i) }
-    }
-  }
 }

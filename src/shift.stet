@@ -97,7 +97,6 @@ pub fn collect_votes(outlines: [Outline], buildings: [Outline], policy: Policy) 
   var votes = List<Vote>()
   for i, outline in outlines {
     invariant every vote in votes { is_look_alike(vote, outlines, buildings, policy) }
-    invariant every vote in votes { vote.offset.is_at_most(policy.max_shift.units) }
 
     center = outline.center()
     var possible = List<Vote>()
@@ -121,9 +120,6 @@ pub fn collect_votes(outlines: [Outline], buildings: [Outline], policy: Policy) 
 
     possible.sort_by(vote => vote.offset.length_squared())
     for vote in possible.first_items(max_compared) {
-      invariant every it in votes { is_look_alike(it, outlines, buildings, policy) }
-      invariant every it in votes { it.offset.is_at_most(policy.max_shift.units) }
-
       if Overlap(outline.moved(vote.offset), buildings[vote.building]).is_match() {
         votes.push(vote)
       }
@@ -162,7 +158,6 @@ fn count_voters(votes: [Vote]) -> Size {
 
   var voters = Set<Size>()
   for at, vote in votes {
-    invariant voters.size == voter_count(votes[..at])
     invariant every outline: Size {
       voters.has(outline) == any it in votes[..at] { it.outline == outline }
     }
@@ -180,9 +175,7 @@ fn supporters(votes: [Vote], offset: Point, policy: Policy) -> List<Vote> {
 
   var found = List<Vote>(), outlines = Set<Size>(), buildings = Set<Size>()
   for vote in votes {
-    invariant is_one_to_one(found)
     invariant every it in found { outlines.has(it.outline) and buildings.has(it.building) }
-    invariant every it in found { votes.has(it) and is_near(it.offset, offset, policy) }
 
     if not vote.offset.is_within(policy.shift_tolerance.units, offset) { continue }
     if outlines.has(vote.outline) or buildings.has(vote.building) { continue }
@@ -220,8 +213,6 @@ fn crowded_offsets(votes: [Vote], policy: Policy, needed: Int) -> List<Point> {
       invariant every offset in crowd { offset.is_at_most(reach) }
 
       for y in row - 1..=row + 1 {
-        invariant every offset in crowd { offset.is_at_most(reach) }
-
         if squares.get((x, y)) is some(offsets) { crowd.extend(offsets) }
       }
     }

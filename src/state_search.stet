@@ -19,7 +19,6 @@ pub fn State.buildings_near(self, map_id: Str, areas: [Bounds]) -> List<(Text, B
   by_cell = areas_by_cell(areas)
   var found = Map<Text, Building>()
   for cell, areas_here in by_cell {
-    invariant every id, building in found { @standing(map_id, id) == building }
     invariant every done, areas_there in by_cell {
       _rest.has(done) or @is_searched(map_id, done, areas_there, found)
     }
@@ -27,6 +26,7 @@ pub fn State.buildings_near(self, map_id: Str, areas: [Bounds]) -> List<(Text, B
     @search_cell(map_id, cell, areas_here, edit found)
   }
 
+  // An area and a building that overlap have a cell in common, and that cell was searched.
   prove every id: Text {
     every area in areas {
       if @standing(map_id, id) is some(building) and area.shares_ground(building.outline.bounds) {
@@ -113,7 +113,6 @@ fn State.search_cell(
 
   for stored in @buildings.all_with_key(it => it.cell, (map_id, cell.0, cell.1)) {
     invariant every it, building in found { @standing(map_id, it) == building }
-    invariant every it, _ in old found { found.has(it) }
     invariant every it: Text {
       if @standing(map_id, it) is some(other)
           and other.outline.bounds.touches(cell)

@@ -151,10 +151,7 @@ fn settlements_by_group(settlements: [Settlement], group_count: Size) -> List<Se
   }
 
   var by_group = List<Settlement?>.filled(group_count, none)
-  for at, settlement in settlements {
-    invariant by_group.size == group_count
-    invariant every i, it in by_group { it == settlement_for(settlements[..at], i) }
-
+  for settlement in settlements {
     number = settlement.group
     if number >= group_count {
       fail error.new(422, "The preview has no group {number}.", code: "no_such_group")
