@@ -53,3 +53,8 @@ test "any corners are either refused or have their center among them" (corners: 
   expect made.bounds.low.x <= center.x <= made.bounds.high.x
   expect made.bounds.low.y <= center.y <= made.bounds.high.y
 }
+
+test "a corner partway along a slanted wall doesn't make an outline concave" {
+  house = Outline.from_meters([(0, 0), (2, 2.0 / 3), (3, 1), (0, 5)])
+  expect house == Outline.from_meters([(0, 0), (3, 1), (0, 5)])
+}
