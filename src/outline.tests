@@ -1,3 +1,6 @@
+import math { tau }
+import random
+
 const square: List<(F64, F64)> = [(0, 0), (4, 0), (4, 4), (0, 4)]
 
 test "direction, a closing corner and a double click make no difference" {
@@ -57,4 +60,43 @@ test "any corners are either refused or have their center among them" (corners: 
 test "a corner partway along a slanted wall doesn't make an outline concave" {
   house = Outline.from_meters([(0, 0), (2, 2.0 / 3), (3, 1), (0, 5)])
   expect house == Outline.from_meters([(0, 0), (3, 1), (0, 5)])
+}
+
+// Corners on a tilted ellipse anywhere on the map, with more partway along the walls between them.
+fn random_convex_ring(edit rng: random.Rng) -> List<(F64, F64)> {
+  (east, north) = (1.9e6 * (rng.float() - 0.5), 1.9e6 * (rng.float() - 0.5))
+  (long, short, tilt) = (1 + 240 * rng.float().powi(4), 1 + 9 * rng.float(), tau * rng.float())
+  count = 3 + rng.below(14)
+  bends = List.filled_by(count, i => {
+    angle = tau * (F64(i) + 0.9 * rng.float()) / F64(count)
+    (u, v) = (long * angle.cos(), short * angle.sin())
+    (east + u * tilt.cos() - v * tilt.sin(), north + u * tilt.sin() + v * tilt.cos())
+  })
+
+  var ring = List<(F64, F64)>()
+  for i, (x, y) in bends {
+    (next_x, next_y) = bends[(i + 1) % count]
+    ring.push((x, y))
+    for along in List.filled_by(rng.below(4), _ => rng.float().powi(4)).sorted_by(it => it) {
+      ring.push((x + along * (next_x - x), y + along * (next_y - y)))
+    }
+  }
+
+  if rng.below(2) == 0 { ring.reverse() }
+  ring
+}
+
+// How far the ring goes in a direction.
+fn extent(ring: [(F64, F64)], angle: F64) -> F64 {
+  ring.map(((x, y)) => x * angle.cos() + y * angle.sin()).sorted_by(it => -it)[0]
+}
+
+test "every convex outline is accepted, and keeps its shape to the millimeter" (seed: u64) {
+  var rng = random.new(seed)
+  sent = random_convex_ring(edit rng)
+  kept = Outline.from_meters(sent).in_meters().map(((x, y)) => (F64(x), F64(y)))
+  for step in 0..100 {
+    angle = tau * F64(step) / 100
+    expect (extent(kept, angle) - extent(sent, angle)).abs() < 0.00071
+  }
 }
