@@ -25,17 +25,32 @@ pub table Flaw     | advice: Literal {
   not_convex       | "has to be convex, with its corners in order"
 }
 
-// Rounds each corner to the nearest millimeter.
+// Rounds each corner to the nearest millimeter. That can push a corner of a straight wall inward,
+// which is no fault of the tracing, so such a corner is left out.
 pub fn Outline.from_meters(corners: [(F64, F64)]) -> Outline {
-  Outline.new(corners.map(((x, y)) => Point { x: to_millimeters(x), y: to_millimeters(y) }))
+  rounded = to_points(corners, per_meter: 1e3)
+  Outline.new(rounded) catch :not_convex {
+    if not is_convex_as_sent(corners) { fail Flaw.not_convex }
+    Outline.new(plane.convex_hull(rounded))
+  }
 }
 
-fn to_millimeters(meters: F64) -> Int { (meters * 1000).round().to_int() else fail Flaw.too_far }
+fn to_points(corners: [(F64, F64)], per_meter: F64) -> List<Point> {
+  corners.map(((x, y)) => Point { x: to_whole(x * per_meter), y: to_whole(y * per_meter) })
+}
 
-// The corners may go either way round, and may end by repeating the first.
-pub fn Outline.new(take corners: List<Point>) -> Outline {
+fn to_whole(coordinate: F64) -> Int { coordinate.round().to_int() else fail Flaw.too_far }
+
+// Drops double clicks, and a last corner that closes the ring.
+fn without_repeats(take corners: List<Point>) -> List<Point> {
   corners.dedup()
   if corners.size > 1 and corners.first() == corners.last() { _ = corners.pop() }
+  corners
+}
+
+// The corners may go either way round, and may end by repeating the first.
+pub fn Outline.new(take ring: List<Point>) -> Outline {
+  var corners = without_repeats(ring)
   if corners.size < 3 { fail Flaw.too_few_corners }
   if corners.size > max_corners { fail Flaw.too_many_corners }
   if not corners.all(corner => is_in_range(corner.x) and is_in_range(corner.y)) {
@@ -50,7 +65,10 @@ pub fn Outline.new(take corners: List<Point>) -> Outline {
   for i in 2..corners.size { signed_area += turn(corners[0], corners[i - 1], corners[i]) }
   if signed_area == 0 { fail Flaw.no_area }
   if signed_area < 0 { corners[1..].reverse() }
-  if not is_convex(corners) { fail Flaw.not_convex }
+  if not is_convex(corners, (start, end, corner) => turn(start, end, corner) < 0) {
+    fail Flaw.not_convex
+  }
+
   Outline { corners, bounds, double_area: signed_area.abs() }
 }
 
@@ -58,15 +76,27 @@ fn is_in_range(coordinate: Int) -> Bool { -max_coordinate <= coordinate <= max_c
 
 // Turning left at each corner isn't enough, since a star does that. Nor is keeping every corner on
 // the left, unless no corner comes twice, since a ring that's traced twice does that.
-fn is_convex(corners: [Point]) -> Bool {
+fn is_convex(corners: [Point], is_outside: fn(Point, Point, Point) -> Bool) -> Bool {
   for i, start in corners {
     end = corner_after(corners, i)
-    if corners[..i].has(start) or corners.any(corner => turn(start, end, corner) < 0) {
+    if corners[..i].has(start) or corners.any(corner => is_outside(start, end, corner)) {
       return false
     }
   }
 
   true
+}
+
+// This works in micrometers, so the outline has to be within `max_span`.
+fn is_convex_as_sent(corners: [(F64, F64)]) -> Bool {
+  ring = without_repeats(to_points(corners, per_meter: 1e6))
+  is_convex(ring, is_clearly_right) or is_convex(ring.reversed(), is_clearly_right)
+}
+
+// Whether the corner is farther to the right of the wall than rounding the three could put it.
+fn is_clearly_right(start: Point, end: Point, corner: Point) -> Bool {
+  slack = [end.minus(start), corner.minus(start)].sum(side => side.x.abs() + side.y.abs() + 1)
+  turn(start, end, corner) < -slack
 }
 
 pub fn corner_after(corners: [Point], i: Size) -> Point {

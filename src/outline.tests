@@ -100,3 +100,11 @@ test "every convex outline is accepted, and keeps its shape to the millimeter" (
     expect (extent(kept, angle) - extent(sent, angle)).abs() < 0.00071
   }
 }
+
+test "a dent that the volunteer drew is refused, however the outline is tilted" {
+  (tilt, size) = (tau * F64(each(0..50)) / 50, each(4.0, 350))
+  dented = [(0.0, 0.0), (size / 3, 0.002), (size, 0.0), (size, size), (0.0, size)]
+  expect Outline.from_meters(dented.map(((u, v)) => {
+    (u * tilt.cos() - v * tilt.sin(), u * tilt.sin() + v * tilt.cos())
+  })) fails :not_convex
+}

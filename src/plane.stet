@@ -29,6 +29,24 @@ pub fn turn(start: Point, end: Point, point: Point) -> Int {
   (end.x - start.x) * (point.y - start.y) - (end.y - start.y) * (point.x - start.x)
 }
 
+// The corners of the smallest convex polygon that holds the points, counterclockwise.
+pub fn convex_hull(points: [Point]) -> List<Point> {
+  eastward = points.sorted_by(point => (point.x, point.y))
+  half_hull(eastward) + half_hull(eastward.reversed())
+}
+
+// This leaves out its last corner, which begins the other half.
+fn half_hull(points: [Point]) -> List<Point> {
+  var hull = List<Point>()
+  for point in points {
+    while hull.last_items(2) is [start, end] and turn(start, end, point) <= 0 { _ = hull.pop() }
+    hull.push(point)
+  }
+
+  _ = hull.pop()
+  hull
+}
+
 // An upright rectangle.
 pub data Bounds { low: Point, high: Point }
 
