@@ -110,3 +110,9 @@ test "an outline is compared with the 32 nearest buildings of its size" {
   votes = collect_votes([block(0, 0, 1, 1)], tents, Policy { max_shift: 50 })
   expect votes.map(vote => vote.offset.x) == List.filled_by(32, i => 1_000 * i)
 }
+
+test "an exact tracing isn't moved halfway to the house next door" {
+  pairs = List.filled_by(6, i => block(40 * F64(i / 2) + 5 * F64(i % 2), 0, 5, 8))
+  west_halves = [pairs[0], pairs[2], pairs[4]]
+  expect offsets(west_halves, pairs, Policy { shift_tolerance: 3 }) == [(0, 0), (5_000, 0)]
+}
