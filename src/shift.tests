@@ -116,3 +116,19 @@ test "an exact tracing isn't moved halfway to the house next door" {
   west_halves = [pairs[0], pairs[2], pairs[4]]
   expect offsets(west_halves, pairs, Policy { shift_tolerance: 3 }) == [(0, 0), (5_000, 0)]
 }
+
+// One tent of each row is traced, and any tent of its row could be the one.
+test "each way that a batch fits is offered, and no blend of them, at any tolerance" (seed: u64) {
+  var rng = random.new(seed)
+  (rows, per_row, pitch) = (3 + rng.below(4), 1 + rng.below(4), 1_000 + rng.below(5_000))
+  error = Point { x: rng.below(10_000) - 5_000, y: rng.below(10_000) - 5_000 }
+  policy = Policy { max_shift: 30, shift_tolerance: plane.Meters.units(10 + rng.below(9_991)) }
+
+  steps = List.filled_by(per_row, i => Point { x: i * pitch, y: 0 })
+  firsts = List.filled_by(rows, i => block(0, 100 * F64(i), 1, 3))
+  mapped = firsts.flat_map(tent => steps.map(step => tent.moved(step)))
+  found = estimate(firsts.map(tent => tent.moved(error)), mapped, policy)
+
+  expect found.shifts.map(it => it.offset).sorted_by(it => it.x) == steps.map(it => it.minus(error))
+  expect found.is_doubtful or per_row == 1
+}
