@@ -136,21 +136,43 @@ fn agreed_shifts(votes: [Vote], policy: Policy) -> List<Shift> {
 
   // In a large batch, a few pairs would agree by chance. So it takes a majority of the voters too.
   needed = max(policy.min_agreeing, count_voters(votes) / 2 + 1)
-  tolerance = policy.shift_tolerance.units
 
   var candidates = crowded_offsets(votes, policy, needed)
     .map(offset => (offset, supporters(votes, offset, policy).size))
-  candidates.sort_by(((offset, count)) => (-count, offset.length_squared(), offset.x, offset.y))
+  candidates.sort_by(((offset, count)) => rank(offset, count))
 
-  var shifts = List<Shift>()
+  // A vote counts for one shift. So a second majority pairs the outlines with other buildings, and
+  // is a rival however near its offset is.
+  var shifts = List<Shift>(), unspent = copy votes
   for (offset, _) in candidates {
-    // A weaker candidate this close is the same crowd of votes.
-    if shifts.any(better => better.offset.is_within(2 * tolerance, offset)) { continue }
-    agreeing = supporters(votes, offset, policy)
-    if agreeing.size >= needed { shifts.push(Shift { offset, agreeing }) }
+    while shift_around(offset, unspent, policy, needed) is some(shift) {
+      spent = Set.of(shift.agreeing)
+      unspent = unspent.filter(vote => not spent.has(vote))
+      shifts.push(shift)
+    }
   }
 
+  shifts.sort_by(shift => rank(shift.offset, shift.agreeing.size))
   shifts
+}
+
+// More votes come first, and then a shorter offset.
+fn rank(offset: Point, vote_count: Size) -> (Int, Int, Int, Int) {
+  (-vote_count, offset.length_squared(), offset.x, offset.y)
+}
+
+// If enough votes are near `start`, returns the shift in the middle of them. That takes one vote
+// from each outline, since the middle of an outline's two look-alikes fits neither.
+fn shift_around(start: Point, votes: [Vote], policy: Policy, needed: Int) -> Shift? {
+  first = Shift { offset: start, agreeing: supporters(votes, start, policy) }
+  if first.agreeing.size < needed { return none }
+
+  middle = median(first.agreeing.map(vote => vote.offset))
+  nearest_first = votes
+    .filter(vote => vote.offset.is_within(policy.shift_tolerance.units, middle))
+    .sorted_by(vote => vote.offset.minus(middle).length_squared())
+  agreeing = supporters(nearest_first, middle, policy)
+  if agreeing.size >= needed { Shift { offset: middle, agreeing } } else { first }
 }
 
 fn count_voters(votes: [Vote]) -> Size {
