@@ -132,3 +132,8 @@ test "each way that a batch fits is offered, and no blend of them, at any tolera
   expect found.shifts.map(it => it.offset).sorted_by(it => it.x) == steps.map(it => it.minus(error))
   expect found.is_doubtful or per_row == 1
 }
+
+test "buildings agree on a shift even if their median is too far from one of them" {
+  drawn = [block(0, 7, 8, 6), block(30, 7.1, 8, 6), block(60, 8.2, 8, 6)]
+  expect offsets(drawn, six_houses) is [(0, north)] and -8_000 <= north <= -7_200
+}
