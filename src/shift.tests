@@ -1,4 +1,6 @@
+import math { tau }
 import random
+import ./policy { Quorum }
 import ./shapes { block }
 
 // Houses 30 m apart, each drawn this far east of its true place.
@@ -136,4 +138,29 @@ test "each way that a batch fits is offered, and no blend of them, at any tolera
 test "buildings agree on a shift even if their median is too far from one of them" {
   drawn = [block(0, 7, 8, 6), block(30, 7.1, 8, 6), block(60, 8.2, 8, 6)]
   expect offsets(drawn, six_houses) is [(0, north)] and -8_000 <= north <= -7_200
+}
+
+// Every house is needed, and most are as far from the shift as README.md lets them be.
+test "a shift is found whenever enough buildings are well within the tolerance of it" (seed: u64) {
+  var rng = random.new(seed)
+  (count, tolerance) = (2 + rng.below(7), 10 + rng.below([20, 2_000, 9_991][rng.below(3)]))
+  (east, north) = (20 * rng.float() - 10, 20 * rng.float() - 10)
+  mapped = List.filled_by(count, i => block(100 * F64(i), 0, 8, 6))
+  drawn = List.filled_by(count, i => {
+    stray = (0.9 * F64(tolerance) - 2) / 1_000 * (3 * rng.float()).clamp(0, 1)
+    angle = tau * rng.float()
+    block(100 * F64(i) + east + stray * angle.cos(), north + stray * angle.sin(), 8, 6)
+  })
+
+  policy = Policy {
+    min_agreeing: Quorum(count),
+    max_shift: 25,
+    shift_tolerance: plane.Meters.units(tolerance),
+  }
+
+  found = estimate(drawn, mapped, policy).shifts
+  expect found.size == 1
+  for i, outline in drawn {
+    expect outline.moved(found[0].offset).corners[0].is_within(tolerance, mapped[i].corners[0])
+  }
 }
