@@ -138,7 +138,6 @@ fn agreed_shifts(votes: [Vote], policy: Policy) -> List<Shift> {
   needed = max(policy.min_agreeing, count_voters(votes) / 2 + 1)
 
   var candidates = crowded_offsets(votes, policy, needed)
-    .map(offset => (offset, supporters(votes, offset, policy).size))
   candidates.sort_by(((offset, count)) => rank(offset, count))
 
   // A vote counts for one shift. So a second majority pairs the outlines with other buildings, and
@@ -167,12 +166,25 @@ fn shift_around(start: Point, votes: [Vote], policy: Policy, needed: Int) -> Shi
   first = Shift { offset: start, agreeing: supporters(votes, start, policy) }
   if first.agreeing.size < needed { return none }
 
+  // The middle of a lopsided crowd may be too far from votes that are needed, so back off from it.
   middle = median(first.agreeing.map(vote => vote.offset))
-  nearest_first = votes
-    .filter(vote => vote.offset.is_within(policy.shift_tolerance.units, middle))
-    .sorted_by(vote => vote.offset.minus(middle).length_squared())
-  agreeing = supporters(nearest_first, middle, policy)
-  if agreeing.size >= needed { Shift { offset: middle, agreeing } } else { first }
+  for step in 0..steps {
+    offset = part_way(middle, start, step)
+    nearest_first = votes
+      .filter(vote => vote.offset.is_within(policy.shift_tolerance.units, offset))
+      .sorted_by(vote => vote.offset.minus(offset).length_squared())
+    agreeing = supporters(nearest_first, offset, policy)
+    if agreeing.size >= needed { return Shift { offset, agreeing } }
+  }
+
+  first
+}
+
+fn part_way(from: Point, to: Point, step: Int) -> Point {
+  Point {
+    x: (from.x * (steps - step) + to.x * step) / steps,
+    y: (from.y * (steps - step) + to.y * step) / steps,
+  }
 }
 
 fn count_voters(votes: [Vote]) -> Size {
@@ -209,43 +221,54 @@ fn supporters(votes: [Vote], offset: Point, policy: Policy) -> List<Vote> {
   found
 }
 
-// Sorts the votes into squares, and returns the middle of each crowd that might be large enough.
-fn crowded_offsets(votes: [Vote], policy: Policy, needed: Int) -> List<Point> {
-  spec reach = policy.max_shift.units
-  proved require every vote in votes { vote.offset.is_at_most(reach) }
-  claim every middle in result { middle.is_at_most(reach) }
+// Offsets are tried this many times across the tolerance, so one is within a tenth of it of any
+// shift, give or take a millimeter.
+const steps = 8
 
-  tolerance = policy.shift_tolerance.units
-  var squares = Map<(Int, Int), List<Point>>()
-  for vote in votes {
-    invariant every _, offsets in squares {
-      every offset in offsets { offset.is_at_most(reach) }
+// Returns offsets that have enough supporters, and how many. It divides the plane into squares as
+// wide as the tolerance, and searches those that have enough votes in or beside them.
+fn crowded_offsets(votes: [Vote], policy: Policy, needed: Int) -> List<(Point, Size)> {
+  claim every (offset, _) in result { offset.is_at_most(policy.max_shift.units) }
+
+  (tolerance, reach) = (policy.shift_tolerance.units, policy.max_shift.units)
+  var found = List<(Point, Size)>()
+  for corner, crowd in crowds_by_square(votes, tolerance) {
+    if crowd.size < needed { continue }
+    for Point { x, y } in offsets_to_try(corner, crowd.map(vote => vote.offset), tolerance) {
+      offset = Point { x: x.clamp(-reach, reach), y: y.clamp(-reach, reach) }
+      count = supporters(crowd, offset, policy).size
+      if count >= needed { found.push((offset, count)) }
     }
-
-    square = (vote.offset.x.floor_div(tolerance), vote.offset.y.floor_div(tolerance))
-    squares.get_or_insert(square, []).push(vote.offset)
   }
 
-  var middles = Set<Point>()
-  for (column, row), _ in squares {
-    invariant every middle in middles { middle.is_at_most(reach) }
+  found
+}
 
-    var crowd = List<Point>()
+// The votes in and beside each square, by its low corner.
+fn crowds_by_square(votes: [Vote], width: Int) -> Map<Point, List<Vote>> {
+  var crowds = Map<Point, List<Vote>>()
+  for vote in votes {
+    (column, row) = (vote.offset.x.floor_div(width), vote.offset.y.floor_div(width))
     for x in column - 1..=column + 1 {
-      invariant every offset in crowd { offset.is_at_most(reach) }
-
       for y in row - 1..=row + 1 {
-        if squares.get((x, y)) is some(offsets) { crowd.extend(offsets) }
+        crowds.get_or_insert(Point { x: x * width, y: y * width }, []).push(vote)
       }
     }
-
-    if crowd.size < needed { continue }
-    rough = median(crowd)
-    core = crowd.filter(offset => offset.is_within(tolerance, rough))
-    if not core.is_empty() { middles.add(median(core)) }
   }
 
-  middles.keys()
+  crowds
+}
+
+// A grid over the square, and the middle of its crowd, which may suit votes that only just agree.
+fn offsets_to_try(corner: Point, crowd: [Point], tolerance: Int) -> List<Point> {
+  var offsets = List.filled_by(steps * steps, i => {
+    corner.plus(Point { x: i % steps * tolerance / steps, y: i / steps * tolerance / steps })
+  })
+
+  rough = median(crowd)
+  core = crowd.filter(offset => offset.is_within(tolerance, rough))
+  if not core.is_empty() { offsets.push(median(core)) }
+  offsets
 }
 
 fn median(points: [Point]) -> Point {

@@ -302,7 +302,7 @@ test "however commits interleave, nothing overlaps too much and each label stays
 // them.
 test "a campaign has a split, an overruled label and a building that spans cells" with scenarios {
   set_time_limit(120s)
-  play_campaign(1, campaign => {
+  play_campaign(3, campaign => {
     expect campaign.replaced.any(it => it.replaced_by.size > 1)
 
     standing = campaign.standing.values()
