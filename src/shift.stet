@@ -144,7 +144,15 @@ fn agreed_shifts(votes: [Vote], policy: Policy) -> List<Shift> {
   // is a rival however near its offset is.
   var shifts = List<Shift>(), unspent = copy votes
   for (offset, _) in candidates {
+    invariant every vote in unspent { votes.has(vote) }
+    invariant every it in shifts { is_agreed(it, votes, policy) }
+    invariant every it in shifts { it.offset.is_at_most(policy.max_shift.units) }
+
     while shift_around(offset, unspent, policy, needed) is some(shift) {
+      invariant every vote in unspent { votes.has(vote) }
+      invariant every it in shifts { is_agreed(it, votes, policy) }
+      invariant every it in shifts { it.offset.is_at_most(policy.max_shift.units) }
+
       spent = Set.of(shift.agreeing)
       unspent = unspent.filter(vote => not spent.has(vote))
       shifts.push(shift)
@@ -163,6 +171,17 @@ fn rank(offset: Point, vote_count: Size) -> (Int, Int, Int, Int) {
 // If enough votes are near `start`, returns the shift in the middle of them. That takes one vote
 // from each outline, since the middle of an outline's two look-alikes fits neither.
 fn shift_around(start: Point, votes: [Vote], policy: Policy, needed: Int) -> Shift? {
+  spec reach = policy.max_shift.units
+  proved require start.is_at_most(reach) and every vote in votes { vote.offset.is_at_most(reach) }
+  claim if result is some(shift) { shift.offset.is_at_most(reach) }
+  claim if result is some(shift) {
+    shift.agreeing.size >= needed
+      and is_one_to_one(shift.agreeing)
+      and every vote in shift.agreeing {
+        votes.has(vote) and is_near(vote.offset, shift.offset, policy)
+      }
+  }
+
   first = Shift { offset: start, agreeing: supporters(votes, start, policy) }
   if first.agreeing.size < needed { return none }
 
@@ -181,6 +200,11 @@ fn shift_around(start: Point, votes: [Vote], policy: Policy, needed: Int) -> Shi
 }
 
 fn part_way(from: Point, to: Point, step: Int) -> Point {
+  proved require 0 <= step <= steps
+  claim every limit: Int {
+    if from.is_at_most(limit) and to.is_at_most(limit) { result.is_at_most(limit) }
+  }
+
   Point {
     x: (from.x * (steps - step) + to.x * step) / steps,
     y: (from.y * (steps - step) + to.y * step) / steps,
