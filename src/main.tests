@@ -404,3 +404,17 @@ test "no sequence of requests breaks a rule or gets a 500" (seed: request_search
     with scenarios {
   request_search.run(with_server, seed, set_up_team)
 }
+
+test "a batch that buries the map under a heap of outlines gets no preview" with scenarios {
+  set_time_limit(120s)
+  with_server(() => {
+    village = Village()
+    _ = village.add(List.filled_by(400, i => rectangle(6 * F64(i % 20), 6 * F64(i / 20), 4, 4)))
+    id = village.upload(List.filled(200, rectangle(0, 0, 500, 500)))
+
+    refused = village.preview(id)
+    expect refused.status() == 409 and refused.text_at("error") == "piled_up"
+    expect village.send_commit(id, "any token").status() == 409
+    expect village.reject(id).status() == 200
+  })
+}
