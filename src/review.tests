@@ -5,24 +5,26 @@ import ./state { Batch, Building, DisasterMap, Trace, trace_id }
 
 // Three houses are mapped. Batch "b" has them 3 m too far east, with a neighbor beside the first.
 fn village() -> State {
-  var state = State {}
-  state.maps.put("map", DisasterMap { name: "Riverside", policy: Policy {} })
-  for i in 0..3 {
-    add_building(edit state, "house {i}", block(30 * F64(i), 0, 8, 8))
-  }
-
-  state.batches.put(("map", "b"), Batch {
-    volunteer: "ann",
-    uploaded_at: Moment.epoch(),
-    outline_count: 4,
-  })
-
-  for i, outline in [
+  houses = List.filled_by(3, i => block(30 * F64(i), 0, 8, 8))
+  with_batch(houses, [
     block(3, 0, 8, 8),
     block(33, 0, 8, 8),
     block(63, 0, 8, 8),
     block(-1, 0, 4, 8),
-  ] {
+  ])
+}
+
+fn with_batch(mapped: [Outline], drawn: [Outline]) -> State {
+  var state = State {}
+  state.maps.put("map", DisasterMap { name: "Riverside", policy: Policy {} })
+  for i, outline in mapped { add_building(edit state, "house {i}", outline) }
+  state.batches.put(("map", "b"), Batch {
+    volunteer: "ann",
+    uploaded_at: Moment.epoch(),
+    outline_count: drawn.size,
+  })
+
+  for i, outline in drawn {
     state.traces.put(("map", trace_id("b", i)), Trace { batch: "b", outline, damage: none })
   }
 
@@ -60,4 +62,31 @@ test "the token changes just when the preview does" {
   // The neighbor only reaches this once it has been shifted.
   add_building(edit state, "shed", block(-4, 0, 2, 2))
   expect Preview(review_batch(state, "map", "b", none)).token != token
+}
+
+// The town has 2,000 huts. Each layer of the batch covers them all, in one piece or in strips.
+test "however a batch covers a town, it's reviewed just if that takes at most 50,000 pairs" {
+  set_time_limit(120s)
+  (layers, strips) = (each(1, 25, 26, 40), each(1, 20))
+  huts = List.filled_by(2_000, i => block(10 * F64(i % 40), 10 * F64(i / 40), 4, 4))
+  width = 400 / F64(strips)
+  drawn = List.filled_by(layers * strips, i => block(width * F64(i % strips), 0, width, 500))
+
+  reviewed = review_batch(with_batch(huts, drawn), "map", "b", none) catch _ {
+    expect layers > 25
+    return
+  }
+
+  pairs = reviewed.groups.sum(it => it.links.count(link => it.shapes[link.second].is_mapped))
+  expect pairs == 2_000 * layers and pairs <= 50_000
+}
+
+// Each slanted barrack's bounds overlap 20 others' on either side, which is all that an upload
+// allows.
+test "the most crowded batch that can be uploaded can be traced a second time" {
+  set_time_limit(120s)
+  first = Outline.from_meters([(0, 0), (3, 0), (83, 80), (80, 80)])
+  barracks = List.filled_by(1_000, i => first.moved(Point { x: 4_000 * i, y: 0 }))
+  reviewed = review_batch(with_batch(barracks, barracks), "map", "b", none)
+  expect reviewed.classes() == List.filled(1_000, groups.Class.duplicate)
 }
