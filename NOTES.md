@@ -28,4 +28,5 @@ SPEC.md leaves these open. Each says what the service does for now.
 - An outline's id is its batch's id and its position, and a building has the id of the outline that it was made from.
 - Every member can read every map and batch. Volunteers appear by their member id, and not by name.
 - A batch has 1 to 1,000 outlines, with at most 20,000 pairs whose bounding boxes overlap. An outline has at most 64 corners, spans at most 500 m along each axis, and is within 1,000 km of the origin along each.
+- A batch gets no preview (409 `piled_up`) if, once shifted, it has over 50,000 pairs of an outline and a mapped building whose bounding boxes overlap. A validator can still reject it.
 - A volunteer may have 100 batches waiting.

@@ -13,7 +13,11 @@ import ./state { State, Trace }
 // counting from 1.
 pub data Review { estimate: Estimate, option: Size, offset: Point, groups: List<Group> }
 
-pub data NoSuchShift {}
+pub type Unreviewable = no_such_shift | piled_up
+
+// A review measures, and may show, each pair of an outline and a building whose bounds overlap. The
+// most crowded batch that can be uploaded has under 41,000 with an earlier tracing of itself.
+const max_pairs_with_map = 50_000
 
 // The batch has to be pending. With no `option`, it's moved by the best shift, if there is one.
 pub fn review_batch(state: State, map_id: Str, batch_id: Str, option: Size?) -> Review {
@@ -91,11 +95,18 @@ fn review(drawn: [Shape], nearby: [Shape], policy: Policy, wanted: Size?) -> Rev
 
   estimate = shift.estimate(drawn.map(it => it.outline), nearby.map(it => it.outline), policy)
   option = wanted else if estimate.shifts.is_empty() { 0 } else { 1 }
-  if option > estimate.shifts.size { fail NoSuchShift {} }
+  if option > estimate.shifts.size { fail Unreviewable.no_such_shift }
   offset = if option == 0 { plane.origin } else { estimate.shifts[option - 1].offset }
 
-  found = groups.find_groups(place(drawn, offset), nearby, policy.allowed_overlap_percent)
+  placed = place(drawn, offset)
+  if count_close_pairs(placed, nearby) > max_pairs_with_map { fail Unreviewable.piled_up }
+
+  found = groups.find_groups(placed, nearby, policy.allowed_overlap_percent)
   Review { estimate, option, offset, groups: found }
+}
+
+fn count_close_pairs(outlines: [Shape], buildings: [Shape]) -> Int {
+  outlines.sum(shape => buildings.count(it => it.outline.bounds.overlaps(shape.outline.bounds)))
 }
 
 fn place(drawn: [Shape], offset: Point) -> List<Shape> {

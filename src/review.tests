@@ -49,7 +49,7 @@ test "the shift tells duplicates from a neighbor, and moves them all" {
 test "a validator can decline the shift, but can't invent one" {
   expect review_batch(village(), "map", "b", 0).classes()
     == List.filled(4, groups.Class.possible_split)
-  expect review_batch(village(), "map", "b", 2) fails NoSuchShift {}
+  expect review_batch(village(), "map", "b", 2) fails :no_such_shift
 }
 
 test "the token changes just when the preview does" {
@@ -72,7 +72,7 @@ test "however a batch covers a town, it's reviewed just if that takes at most 50
   width = 400 / F64(strips)
   drawn = List.filled_by(layers * strips, i => block(width * F64(i % strips), 0, width, 500))
 
-  reviewed = review_batch(with_batch(huts, drawn), "map", "b", none) catch _ {
+  reviewed = review_batch(with_batch(huts, drawn), "map", "b", none) catch :piled_up {
     expect layers > 25
     return
   }

@@ -7,7 +7,7 @@ import ./batches
 import ./commit
 import ./groups { Group }
 import ./preview { Preview }
-import ./review { NoSuchShift, Review }
+import ./review { Review, Unreviewable }
 import ./settle { is_sound, is_tidy, Outcome, Problem, Refusal, Settlement }
 import ./state { Batch, database, Reason, Signature, State }
 
@@ -39,15 +39,25 @@ fn show_preview(
 ) -> Preview {
   database.read(request, state => {
     _ = pending_batch(state, map_id, batch_id)
-    reviewed = review.review_batch(state, map_id, batch_id, wanted.shift) catch NoSuchShift(_) {
-      fail error.bad_request(
-        "`shift` has to be 0, or one of the preview's options.",
-        code: "no_such_shift",
-      )
+    reviewed = review.review_batch(state, map_id, batch_id, wanted.shift) catch reason {
+      fail preview_error(reason)
     }
 
     Preview(reviewed)
   })
+}
+
+fn preview_error(reason: Unreviewable) -> error.Error {
+  match reason {
+    :no_such_shift => error.bad_request(
+      "`shift` has to be 0, or one of the preview's options.",
+      code: "no_such_shift",
+    )
+    :piled_up => error.conflict(
+      "This batch's outlines lie on top of too many buildings to review.",
+      code: "piled_up",
+    )
+  }
 }
 
 data Commit is Json { token: Text, shift: Size? = none, settlements: List<Settlement> = [] }
@@ -86,7 +96,7 @@ fn confirmed_review(state: State, map_id: Str, batch_id: Str, sent: Commit) -> R
     code: "stale_preview",
   )
 
-  reviewed = review.review_batch(state, map_id, batch_id, sent.shift) catch NoSuchShift(_) {
+  reviewed = review.review_batch(state, map_id, batch_id, sent.shift) catch Unreviewable(_) {
     fail stale
   }
 
