@@ -4,6 +4,7 @@ import exec
 import json { Json }
 import math { tau }
 import settings
+import tasks
 import web
 
 data Login is Json { name: Text, password: Text }
@@ -68,6 +69,26 @@ fn commit(api: web.Client, map_id: Str, upload: Upload) -> Shift {
   preview.shift
 }
 
+// A volunteer asks for 16 large previews at once, and then a validator asks for one.
+fn check_turns(validator: web.Client, volunteer: web.Client, map_id: Str) {
+  id = volunteer.post_json<Made>("/maps/{map_id}/batches", json.encode(camp(1, "minor"))).id
+  ends = tasks.map_index(17, i => {
+    if i == 0 { _ = tasks.sleep(200ms) }
+    client = if i == 0 { validator } else { volunteer }
+    match client.send("/maps/{map_id}/batches/{id}/preview", web.Request {}).status() {
+      some(200) => some(Clock.monotonic())
+      some(429) => none
+      else => panic("a preview was neither made nor put off")
+    }
+  })
+
+  validators_end = ends[0] else panic("the validator got no preview")
+  ahead = ends.count(it => it is some(end) and end < validators_end)
+  if ahead > 4 {
+    panic("the validator waited for {ahead} of one volunteer's previews")
+  }
+}
+
 fn main() {
   url = settings.url("URL") else panic("URL isn't set")
   var api = web.Client { site: web.site(url), timeout: 60s }, server = start()
@@ -78,6 +99,16 @@ fn main() {
   if commit(api, map_id, camp(0, "minor")).option != 0 { panic("an empty map gave a shift") }
   shift = commit(api, map_id, camp(1.25, "destroyed"))
   if (shift.dx, shift.dy) != (-1.25, 0.0) { panic("the shift is wrong") }
+
+  ann = Login { name: "ann", password: "another password" }
+  joined = api.post_json<LoggedIn>("/join", json.encode(ann))
+  volunteer = web.Client {
+    site: web.site(url),
+    timeout: 60s,
+    auth: web.bearer_from_secret(copy joined.token, url),
+  }
+
+  check_turns(api, volunteer, map_id)
 
   // The map is really on the disk.
   _ = exec.stop(server, :kill, 0s)
