@@ -30,3 +30,4 @@ SPEC.md leaves these open. Each says what the service does for now.
 - A batch has 1 to 1,000 outlines, with at most 20,000 pairs whose bounding boxes overlap. An outline has at most 64 corners, spans at most 500 m along each axis, and is within 1,000 km of the origin along each.
 - A batch gets no preview (409 `piled_up`) if, once shifted, it has over 50,000 pairs of an outline and a mapped building whose bounding boxes overlap. A validator can still reject it.
 - A volunteer may have 100 batches waiting.
+- A member's previews are made one at a time. One that has waited 10 s for its turn gets 429 `busy`.

@@ -418,3 +418,11 @@ test "a batch that buries the map under a heap of outlines gets no preview" with
     expect village.reject(id).status() == 200
   })
 }
+
+test "a member can ask for all of their batches' previews at once" with scenarios {
+  with_server(() => {
+    village = Village()
+    ids = List.filled_by(100, _ => village.upload(street(0, 0)))
+    expect tasks.map_index(100, i => village.preview(ids[i]).status()).all(it => it == 200)
+  })
+}

@@ -2,6 +2,7 @@
 import error
 import json { Json }
 import server/http { Request, Response, SignedIn, Staff }
+import server/slots
 import server/verbs { Verbs }
 import ./batches
 import ./commit
@@ -30,21 +31,26 @@ fn pending_batch(state: State, map_id: Str, batch_id: Str) -> Batch {
 
 data WantedShift is http.Query { shift: Size? = none }
 
+// A preview can take seconds, and anyone can join, so each member's are made one at a time.
 fn show_preview(
-  _: SignedIn<Text>,
+  caller: SignedIn<Text>,
   request: Request,
   map_id: Str,
   batch_id: Str,
   wanted: WantedShift,
 ) -> Preview {
-  database.read(request, state => {
-    _ = pending_batch(state, map_id, batch_id)
-    reviewed = review.review_batch(state, map_id, batch_id, wanted.shift) catch reason {
-      fail preview_error(reason)
-    }
+  made = slots.run_when_free("previews for {caller.id}", () => 1, 10s, () => {
+    database.read(request, state => {
+      _ = pending_batch(state, map_id, batch_id)
+      reviewed = review.review_batch(state, map_id, batch_id, wanted.shift) catch reason {
+        fail preview_error(reason)
+      }
 
-    Preview(reviewed)
+      Preview(reviewed)
+    })
   })
+
+  made else fail error.new(429, "Your earlier previews are still being made.", code: "busy")
 }
 
 fn preview_error(reason: Unreviewable) -> error.Error {

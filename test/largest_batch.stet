@@ -1,5 +1,6 @@
 // Runs the largest batch through the built server: a camp of 1,000 round huts with 64 corners each,
-// which is then traced again from shifted imagery, with labels that all conflict.
+// which is then traced again from shifted imagery, with labels that all conflict. Previews of that
+// size also show whether members take turns.
 import exec
 import json { Json }
 import math { tau }
