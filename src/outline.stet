@@ -50,6 +50,10 @@ fn without_repeats(take corners: List<Point>) -> List<Point> {
 
 // The corners may go either way round, and may end by repeating the first.
 pub fn Outline.new(take ring: List<Point>) -> Outline {
+  claim if succeeds {
+    every corner in result.corners { result.bounds.holds(corner) }
+  }
+
   var corners = without_repeats(ring)
   if corners.size < 3 { fail Flaw.too_few_corners }
   if corners.size > max_corners { fail Flaw.too_many_corners }

@@ -39,6 +39,12 @@ pub fn clash(a: Outline, b: Outline, allowed: AllowedPercent) -> Bool {
     100 * shared <= allowed * a.double_area and 100 * shared <= allowed * b.double_area
   }
 
+  // A true neighbor doesn't clash.
+  claim if result {
+    shared = shared_double_area(a, b)
+    100 * shared > allowed * a.double_area or 100 * shared > allowed * b.double_area
+  }
+
   a.bounds.overlaps(b.bounds)
     and 100 * shared_double_area(a, b) > allowed * min(a.double_area, b.double_area)
 }

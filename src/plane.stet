@@ -50,8 +50,13 @@ fn half_hull(points: [Point]) -> List<Point> {
 // An upright rectangle.
 pub data Bounds { low: Point, high: Point }
 
+pub spec fn Bounds.holds(self, point: Point) -> Bool {
+  @low.x <= point.x <= @high.x and @low.y <= point.y <= @high.y
+}
+
 pub fn Bounds.around(points: [Point]) -> Bounds {
   require not points.is_empty()
+  claim every point in points { result.holds(point) }
 
   var low = points[0], high = points[0]
   for point in points {

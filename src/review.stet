@@ -30,6 +30,13 @@ pub fn review_batch(state: State, map_id: Str, batch_id: Str, option: Size?) -> 
       and fit_the_map(result.groups, state, map_id, map.policy.allowed_overlap_percent)
   }
 
+  // The shift is judged by this map's own policy.
+  claim if succeeds and result.offset != plane.origin {
+    state.maps.row(map_id) is some(map) and any agreed in result.estimate.shifts {
+      agreed.offset == result.offset and shift.has_quorum(agreed, map.policy)
+    }
+  }
+
   policy = state.maps.get(map_id)?.policy else panic("a batch's map exists")
   uploads = state.traces_of(map_id, batch_id)
   drawn = as_drawn(uploads, state, map_id)

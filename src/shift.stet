@@ -18,12 +18,15 @@ pub data Estimate { shifts: List<Shift>, is_doubtful: Bool }
 // Enough different buildings vote for about this offset, each with a different outline, and those
 // are more than half of the outlines that vote at all.
 pub spec fn is_agreed(shift: Shift, votes: [Vote], policy: Policy) -> Bool {
-  shift.agreeing.size >= policy.min_agreeing
+  has_quorum(shift, policy)
     and 2 * shift.agreeing.size > voter_count(votes)
+    and every vote in shift.agreeing { votes.has(vote) }
+}
+
+pub spec fn has_quorum(shift: Shift, policy: Policy) -> Bool {
+  shift.agreeing.size >= policy.min_agreeing
     and is_one_to_one(shift.agreeing)
-    and every vote in shift.agreeing {
-      votes.has(vote) and is_near(vote.offset, shift.offset, policy)
-    }
+    and every vote in shift.agreeing { is_near(vote.offset, shift.offset, policy) }
 }
 
 // How many different outlines have a vote.

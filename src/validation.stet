@@ -78,6 +78,12 @@ fn commit_batch(
   sent: Commit,
 ) -> Response {
   database.write(request, validator, (state, tx) => {
+    // What's written is the review that the request confirmed, settled as the request says.
+    claim before commit.commit_batch(_, _, map, id, written, settled) {
+      confirmed_review(_, map, id, sent) returned written
+        and settle_all(written.groups, sent.settlements) returned settled
+    }
+
     _ = pending_batch(state, map_id, batch_id)
     reviewed = confirmed_review(state, map_id, batch_id, sent)
     outcomes = settle_all(reviewed.groups, sent.settlements) catch GroupRefusal(refused) {
