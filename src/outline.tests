@@ -62,6 +62,14 @@ test "a corner partway along a slanted wall doesn't make an outline concave" {
   expect house == Outline.from_meters([(0, 0), (3, 1), (0, 5)])
 }
 
+// The extra corners all round to the first one, and rounding dents the slanted wall.
+test "corners that are bunched within a millimeter count when an outline is judged as sent" {
+  house: List<(F64, F64)> = [(0, 0), (2, 2.0 / 3), (3, 1), (0, 5)]
+  bunch = List.filled_by(400, i => (0.0, F64(400 - i) / 1e6))
+  expect Outline.from_meters(house + bunch[..60]) == Outline.from_meters(house)
+  expect Outline.from_meters(house + bunch[..each(61, 400)]) fails :too_many_corners
+}
+
 // Corners on a tilted ellipse anywhere on the map, with more partway along the walls between them.
 fn random_convex_ring(edit rng: random.Rng) -> List<(F64, F64)> {
   (east, north) = (1.9e6 * (rng.float() - 0.5), 1.9e6 * (rng.float() - 0.5))
