@@ -81,6 +81,9 @@ fn is_in_range(coordinate: Int) -> Bool { -max_coordinate <= coordinate <= max_c
 // Turning left at each corner isn't enough, since a star does that. Nor is keeping every corner on
 // the left, unless no corner comes twice, since a ring that's traced twice does that.
 fn is_convex(corners: [Point], is_outside: fn(Point, Point, Point) -> Bool) -> Bool {
+  // The work grows with the square of this.
+  proved require corners.size <= max_corners
+
   for i, start in corners {
     end = corner_after(corners, i)
     if corners[..i].has(start) or corners.any(corner => is_outside(start, end, corner)) {
