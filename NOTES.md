@@ -21,7 +21,7 @@ SPEC.md leaves these open. Each says what the service does for now.
 6. Only a validator changes the map. What they commit is what they previewed, all of it or none, and only once.
 
 ## Other rules
-- Corners are rounded to the millimeter. An outline has to be convex either as it was sent (to a micrometer or so) or after that. If rounding dents it, it's stored without the corners that lie along its walls. Corners may go either way round, and may repeat the first corner at the end. One bad outline refuses the whole upload.
+- Corners are rounded to the millimeter. An outline has to be convex either as it was sent (to a micrometer or so) or after that. If rounding dents it, its corners are counted as they were sent, and it's stored without those that lie along its walls. Corners may go either way round, and may repeat the first corner at the end. One bad outline refuses the whole upload.
 - Overlaps are exact, and then rounded up to half a square millimeter. Exactly the allowed share is allowed.
 - An outline is `new` if it overlaps no mapped building beyond the allowed share. It's a `duplicate` if it and a building share at least 60% of the ground that they cover, unless another outline of the batch looks like a part of that building.
 - A look-alike is a building that an outline would share 60% with if their centers met. Each outline is compared with the 32 nearest buildings of about its size, within `max_shift`.

@@ -97,6 +97,7 @@ fn is_convex(corners: [Point], is_outside: fn(Point, Point, Point) -> Bool) -> B
 // This works in micrometers, so the outline has to be within `max_span`.
 fn is_convex_as_sent(corners: [(F64, F64)]) -> Bool {
   ring = without_repeats(to_points(corners, per_meter: 1e6))
+  if ring.size > max_corners { fail Flaw.too_many_corners }
   is_convex(ring, is_clearly_right) or is_convex(ring.reversed(), is_clearly_right)
 }
 
