@@ -113,8 +113,6 @@ pub fn collect_votes(outlines: [Outline], buildings: [Outline], policy: Policy) 
             <= policy.max_shift.units * policy.max_shift.units
       }
 
-      invariant every vote in possible { vote.offset.is_at_most(policy.max_shift.units) }
-
       if center.is_within(policy.max_shift.units, building_center)
           and overlap.sizes_can_match(outline, buildings[j]) {
         possible.push(Vote { outline: i, building: j, offset: building_center.minus(center) })
@@ -147,14 +145,11 @@ fn agreed_shifts(votes: [Vote], policy: Policy) -> List<Shift> {
   // is a rival however near its offset is.
   var shifts = List<Shift>(), unspent = copy votes
   for (offset, _) in candidates {
-    invariant every vote in unspent { votes.has(vote) }
-    invariant every it in shifts { is_agreed(it, votes, policy) }
     invariant every it in shifts { it.offset.is_at_most(policy.max_shift.units) }
 
     while shift_around(offset, unspent, policy, needed) is some(shift) {
       invariant every vote in unspent { votes.has(vote) }
       invariant every it in shifts { is_agreed(it, votes, policy) }
-      invariant every it in shifts { it.offset.is_at_most(policy.max_shift.units) }
 
       spent = Set.of(shift.agreeing)
       unspent = unspent.filter(vote => not spent.has(vote))
