@@ -426,3 +426,66 @@ test "a member can ask for all of their batches' previews at once" with scenario
     expect tasks.map_index(100, i => village.preview(ids[i]).status()).all(it => it == 200)
   })
 }
+
+// Houses that are 8 m by 6 m, by their lowest corners.
+fn houses(places: [(F64, F64)]) -> List<Text> { places.map(((x, y)) => rectangle(x, y, 8, 6)) }
+
+// Houses 40 m apart, each this far north.
+fn row(norths: [F64]) -> List<Text> {
+  houses(List.filled_by(norths.size, i => (40 * F64(i), norths[i])))
+}
+
+fn village_with_row(count: Size, policy: Str = `{}`) -> Village {
+  village = Village(policy)
+  _ = village.add(row(List.filled(count, 0.0)))
+  village
+}
+
+fn no_shift(is_doubtful: Bool) -> Text {
+  "\{\"option\":0,\"dx\":0.000,\"dy\":0.000,\"is_doubtful\":{is_doubtful},\"options\":[]}"
+}
+
+test "houses traced off in two directions aren't mapped twice unless the validator says so"
+    with scenarios {
+  with_server(() => {
+    village = village_with_row(6)
+    id = village.upload(row([7, 7, 7, -7, -7, -7]))
+    preview = village.preview(id)
+    expect preview.json_at("shift") == no_shift(is_doubtful: true)
+    for i in 0..6 {
+      expect preview.text_at("groups.{i}.outlines.0.class") == "new"
+    }
+
+    expect village.get("batches/{id}/preview?shift=1").text_at("error") == "no_such_shift"
+
+    refused = village.commit(id)
+    expect refused.status() == 422 and refused.text_at("error") == "doubtful_shift"
+    expect village.building_count() == 6
+
+    expect village.send_commit(id, village.token(id), shift: 0).status() == 200
+    expect village.building_count() == 12
+    expect village.get("buildings/{id}-0").json_at("corners.0") == "[0.000,7.000]"
+  })
+}
+
+test "with no shift, a doubt takes enough buildings that agree, but no majority" with scenarios {
+  (mapped, batch, is_doubtful) = each(
+    (6, row([7, 7, -7, -7]), false),
+    (3, row([7, 7, 7]) + houses([(9, 0), (31, 0), (80, -7)]), true),
+    (10, row([0, 0, 0, 0, 7, 7, 7, -7, -7, -7]), true),
+  )
+
+  with_server(() => {
+    village = village_with_row(Size(mapped))
+    expect village.preview(village.upload(batch)).json_at("shift") == no_shift(is_doubtful)
+  })
+}
+
+test "buildings that have an outline which fits them as drawn raise no doubt" with scenarios {
+  with_server(() => {
+    village = village_with_row(3)
+    id = village.upload(row([0, 0, 0]) + row([7, 7, 7]) + houses([(9, 0)]))
+    expect village.preview(id).json_at("shift") == no_shift(is_doubtful: false)
+    expect village.commit(id).status() == 200 and village.building_count() == 7
+  })
+}
