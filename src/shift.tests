@@ -164,3 +164,109 @@ test "a shift is found whenever enough buildings are well within the tolerance o
     expect outline.moved(found[0].offset).corners[0].is_within(tolerance, mapped[i].corners[0])
   }
 }
+
+// An outline, a building that looks like it, and the offset between them.
+data Pair { outline: Int, building: Int, x: F64, y: F64 }
+
+fn Pair.is_apart_from(self, other: Pair) -> Bool {
+  @outline != other.outline and @building != other.building
+}
+
+// The radius of the smallest circle that holds the three offsets.
+fn spread(p: Pair, q: Pair, r: Pair) -> F64 {
+  sides = [(p, q), (q, r), (r, p)].map(((a, b)) => (a.x - b.x).hypot(a.y - b.y)).sorted_by(it => it)
+  (a, b, c) = (sides[0], sides[1], sides[2])
+  double_area = ((q.x - p.x) * (r.y - p.y) - (q.y - p.y) * (r.x - p.x)).abs()
+  if a * a + b * b <= c * c { c / 2 } else { a * b * c / (2 * double_area) }
+}
+
+// How closely three buildings agree at best, leaving out whatever fits as drawn. It tries every
+// three, and takes the places of huts that are all alike.
+fn tightest_agreement(drawn: [Point], mapped: [Point], policy: Policy) -> F64 {
+  var pairs = List<Pair>()
+  for outline, from in drawn {
+    for building, to in mapped {
+      pairs.push(Pair { outline, building, x: F64(to.x - from.x), y: F64(to.y - from.y) })
+    }
+  }
+
+  pairs.retain(it => it.x.hypot(it.y) <= F64(policy.max_shift.units))
+  fitting = pairs.filter(it => it.x.hypot(it.y) <= F64(policy.shift_tolerance.units))
+  pairs.retain(pair => fitting.all(it => it.is_apart_from(pair)))
+
+  var tightest = F64.infinity()
+  for i, p in pairs {
+    for j, q in pairs[..i] {
+      for r in pairs[..j] {
+        if p.is_apart_from(q) and q.is_apart_from(r) and r.is_apart_from(p) {
+          tightest = min(tightest, spread(p, q, r))
+        }
+      }
+    }
+  }
+
+  tightest
+}
+
+fn huts_at(places: [Point]) -> List<Outline> { places.map(place => block(0, 0, 2, 2).moved(place)) }
+
+fn random_offset(edit rng: random.Rng, limit: Int) -> Point {
+  Point { x: rng.below(2 * limit + 1) - limit, y: rng.below(2 * limit + 1) - limit }
+}
+
+// Huts stand alone or in twos and threes. Each is traced up to twice, shakily, from one of three
+// pictures, of which one is well aligned.
+test "a batch with no shift is doubtful just if three buildings that it misses agree" (seed: u64) {
+  var rng = random.new(seed)
+  for _ in 0..50 {
+    tolerance = [10, 1_000, 3_000][rng.below(3)]
+    policy = Policy { shift_tolerance: plane.Meters.units(tolerance) }
+    errors = [plane.origin, random_offset(edit rng, 8_000), random_offset(edit rng, 8_000)]
+    var mapped = List<Point>(), drawn = List<Point>()
+    for plot in 0..3 + rng.below(4) {
+      for hut in 0..1 + rng.below(3) {
+        place = Point { x: 40_000 * plot + 2_500 * hut, y: 0 }
+        mapped.push(place)
+        for _ in 0..rng.below(3) {
+          drawn.push(place.plus(errors[rng.below(3)]).plus(random_offset(edit rng, tolerance)))
+        }
+      }
+    }
+
+    rng.shuffle(edit drawn)
+    found = estimate(huts_at(drawn), huts_at(mapped), policy)
+    if not found.shifts.is_empty() { continue }
+    tightest = tightest_agreement(drawn, mapped, policy)
+    expect if found.is_doubtful {
+      tightest <= F64(tolerance) + 1e-6
+    } else {
+      tightest > 0.9 * F64(tolerance) - 2
+    }
+  }
+}
+
+// The first outline looks like both huts of a pair, and the second is only near enough to one.
+test "an outline with two look-alikes doesn't hide that three buildings agree" {
+  mapped = [block(0, 0, 2, 2), block(2.6, 0, 2, 2), block(40, 0, 2, 2)]
+  drawn = [block(0, 7, 2, 2), block(-2.6, 7, 2, 2), block(42.6, 7, 2, 2)]
+  expect estimate(drawn, mapped, Policy { shift_tolerance: 3 }).is_doubtful
+}
+
+// The new tents' chance likenesses outvote the true shift.
+test "a partly mapped camp that's traced 6 m off is shifted back, or else doubted" (seed: u64) {
+  var rng = random.new(seed)
+  tents = List.filled_by(144, i => {
+    block(9 * F64(i % 12) + 4 * rng.float(), 9 * F64(i / 12) + 4 * rng.float(), 3, 3)
+  })
+
+  angle = tau * rng.float()
+  error = Point {
+    x: (6_000 * angle.cos()).to_int_clamped(-6_000, 6_000),
+    y: (6_000 * angle.sin()).to_int_clamped(-6_000, 6_000),
+  }
+
+  mapped = tents.filter(_ => rng.below(10) < 3)
+  found = estimate(tents.map(tent => tent.moved(error)), mapped, Policy {})
+  expect found.is_doubtful
+    or (found.shifts is [only] and only.offset.plus(error).is_within(1_000, plane.origin))
+}
