@@ -5,7 +5,6 @@ SPEC.md leaves these open. Each says what the service does for now.
 
 - **What is the allowed share, and of what?** It's 10% of the smaller outline, so a shed can't hide inside a hall. Each map may set its own when it's made, and can't change it later.
 - **How many buildings are enough for a shift?** At least 3 (each map may set its own), and more than half of the outlines that have a look-alike nearby. New houses count against it: if three mapped houses agree exactly, and each has a new look-alike next door, there's no shift. Asking for a majority of the mapped buildings instead would find that one, along with more chance ones.
-- **Should a batch with no shift ever be doubtful?** It never is. If three houses are traced 7 m north of their buildings and three 7 m south, all six are `new`, and a commit maps them twice. The alternative is to make the validator confirm whenever `min_agreeing` buildings agree without a majority.
 - **Do very dense camps matter?** An outline is compared with 32 buildings, to keep a review quick. With tents every 2.5 m, a true shift of 9 m isn't offered, and the validator is asked to choose among wrong ones. Comparing more would slow the largest commits, which other writes wait for.
 - **Is a row of identical houses a shifted copy of the row next door?** Geometry can't tell. The service proposes the shift, but the validator has to confirm or decline it. That's only if the rows overlap by no more than the allowed share: on a map that allows 0%, a centimeter is enough for the row to be shifted and merged with no doubt. The alternative is to doubt every shift of more than half a building.
 - **Which class is an outline that overlaps a building too much, but is neither a copy nor a part of it?** There are only three classes, so it's a possible split, and goes to a validator.
@@ -14,19 +13,21 @@ SPEC.md leaves these open. Each says what the service does for now.
 
 ## Rules that must always hold
 1. No two buildings on a map overlap by more than its allowed share, whatever was committed since I previewed.
-2. My outlines all move by the same shift or not at all, and only when enough buildings agree on it.
+2. My outlines all move by the same shift or not at all, and only when enough buildings, and a majority, agree on it. A doubt moves nothing.
 3. When damage labels conflict, a validator chooses. The service never does.
 4. My damage label is never lost or rewritten. It stays with its building, even through a split, unless a validator discards my outline by name.
 5. A true neighbor isn't swallowed as a duplicate, and nothing doubtful reaches the map until a validator settles it.
 6. Only a validator changes the map. What they commit is what they previewed, all of it or none, and only once.
+7. While a batch's shift is doubtful, found or not, nothing of it reaches the map until a validator names an option.
 
 ## Other rules
 - Corners are rounded to the millimeter. An outline has to be convex either as it was sent (to a micrometer or so) or after that. If rounding dents it, its corners are counted as they were sent, and it's stored without those that lie along its walls. Corners may go either way round, and may repeat the first corner at the end. One bad outline refuses the whole upload.
 - Overlaps are exact, and then rounded up to half a square millimeter. Exactly the allowed share is allowed.
 - An outline is `new` if it overlaps no mapped building beyond the allowed share. It's a `duplicate` if it and a building share at least 60% of the ground that they cover, unless another outline of the batch looks like a part of that building.
 - A look-alike is a building that an outline would share 60% with if their centers met. Each outline is compared with the 32 nearest buildings of about its size, within `max_shift`.
-- A shift is found if enough buildings are within nine tenths of the tolerance of it, less 2 mm. One that needs more of the tolerance may be missed, as may one whose outlines each have several look-alikes within it. It's the median of its votes, or near that if the median would lose too many.
+- A shift is found if enough buildings are within nine tenths of the tolerance of it, less 2 mm. One that needs more of the tolerance may be missed, as may one where an outline has several look-alikes within it. It's the median of its votes, or near that if the median would lose too many.
 - A shift is doubtful if another pairing of outlines with buildings also has enough agreement, however near its offset, or if at least half of its buildings could pass for true neighbors without it. Regular camps usually need confirming.
+- When no shift is found, every outline and building in a look-alike pair that's within the tolerance of no move is set aside. If `min_agreeing` of the remaining buildings agree on one offset, each with a different remaining outline, the batch is doubtful. That takes no majority, and the offset is neither offered nor applied. It may be missed only if it needs more than nine tenths of the tolerance, less 2 mm.
 - A duplicate doesn't change its building's shape, unless a validator keeps the outline in its place.
 - An outline with no label conflicts with nothing. A new label is compared with the one that the map shows, so a conflict that was settled isn't raised again until someone disagrees with the choice.
 - An outline's id is its batch's id and its position, and a building has the id of the outline that it was made from.

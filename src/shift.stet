@@ -2,6 +2,7 @@
 //
 // Each outline is paired with the look-alikes near it, and each pair votes for the offset between
 // its centers. Tracings of the same buildings vote together, while chance likenesses scatter.
+import graph
 import ./outline { Outline }
 import ./overlap { clash, Overlap }
 import ./plane { Point }
@@ -71,7 +72,8 @@ spec fn is_near(a: Point, b: Point, policy: Policy) -> Bool {
 //
 // Rows of identical houses can fit in several ways, and an unmapped row looks just like a shifted
 // copy of the row next door. So the best shift is doubtful if it has a rival, or if most of its
-// pairs could pass for true neighbors where they were drawn.
+// pairs could pass for true neighbors where they were drawn. Having no shift is doubtful if the
+// batch seems to miss buildings that it traces, since they'd be mapped twice.
 pub fn estimate(outlines: [Outline], buildings: [Outline], policy: Policy) -> Estimate {
   claim every shift in result.shifts {
     is_agreed(shift, collect_votes(outlines, buildings, policy), policy)
@@ -80,13 +82,54 @@ pub fn estimate(outlines: [Outline], buildings: [Outline], policy: Policy) -> Es
   // A review relies on this to know which buildings a moved outline might meet.
   claim every shift in result.shifts { shift.offset.is_at_most(policy.max_shift.units) }
 
-  shifts = agreed_shifts(collect_votes(outlines, buildings, policy), policy)
-  best = shifts.first() else return Estimate { shifts: [], is_doubtful: false }
+  votes = collect_votes(outlines, buildings, policy)
+  shifts = agreed_shifts(votes, policy)
+  best = shifts.first()
+    else return Estimate { shifts: [], is_doubtful: enough_agree(misfits(votes, policy), policy) }
+
   overlapping = best.agreeing.count(vote => {
     clash(outlines[vote.outline], buildings[vote.building], policy.allowed_overlap_percent)
   })
 
   Estimate { shifts, is_doubtful: shifts.size > 1 or 2 * overlapping <= best.agreeing.size }
+}
+
+// The votes of the outlines and buildings that have no look-alike where they are.
+fn misfits(votes: [Vote], policy: Policy) -> List<Vote> {
+  fitting = votes.filter(vote => vote.offset.is_within(policy.shift_tolerance.units, plane.origin))
+  outlines = Set.of(fitting.map(vote => vote.outline))
+  buildings = Set.of(fitting.map(vote => vote.building))
+  votes.filter(vote => not outlines.has(vote.outline) and not buildings.has(vote.building))
+}
+
+// Whether `min_agreeing` buildings agree on some offset, be they a majority or not.
+fn enough_agree(votes: [Vote], policy: Policy) -> Bool {
+  tolerance = policy.shift_tolerance.units
+  crowds_by_square(votes, tolerance).any((corner, crowd) => {
+    can_pair_off(crowd, policy.min_agreeing)
+      and offsets_to_try(corner, crowd.map(vote => vote.offset), tolerance).any(offset => {
+        near = crowd.filter(vote => vote.offset.is_within(tolerance, offset))
+        can_pair_off(near, policy.min_agreeing)
+      })
+  })
+}
+
+// Whether this many buildings can each have a vote from a different outline. `supporters` may find
+// fewer, since it takes each outline's first vote, even if another outline needs that building.
+fn can_pair_off(votes: [Vote], count: Int) -> Bool {
+  if votes.size < count { return false }
+
+  // The outlines are the first nodes, and the buildings follow them.
+  var outlines = Map<Size, Int>(), buildings = Map<Size, Int>()
+  for vote in votes {
+    _ = outlines.get_or_insert(vote.outline, outlines.size)
+    _ = buildings.get_or_insert(vote.building, buildings.size)
+  }
+
+  edges = votes.map(vote => (outlines[vote.outline], outlines.size + buildings[vote.building]))
+  network = graph.Network.undirected(outlines.size + buildings.size, edges)
+    else panic("each edge joins two of the nodes")
+  network.maximum_matching().count(partner => partner is not none) >= 2 * count
 }
 
 // In a dense camp, a long `max_shift` would otherwise pair each tent with hundreds of others.

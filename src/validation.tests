@@ -186,8 +186,14 @@ fn Campaign.send_commit(self, batch: Waiting, settlements: List<Settlement>) -> 
   @validator.post("{@path}/batches/{batch.id}/commit", json.encode(sent))
 }
 
-// The service doesn't make up for a settlement, or a choice of label, that's left out.
+// The service doesn't make up for a settlement, or a choice of shift or label, that's left out.
 fn Campaign.check_refusals(edit self, batch: Waiting, settlements: List<Settlement>) {
+  if batch.seen.shift.is_doubtful {
+    sent = json.encode(Commit { token: batch.seen.token, settlements })
+    refused = @validator.post("{@path}/batches/{batch.id}/commit", sent)
+    expect refused.text_at("error") == "doubtful_shift"
+  }
+
   if settlements.is_empty() { return }
   var rest = copy settlements
   var spoiled = rest.remove(@rng.below(rest.size))
