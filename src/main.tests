@@ -489,3 +489,29 @@ test "buildings that have an outline which fits them as drawn raise no doubt" wi
     expect village.commit(id).status() == 200 and village.building_count() == 7
   })
 }
+
+test "a row that only grazes the mapped one isn't merged into it unasked" with scenarios {
+  (allowed, north, is_doubtful) = each(
+    (0, 5.99, true),
+    (10, 5.3, true),
+    (10, 4.5, true),
+    (10, 4.499, false),
+    (0, 4.499, false),
+    (50, 3.0, true),
+  )
+
+  with_server(() => {
+    village = village_with_row(3, "\{\"allowed_overlap_percent\":{allowed}}")
+    id = village.upload(row([north, north, north]))
+    preview = village.preview(id)
+    expect preview.json_at("shift.options.0.dy") == (-north).to_fixed(3)
+    expect preview.json_at("shift.is_doubtful") == "{is_doubtful}"
+
+    reply = village.commit(id)
+    if is_doubtful {
+      expect reply.status() == 422 and reply.text_at("error") == "doubtful_shift"
+    } else {
+      expect reply.status() == 200
+    }
+  })
+}
