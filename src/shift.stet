@@ -55,6 +55,19 @@ spec fn is_look_alike(
   100 * shared >= 60 * (outline.double_area + building.double_area - shared)
 }
 
+// As drawn, the pair shares over a quarter of the smaller shape, and more than neighbors may.
+spec fn lies_well_over(
+  vote: Vote,
+  outlines: [Outline],
+  buildings: [Outline],
+  policy: Policy,
+) -> Bool {
+  outline = outlines.get(vote.outline) else return false
+  building = buildings.get(vote.building) else return false
+  Overlap { shared, smaller, .. } = Overlap(outline, building)
+  4 * shared > smaller and 100 * shared > policy.allowed_overlap_percent * smaller
+}
+
 spec fn is_one_to_one(votes: [Vote]) -> Bool {
   every j in 0..votes.size {
     every i in 0..j {
@@ -77,6 +90,13 @@ spec fn is_near(a: Point, b: Point, policy: Policy) -> Bool {
 pub fn estimate(outlines: [Outline], buildings: [Outline], policy: Policy) -> Estimate {
   claim every shift in result.shifts {
     is_agreed(shift, collect_votes(outlines, buildings, policy), policy)
+  }
+
+  // The row next door isn't swallowed unasked.
+  claim if not result.is_doubtful and result.shifts.first() is some(best) {
+    result.shifts.size == 1
+      and 2 * best.agreeing.count(vote => lies_well_over(vote, outlines, buildings, policy))
+        > best.agreeing.size
   }
 
   // A review relies on this to know which buildings a moved outline might meet.

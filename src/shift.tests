@@ -1,6 +1,6 @@
 import math { tau }
 import random
-import ./policy { Quorum }
+import ./policy { AllowedPercent, Quorum }
 import ./shapes { block }
 
 // Houses 30 m apart, each drawn this far east of its true place.
@@ -269,4 +269,19 @@ test "a partly mapped camp that's traced 6 m off is shifted back, or else doubte
   found = estimate(tents.map(tent => tent.moved(error)), mapped, Policy {})
   expect found.is_doubtful
     or (found.shifts is [only] and only.offset.plus(error).is_within(1_000, plane.origin))
+}
+
+// Each house is drawn about where it would share a quarter, or the allowed share, with its
+// building.
+test "a shift is doubtful just if half of its pairs could be neighbors, on any map" (seed: u64) {
+  var rng = random.new(seed)
+  (count, allowed, depth) = (3 + rng.below(4), rng.below(51), 100 * (20 + rng.below(60)))
+  shared = max(25, allowed) * depth / 100
+  norths = List.filled_by(count, _ => depth - shared + [-300, -1, 0, 1, 300][rng.below(5)])
+  mapped = List.filled_by(count, i => block(40 * F64(i), 0, 8, F64(depth) / 1_000))
+  drawn = List.filled_by(count, i => mapped[i].moved(Point { x: 0, y: norths[i] }))
+
+  found = estimate(drawn, mapped, Policy { allowed_overlap_percent: AllowedPercent(allowed) })
+  expect found.shifts is [only] and only.agreeing.size == count
+  expect found.is_doubtful == (2 * norths.count(north => depth - north <= shared) >= count)
 }
