@@ -6,7 +6,6 @@ SPEC.md leaves these open. Each says what the service does for now.
 - **What is the allowed share, and of what?** It's 10% of the smaller outline, so a shed can't hide inside a hall. Each map may set its own when it's made, and can't change it later.
 - **How many buildings are enough for a shift?** At least 3 (each map may set its own), and more than half of the outlines that have a look-alike nearby. New houses count against it: if three mapped houses agree exactly, and each has a new look-alike next door, there's no shift. Asking for a majority of the mapped buildings instead would find that one, along with more chance ones.
 - **Do very dense camps matter?** An outline is compared with 32 buildings, to keep a review quick. With tents every 2.5 m, a true shift of 9 m isn't offered, and the validator is asked to choose among wrong ones. Comparing more would slow the largest commits, which other writes wait for.
-- **Is a row of identical houses a shifted copy of the row next door?** Geometry can't tell. The service proposes the shift, but the validator has to confirm or decline it. That's only if the rows overlap by no more than the allowed share: on a map that allows 0%, a centimeter is enough for the row to be shifted and merged with no doubt. The alternative is to doubt every shift of more than half a building.
 - **Which class is an outline that overlaps a building too much, but is neither a copy nor a part of it?** There are only three classes, so it's a possible split, and goes to a validator.
 - **May a validator commit their own batch?** Yes. A small team has to be able to load its base map.
 - **May anyone join?** Yes, and read every map. One account can keep about 65 MB of waiting batches in memory, one address can make 600 accounts an hour, and rejecting a batch frees nothing. So on the open internet a stranger could fill the store, or keep it busy. The alternative is to have a coordinator admit volunteers.
@@ -26,7 +25,7 @@ SPEC.md leaves these open. Each says what the service does for now.
 - An outline is `new` if it overlaps no mapped building beyond the allowed share. It's a `duplicate` if it and a building share at least 60% of the ground that they cover, unless another outline of the batch looks like a part of that building.
 - A look-alike is a building that an outline would share 60% with if their centers met. Each outline is compared with the 32 nearest buildings of about its size, within `max_shift`.
 - A shift is found if enough buildings are within nine tenths of the tolerance of it, less 2 mm. One that needs more of the tolerance may be missed, as may one where an outline has several look-alikes within it. It's the median of its votes, or near that if the median would lose too many.
-- A shift is doubtful if another pairing of outlines with buildings also has enough agreement, however near its offset, or if at least half of its buildings could pass for true neighbors without it. Regular camps usually need confirming.
+- A shift is doubtful if another pairing of outlines with buildings also has enough agreement, however near its offset, or if at least half of its agreeing pairs, as drawn, share no more than a quarter of the smaller shape, or than the allowed share if that's larger. Regular camps usually need confirming.
 - When no shift is found, every outline and building in a look-alike pair that's within the tolerance of no move is set aside. If `min_agreeing` of the remaining buildings agree on one offset, each with a different remaining outline, the batch is doubtful. That takes no majority, and the offset is neither offered nor applied. It may be missed only if it needs more than nine tenths of the tolerance, less 2 mm.
 - A duplicate doesn't change its building's shape, unless a validator keeps the outline in its place.
 - An outline with no label conflicts with nothing. A new label is compared with the one that the map shows, so a conflict that was settled isn't raised again until someone disagrees with the choice.

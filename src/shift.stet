@@ -65,7 +65,7 @@ spec fn lies_well_over(
   outline = outlines.get(vote.outline) else return false
   building = buildings.get(vote.building) else return false
   Overlap { shared, smaller, .. } = Overlap(outline, building)
-  4 * shared > smaller and 100 * shared > policy.allowed_overlap_percent * smaller
+  100 * shared > max(25, policy.allowed_overlap_percent) * smaller
 }
 
 spec fn is_one_to_one(votes: [Vote]) -> Bool {
@@ -84,7 +84,7 @@ spec fn is_near(a: Point, b: Point, policy: Policy) -> Bool {
 // Returns every shift that enough buildings agree on, best first.
 //
 // Rows of identical houses can fit in several ways, and an unmapped row looks just like a shifted
-// copy of the row next door. So the best shift is doubtful if it has a rival, or if most of its
+// copy of the row next door. So the best shift is doubtful if it has a rival, or if half of its
 // pairs could pass for true neighbors where they were drawn. Having no shift is doubtful if the
 // batch seems to miss buildings that it traces, since they'd be mapped twice.
 pub fn estimate(outlines: [Outline], buildings: [Outline], policy: Policy) -> Estimate {
@@ -107,11 +107,31 @@ pub fn estimate(outlines: [Outline], buildings: [Outline], policy: Policy) -> Es
   best = shifts.first()
     else return Estimate { shifts: [], is_doubtful: enough_agree(misfits(votes, policy), policy) }
 
-  overlapping = best.agreeing.count(vote => {
-    clash(outlines[vote.outline], buildings[vote.building], policy.allowed_overlap_percent)
-  })
-
+  overlapping = count_overlapping(best.agreeing, outlines, buildings, policy)
   Estimate { shifts, is_doubtful: shifts.size > 1 or 2 * overlapping <= best.agreeing.size }
+}
+
+// A neighbor may be traced this far onto a building, however little overlap the map allows.
+const neighbor_percent = 25
+
+// How many of the pairs overlap too much, as drawn, to pass for true neighbors.
+fn count_overlapping(
+  pairs: [Vote],
+  outlines: [Outline],
+  buildings: [Outline],
+  policy: Policy,
+) -> Int {
+  claim result <= pairs.count(it => lies_well_over(it, outlines, buildings, policy))
+
+  percent = max(neighbor_percent, policy.allowed_overlap_percent)
+  var count = 0
+  for at, pair in pairs {
+    invariant count <= pairs[..at].count(it => lies_well_over(it, outlines, buildings, policy))
+
+    if clash(outlines[pair.outline], buildings[pair.building], percent) { count += 1 }
+  }
+
+  count
 }
 
 // The votes of the outlines and buildings that have no look-alike where they are.
