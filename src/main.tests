@@ -515,3 +515,29 @@ test "a row that only grazes the mapped one isn't merged into it unasked" with s
     }
   })
 }
+
+test "a corner that's written a little inside its wall is left out, and a deeper one is refused"
+    with scenarios {
+  with_server(() => {
+    village = Village()
+    (sent, stored) = each(
+      ("[[0,0],[3,1.001],[10,3.335],[0,8]]", "[[0.000,0.000],[10.000,3.335],[0.000,8.000]]"),
+      (
+        "[[0,0],[4,0.02],[8,0],[8,6],[0,6]]",
+        "[[0.000,0.000],[8.000,0.000],[8.000,6.000],[0.000,6.000]]",
+      ),
+    )
+
+    id = village.add(["\{\"corners\":{sent}}"])
+    expect village.get("buildings/{id}-0").json_at("corners") == stored
+
+    for corners in [
+      "[[0,0],[4,0.021],[8,0],[8,6],[0,6]]",
+      "[[0,0],[5,0],[3,0],[8,0],[8,6],[0,6]]",
+      "[[0,0],[8,0],[8,6],[0,6],[0,0],[8,0],[8,6],[0,6]]",
+    ] {
+      refused = village.try_upload(["\{\"corners\":{corners}}"])
+      expect refused.status() == 400 and refused.text_at("error") == "not_convex"
+    }
+  })
+}
