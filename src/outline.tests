@@ -116,3 +116,105 @@ test "a dent that the volunteer drew is refused, however the outline is tilted" 
     (u * tilt.cos() - v * tilt.sin(), u * tilt.sin() + v * tilt.cos())
   })) fails :not_convex
 }
+
+fn tilted(ring: [(F64, F64)], tilt: F64) -> List<(F64, F64)> {
+  ring.map(((u, v)) => (u * tilt.cos() - v * tilt.sin(), u * tilt.sin() + v * tilt.cos()))
+}
+
+// As an editor that keeps this many decimal places writes it.
+fn written(ring: [(F64, F64)], places: Int) -> List<(F64, F64)> {
+  scale = F64(10.pow(places))
+  ring.map(((x, y)) => ((x * scale).round() / scale, (y * scale).round() / scale))
+}
+
+fn distance_to_walls(ring: [(F64, F64)], x: F64, y: F64) -> F64 {
+  var nearest = F64.infinity()
+  for i, (ax, ay) in ring {
+    (bx, by) = ring[(i + 1) % ring.size]
+    (dx, dy) = (bx - ax, by - ay)
+    along = (((x - ax) * dx + (y - ay) * dy) / max(dx * dx + dy * dy, 1e-18)).clamp(0, 1)
+    nearest = min(nearest, (x - ax - along * dx).hypot(y - ay - along * dy))
+  }
+
+  nearest
+}
+
+fn expect_walls_near(ring: [(F64, F64)], other: [(F64, F64)]) {
+  for i, (ax, ay) in ring {
+    (bx, by) = ring[(i + 1) % ring.size]
+    for step in 0..16 {
+      along = F64(step) / 16
+      expect distance_to_walls(other, ax + along * (bx - ax), ay + along * (by - ay)) < 0.02071
+    }
+  }
+}
+
+// It's convex, and each wall is within 2 cm of the other ring's, give or take rounding.
+fn expect_as_drawn(stored: Outline, sent: [(F64, F64)]) {
+  for i, a in stored.corners {
+    b = stored.corners[(i + 1) % stored.corners.size]
+    expect stored.corners.all(c => (b.x - a.x) * (c.y - a.y) >= (b.y - a.y) * (c.x - a.x))
+  }
+
+  kept = stored.in_meters().map(((x, y)) => (F64(x), F64(y)))
+  expect_walls_near(kept, sent)
+  expect_walls_near(sent, kept)
+}
+
+// The same ring, from any of its corners and in either direction.
+fn retraced(edit rng: random.Rng, ring: [(F64, F64)]) -> List<(F64, F64)> {
+  first = rng.below(ring.size)
+  turned = List.filled_by(ring.size, i => ring[(first + i) % ring.size])
+  if rng.below(2) == 0 { turned } else { turned.reversed() }
+}
+
+// Each wall has up to nine more corners along it, which are up to `dent` inside it.
+fn random_house(edit rng: random.Rng, dent: F64) -> List<(F64, F64)> {
+  (width, depth) = (2 + 340 * rng.float().powi(4), 2 + 20 * rng.float())
+  bends = [(0.0, 0.0), (width, 0.0), (width * (0.5 + rng.float() / 2), depth), (0.0, depth)]
+  var ring = List<(F64, F64)>()
+  for i, (x, y) in bends {
+    (dx, dy) = (bends[(i + 1) % 4].0 - x, bends[(i + 1) % 4].1 - y)
+    ring.push((x, y))
+    for tenth in 1..10 {
+      if rng.below(3) > 0 { continue }
+      (along, inward) = (F64(tenth) / 10, dent * rng.float() / dx.hypot(dy))
+      ring.push((x + along * dx - inward * dy, y + along * dy + inward * dx))
+    }
+  }
+
+  (east, north) = (1.9e6 * (rng.float() - 0.5), 1.9e6 * (rng.float() - 0.5))
+  retraced(edit rng, tilted(ring, tau * rng.float()).map(((x, y)) => (east + x, north + y)))
+}
+
+test "a house with corners along its walls is accepted, however an editor writes them" (seed: u64) {
+  var rng = random.new(seed)
+  for (places, dent) in [(2, 0.0), (3, 0.0), (4, 0.0), (3, 0.018), (9, 0.018)] {
+    sent = written(random_house(edit rng, dent), places)
+    expect_as_drawn(Outline.from_meters(sent), sent)
+  }
+}
+
+// Each corner is near some wall of a house or a sliver, so the hull alone says little.
+test "whatever is accepted is stored convex, with its walls where they were drawn" (seed: u64) {
+  var rng = random.new(seed)
+  for _ in 0..100 {
+    depth = [0.03, 0.1, 6][rng.below(3)]
+    var ring = [(0.0, 0.0), (8.0, 0.0), (8.0, depth), (0.0, depth)].map(it => it)
+    for _ in 0..1 + rng.below(3) {
+      (along, inward) = (rng.float(), 0.025 * rng.float())
+      near_walls = [
+        (8 * along, inward),
+        (8 * along, depth - inward),
+        (inward, depth * along),
+        (8 - inward, depth * along),
+      ]
+
+      ring.insert(rng.below(ring.size), near_walls[rng.below(4)])
+    }
+
+    sent = retraced(edit rng, tilted(ring, tau * rng.float()))
+    stored = Outline.from_meters(sent) catch _ { continue }
+    expect_as_drawn(stored, sent)
+  }
+}
