@@ -18,9 +18,13 @@ SPEC.md leaves these open. Each says what the service does for now.
 5. A true neighbor isn't swallowed as a duplicate, and nothing doubtful reaches the map until a validator settles it.
 6. Only a validator changes the map. What they commit is what they previewed, all of it or none, and only once.
 7. While a batch's shift is doubtful, found or not, nothing of it reaches the map until a validator names an option.
+8. An outline that's accepted is stored convex, and no wall of it is more than about 2 cm from where I drew it.
 
 ## Other rules
-- Corners are rounded to the millimeter. An outline has to be convex either as it was sent (to a micrometer or so) or after that. If rounding dents it, its corners are counted as they were sent, and it's stored without those that lie along its walls. Corners may go either way round, and may repeat the first corner at the end. One bad outline refuses the whole upload.
+- Corners are rounded to the millimeter. They may go either way round, and may repeat the first corner at the end. One bad outline refuses the whole upload.
+- An outline that isn't convex once it's rounded is stored as its convex hull, and its corners are counted as they were sent. It has to have been convex as it was sent (to a micrometer or so), or else have no dent deeper than 2 cm once it's rounded, and no walls that cross or double back.
+- A dent is measured from the wall of the hull that spans it. So a notch that reaches across a house is refused, even if it ends within 2 cm of another wall (rule 8).
+- Walls cross or double back if, as they were sent, they touch anywhere but at the corner between them, or if they go back along a wall of the hull by more than 2 cm.
 - Overlaps are exact, and then rounded up to half a square millimeter. Exactly the allowed share is allowed.
 - An outline is `new` if it overlaps no mapped building beyond the allowed share. It's a `duplicate` if it and a building share at least 60% of the ground that they cover, unless another outline of the batch looks like a part of that building.
 - A look-alike is a building that an outline would share 60% with if their centers met. Each outline is compared with the 32 nearest buildings of about its size, within `max_shift`.

@@ -7,6 +7,9 @@ pub const max_corners = 64
 pub const max_coordinate = 1_000_000_000  // 1,000 km from the map's origin
 pub const max_span = 500_000              // 500 m
 
+// Writing coordinates to the centimeter can dent a straight wall by over 14 mm.
+const max_dent = 20
+
 // The corners go counterclockwise. Areas are doubled, which makes them whole square millimeters.
 pub type Outline {
   pub readonly corners: List<Point>,
@@ -25,13 +28,22 @@ pub table Flaw     | advice: Literal {
   not_convex       | "has to be convex, with its corners in order"
 }
 
-// Rounds each corner to the nearest millimeter. That can push a corner of a straight wall inward,
-// which is no fault of the tracing, so such a corner is left out.
+// Rounds each corner to the nearest millimeter. That, or an editor's own rounding, can push a
+// corner of a straight wall inward, which is no fault of the tracing, so such a corner is left out.
 pub fn Outline.from_meters(corners: [(F64, F64)]) -> Outline {
-  rounded = to_points(corners, per_meter: 1e3)
+  rounded = without_repeats(to_points(corners, per_meter: 1e3))
   Outline.new(rounded) catch :not_convex {
-    if not is_convex_as_sent(corners) { fail Flaw.not_convex }
-    Outline.new(plane.convex_hull(rounded))
+    // Micrometers are safe to multiply, since the outline is within `max_span`.
+    sent = without_repeats(to_points(corners, per_meter: 1e6))
+    if sent.size > max_corners { fail Flaw.too_many_corners }
+
+    hull = plane.convex_hull(rounded)
+    is_shallow = follows_hull(rounded, hull) or follows_hull(rounded.reversed(), hull)
+    if not (is_convex_as_sent(sent) or (is_shallow and not meets_itself(sent))) {
+      fail Flaw.not_convex
+    }
+
+    Outline.new(hull)
   }
 }
 
@@ -94,10 +106,9 @@ fn is_convex(corners: [Point], is_outside: fn(Point, Point, Point) -> Bool) -> B
   true
 }
 
-// This works in micrometers, so the outline has to be within `max_span`.
-fn is_convex_as_sent(corners: [(F64, F64)]) -> Bool {
-  ring = without_repeats(to_points(corners, per_meter: 1e6))
-  if ring.size > max_corners { fail Flaw.too_many_corners }
+fn is_convex_as_sent(ring: [Point]) -> Bool {
+  proved require ring.size <= max_corners
+
   is_convex(ring, is_clearly_right) or is_convex(ring.reversed(), is_clearly_right)
 }
 
@@ -105,6 +116,51 @@ fn is_convex_as_sent(corners: [(F64, F64)]) -> Bool {
 fn is_clearly_right(start: Point, end: Point, corner: Point) -> Bool {
   slack = [end.minus(start), corner.minus(start)].sum(side => side.x.abs() + side.y.abs() + 1)
   turn(start, end, corner) < -slack
+}
+
+// Whether the ring goes once round its hull, counterclockwise, without leaving the wall that it's
+// following, or going back along it, by more than `max_dent`. Being near any wall isn't enough,
+// since a notch can reach right across a house.
+fn follows_hull(ring: [Point], hull: [Point]) -> Bool {
+  first = ring.find(hull[0]) else panic("a hull's corners are the ring's")
+  var walls_done = 0, farthest = 0
+  for corner in ring[first + 1..] + ring[..first + 1] {
+    start = hull.get(walls_done) else return false
+    end = corner_after(hull, walls_done)
+
+    // Each of these distances is multiplied by the wall's length.
+    limit = (max_dent * max_dent * end.minus(start).length_squared()).isqrt()
+    (inward, along) = (turn(start, end, corner), end.minus(start).dot(corner.minus(start)))
+    if inward > limit or farthest - along > limit { return false }
+
+    farthest = if corner == end { 0 } else { max(farthest, along) }
+    if corner == end { walls_done += 1 }
+  }
+
+  walls_done == hull.size
+}
+
+// Whether two walls cross, or touch anywhere but at the corner between them.
+fn meets_itself(ring: [Point]) -> Bool {
+  // The work grows with the square of this.
+  proved require ring.size <= max_corners
+
+  for i, a in ring {
+    if ring[..i].has(a) { return true }
+    b = corner_after(ring, i)
+    for j, c in ring {
+      d = corner_after(ring, j)
+      if turn(a, b, c) == 0 and a.minus(c).dot(b.minus(c)) < 0 { return true }
+      if separates(a, b, c, d) and separates(c, d, a, b) { return true }
+    }
+  }
+
+  false
+}
+
+// Whether the line from `start` through `end` passes between the two points.
+fn separates(start: Point, end: Point, a: Point, b: Point) -> Bool {
+  turn(start, end, a).sign() * turn(start, end, b).sign() < 0
 }
 
 pub fn corner_after(corners: [Point], i: Size) -> Point {

@@ -27,7 +27,7 @@ test "what isn't a convex polygon is refused" {
   expect Outline.from_meters([(0, 0), (1, 1), (0, 0)]) fails :too_few_corners
   expect Outline.from_meters([(0, 0), (1, 1), (3, 3)]) fails :no_area
 
-  dented: List<(F64, F64)> = [(0, 0), (4, 0), (4, 4), (2, 3.999), (0, 4)]
+  dented: List<(F64, F64)> = [(0, 0), (4, 0), (4, 4), (2, 3.979), (0, 4)]
   bow_tie: List<(F64, F64)> = [(0, 0), (4, 4), (4, 0), (0, 5)]
   star: List<(F64, F64)> = [(0, 10), (-6, -8), (10, 3), (-10, 3), (6, -8)]
   spiked: List<(F64, F64)> = [(0, 0), (3, 0), (1, 0), (4, 0), (4, 4)]
@@ -109,16 +109,15 @@ test "every convex outline is accepted, and keeps its shape to the millimeter" (
   }
 }
 
-test "a dent that the volunteer drew is refused, however the outline is tilted" {
-  (tilt, size) = (tau * F64(each(0..50)) / 50, each(4.0, 350))
-  dented = [(0.0, 0.0), (size / 3, 0.002), (size, 0.0), (size, size), (0.0, size)]
-  expect Outline.from_meters(dented.map(((u, v)) => {
-    (u * tilt.cos() - v * tilt.sin(), u * tilt.sin() + v * tilt.cos())
-  })) fails :not_convex
-}
-
 fn tilted(ring: [(F64, F64)], tilt: F64) -> List<(F64, F64)> {
   ring.map(((u, v)) => (u * tilt.cos() - v * tilt.sin(), u * tilt.sin() + v * tilt.cos()))
+}
+
+// Rounding can make a dent 1.42 mm shallower.
+test "a dent that's just past the limit is refused, however the outline is tilted" {
+  (tilt, size) = (tau * F64(each(0..50)) / 50, each(4.0, 350))
+  dented = [(0.0, 0.0), (size / 3, 0.0215), (size, 0.0), (size, size), (0.0, size)]
+  expect Outline.from_meters(tilted(dented, tilt)) fails :not_convex
 }
 
 // As an editor that keeps this many decimal places writes it.
@@ -217,4 +216,62 @@ test "whatever is accepted is stored convex, with its walls where they were draw
     stored = Outline.from_meters(sent) catch _ { continue }
     expect_as_drawn(stored, sent)
   }
+}
+
+test "the limit on a dent is exact on a slanted wall, and a wall may have several" {
+  house = Outline.from_meters([(0, 0), (8, 6), (0, 9)])
+  expect Outline.from_meters([(0, 0), (3.988, 3.016), (8, 6), (0, 9)]) == house
+  expect Outline.from_meters([(0, 0), (3.988, 3.017), (8, 6), (0, 9)]) fails :not_convex
+
+  // Each corner is within 2 cm of the line between its neighbors.
+  bowed: List<(F64, F64)> = [(0, 0), (1, 0.019), (2, 0.025), (3, 0.019), (4, 0), (4, 4), (0, 4)]
+  expect Outline.from_meters(bowed) fails :not_convex
+
+  stepped: List<(F64, F64)> = [
+    (0, 0),
+    (1, 0),
+    (0.99, 0.02),
+    (3, 0.02),
+    (3, 0),
+    (4, 0),
+    (4, 4),
+    (0, 4),
+  ]
+  expect Outline.from_meters(stepped) == Outline.from_meters(square)
+}
+
+test "a dented outline's corners are counted as they were sent" {
+  house: List<(F64, F64)> = [(0, 0), (2, 0.01), (4, 0), (4, 4), (0, 4)]
+  bunch = List.filled_by(60, i => (0.0, F64(60 - i) / 1e6))
+  expect Outline.from_meters(house + bunch[1..] + [(0, 0)]) == Outline.from_meters(square)
+  expect Outline.from_meters(house + bunch) fails :too_many_corners
+}
+
+// Every corner of these is within 2 cm of the hull.
+test "walls that cross, double back or reach across the house are refused at any tilt" {
+  rest: List<(F64, F64)> = [(8, 0), (8, 6), (0, 6)]
+  folded: List<(F64, F64)> = [(0, 0), (5, 0), (3, each(0.0, 0.01))]
+  looped: List<(F64, F64)> = [(0, 0), (4.005, 0.005), (4, 0.015), (3.995, 0.005)]
+  notched: List<(F64, F64)> = [(0, 0), (4, 5.99)]
+  twisted: List<(F64, F64)> = [(0, 0), (3, 0.018), (8, 0), (8, 0.03), (3, 0.012), (0, 0.03)]
+  thin_ell: List<(F64, F64)> = [(0, 0), (8, 0), (8, 0.01), (0.01, 0.01), (0.01, 6), (0, 6)]
+  second_lap: List<(F64, F64)> = [(0.01, 0.01), (3.99, 0.01), (3.99, 3.99), (0.01, 3.99)]
+  for ring in [
+    folded + rest,
+    looped + rest,
+    notched + rest,
+    twisted,
+    thin_ell,
+    square + second_lap,
+  ] {
+    for step in 0..50 {
+      sent = tilted(ring, tau * F64(step) / 50)
+      expect Outline.from_meters(sent) fails :not_convex
+      expect Outline.from_meters(sent.reversed()) fails :not_convex
+    }
+  }
+
+  retracing: List<(F64, F64)> = [(0, 0), (5, 0), (4.999, 0)]
+  whisker: List<(F64, F64)> = [(0, 0), (4, 0), (4, 0.01), (4, 0)]
+  for ring in [retracing, whisker] { expect Outline.from_meters(ring + rest) fails :not_convex }
 }

@@ -11,6 +11,7 @@ pub const origin = Point { x: 0, y: 0 }
 
 pub fn Point.plus(self, other: Point) -> Point { Point { x: @x + other.x, y: @y + other.y } }
 pub fn Point.minus(self, other: Point) -> Point { Point { x: @x - other.x, y: @y - other.y } }
+pub fn Point.dot(self, other: Point) -> Int { @x * other.x + @y * other.y }
 pub fn Point.length_squared(self) -> Int { @x * @x + @y * @y }
 pub fn Point.in_meters(self) -> (Meters, Meters) { (Meters.units(@x), Meters.units(@y)) }
 
