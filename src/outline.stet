@@ -28,9 +28,21 @@ pub table Flaw     | advice: Literal {
   not_convex       | "has to be convex, with its corners in order"
 }
 
+// No corner is to the right of any wall.
+spec fn has_no_dent(corners: [Point]) -> Bool {
+  every i, start in corners {
+    end = corners[if i + 1 == corners.size { 0 } else { i + 1 }]
+    every corner in corners {
+      (end.x - start.x) * (corner.y - start.y) >= (end.y - start.y) * (corner.x - start.x)
+    }
+  }
+}
+
 // Rounds each corner to the nearest millimeter. That, or an editor's own rounding, can push a
 // corner of a straight wall inward, which is no fault of the tracing, so such a corner is left out.
 pub fn Outline.from_meters(corners: [(F64, F64)]) -> Outline {
+  claim if succeeds { has_no_dent(result.corners) }
+
   rounded = without_repeats(to_points(corners, per_meter: 1e3))
   Outline.new(rounded) catch :not_convex {
     // Micrometers are safe to multiply, since the outline is within `max_span`.
@@ -62,6 +74,7 @@ fn without_repeats(take corners: List<Point>) -> List<Point> {
 
 // The corners may go either way round, and may end by repeating the first.
 pub fn Outline.new(take ring: List<Point>) -> Outline {
+  claim if succeeds { has_no_dent(result.corners) }
   claim if succeeds {
     every corner in result.corners { result.bounds.holds(corner) }
   }
@@ -92,9 +105,14 @@ fn is_in_range(coordinate: Int) -> Bool { -max_coordinate <= coordinate <= max_c
 
 // Turning left at each corner isn't enough, since a star does that. Nor is keeping every corner on
 // the left, unless no corner comes twice, since a ring that's traced twice does that.
-fn is_convex(corners: [Point], is_outside: fn(Point, Point, Point) -> Bool) -> Bool {
+fn is_convex(corners: [Point], is_outside: pure fn(Point, Point, Point) -> Bool) -> Bool {
   // The work grows with the square of this.
   proved require corners.size <= max_corners
+  claim if result {
+    every i, start in corners {
+      every corner in corners { not is_outside(start, corner_after(corners, i), corner) }
+    }
+  }
 
   for i, start in corners {
     end = corner_after(corners, i)
