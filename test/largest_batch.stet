@@ -1,6 +1,6 @@
 // Runs the largest batch through the built server: a camp of 1,000 round huts with 64 corners each,
 // which is then traced again from shifted imagery, with labels that all conflict. Previews of that
-// size also show whether members take turns.
+// size also show whether members take turns, and that a tracing with no one shift is doubted.
 import exec
 import json { Json }
 import math { tau }
@@ -14,7 +14,7 @@ data Made is Json { id: Text }
 data Drawn is Json { corners: List<(F64, F64)>, damage: Text }
 data Upload is Json { outlines: List<Drawn> }
 
-data Shift { option: Int, dx: F64, dy: F64 }
+data Shift { option: Int, dx: F64, dy: F64, is_doubtful: Bool }
 data Group { group: Int, doubts: List<Text>, outlines: List<Made>, buildings: List<Made> }
 data Preview is Json { token: Text, shift: Shift, groups: List<Group> }
 
@@ -54,6 +54,29 @@ fn camp(east: F64, damage: Str) -> Upload {
       Drawn { corners: angles.map(angle => (x + 2 * angle.cos(), y + 2 * angle.sin())), damage }
     }),
   }
+}
+
+// The huts are off in three directions, and every other corner is a centimeter inside their hull.
+fn scattered_camp() -> Upload {
+  errors = [(2.1, 0.0), (0.0, 2.1), (2.1, 2.1)]
+  Upload {
+    outlines: List.filled_by(1_000, hut => {
+      (east, north) = errors[hut % 3]
+      (x, y) = (east + 4.2 * F64(hut % 32), north + 4.2 * F64(hut / 32))
+      corners = List.filled_by(64, i => {
+        (angle, radius) = (tau * F64(i) / 64, if i % 2 == 0 { 2.0 } else { 1.98 })
+        (x + radius * angle.cos(), y + radius * angle.sin())
+      })
+
+      Drawn { corners, damage: "minor" }
+    }),
+  }
+}
+
+fn check_doubt(api: web.Client, map_id: Str) {
+  id = api.post_json<Made>("/maps/{map_id}/batches", json.encode(scattered_camp())).id
+  shift = api.get_json<Preview>("/maps/{map_id}/batches/{id}/preview").shift
+  if shift.option != 0 or not shift.is_doubtful { panic("a scattered camp wasn't just doubted") }
 }
 
 // Keeps each mapped hut, with the later label. Returns the shift that was applied.
@@ -110,6 +133,7 @@ fn main() {
   }
 
   check_turns(api, volunteer, map_id)
+  check_doubt(volunteer, map_id)
 
   // The map is really on the disk.
   _ = exec.stop(server, :kill, 0s)
