@@ -1,14 +1,7 @@
 # Notes
 
 ## Open questions
-SPEC.md leaves these open. Each says what the service does for now.
-
-- **What is the allowed share, and of what?** It's 10% of the smaller outline, so a shed can't hide inside a hall. Each map may set its own when it's made, and can't change it later.
-- **How many buildings are enough for a shift?** At least 3 (each map may set its own), and more than half of the outlines that have a look-alike nearby. New houses count against it: if three mapped houses agree exactly, and each has a new look-alike next door, there's no shift. Asking for a majority of the mapped buildings instead would find that one, along with more chance ones.
-- **Do very dense camps matter?** An outline is compared with 32 buildings, to keep a review quick. With tents every 2.5 m, a true shift of 9 m isn't offered, and the validator is asked to choose among wrong ones. Comparing more would slow the largest commits, which other writes wait for.
-- **Which class is an outline that overlaps a building too much, but is neither a copy nor a part of it?** There are only three classes, so it's a possible split, and goes to a validator.
-- **May a validator commit their own batch?** Yes. A small team has to be able to load its base map.
-- **May anyone join?** Yes, and read every map. One account can keep about 65 MB of waiting batches in memory, one address can make 600 accounts an hour, and rejecting a batch frees nothing. So on the open internet a stranger could fill the store, or keep it busy. The alternative is to have a coordinator admit volunteers.
+None.
 
 ## Rules that must always hold
 1. No two buildings on a map overlap by more than its allowed share, whatever was committed since I previewed.
@@ -25,16 +18,19 @@ SPEC.md leaves these open. Each says what the service does for now.
 - An outline that isn't convex once it's rounded is stored as its convex hull, and its corners are counted as they were sent. It has to have been convex as it was sent (to a micrometer or so), or else have no dent deeper than 2 cm once it's rounded, and no walls that cross or double back.
 - A dent is measured from the wall of the hull that spans it. So a notch that reaches across a house is refused, even if it ends within 2 cm of another wall (rule 8).
 - Walls cross or double back if, as they were sent, they touch anywhere but at the corner between them, or if they go back along a wall of the hull by more than 2 cm.
+- The allowed share is of the smaller outline, so a shed can't hide inside a hall. A map's policy is set when it's made, and can't be changed.
 - Overlaps are exact, and then rounded up to half a square millimeter. Exactly the allowed share is allowed.
-- An outline is `new` if it overlaps no mapped building beyond the allowed share. It's a `duplicate` if it and a building share at least 60% of the ground that they cover, unless another outline of the batch looks like a part of that building.
-- A look-alike is a building that an outline would share 60% with if their centers met. Each outline is compared with the 32 nearest buildings of about its size, within `max_shift`.
+- An outline is `new` if it overlaps no mapped building beyond the allowed share. It's a `duplicate` if it and a building share at least 60% of the ground that they cover, unless another outline of the batch looks like a part of that building. Any other is a `possible_split`, even if it's neither a copy nor a part of a building.
+- A look-alike is a building that an outline would share 60% with if their centers met. Each outline is compared with the 32 nearest buildings of about its size, within `max_shift`. So with tents every 2.5 m, a true shift of 9 m isn't offered, and the validator is asked to choose among wrong ones.
+- A shift needs `min_agreeing` buildings, and more than half of the outlines that have a look-alike. New houses count against it: if three mapped houses agree exactly, and each has a new look-alike next door, there's no shift.
 - A shift is found if enough buildings are within nine tenths of the tolerance of it, less 2 mm. One that needs more of the tolerance may be missed, as may one where an outline has several look-alikes within it. It's the median of its votes, or near that if the median would lose too many.
 - A shift is doubtful if another pairing of outlines with buildings also has enough agreement, however near its offset, or if at least half of its agreeing pairs, as drawn, share no more than a quarter of the smaller shape, or than the allowed share if that's larger. Regular camps usually need confirming.
 - When no shift is found, every outline and building in a look-alike pair that's within the tolerance of no move is set aside. If `min_agreeing` of the remaining buildings agree on one offset, each with a different remaining outline, the batch is doubtful. That takes no majority, and the offset is neither offered nor applied. It may be missed only if it needs more than nine tenths of the tolerance, less 2 mm.
 - A duplicate doesn't change its building's shape, unless a validator keeps the outline in its place.
 - An outline with no label conflicts with nothing. A new label is compared with the one that the map shows, so a conflict that was settled isn't raised again until someone disagrees with the choice.
 - An outline's id is its batch's id and its position, and a building has the id of the outline that it was made from.
-- Every member can read every map and batch. Volunteers appear by their member id, and not by name.
+- A validator may commit their own batch.
+- Anyone may join, and every member can read every map and batch. Volunteers appear by their member id, and not by name.
 - A batch has 1 to 1,000 outlines, with at most 20,000 pairs whose bounding boxes overlap. An outline has at most 64 corners, spans at most 500 m along each axis, and is within 1,000 km of the origin along each.
 - A batch gets no preview (409 `piled_up`) if, once shifted, it has over 50,000 pairs of an outline and a mapped building whose bounding boxes overlap. A validator can still reject it.
 - A volunteer may have 100 batches waiting.
