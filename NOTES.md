@@ -5,13 +5,15 @@ None.
 
 ## Rules that must always hold
 1. No two buildings on a map overlap by more than its allowed share, whatever was committed since I previewed.
-2. My outlines all move by the same shift or not at all, and only when enough buildings, and a majority, agree on it. A doubt moves nothing.
+2. My outlines all move by the same shift or not at all, and only when enough buildings agree on it. Without a tie, that takes a majority too. A doubt moves nothing, and nor does a suspected shift.
 3. When damage labels conflict, a validator chooses. The service never does.
 4. My damage label is never lost or rewritten. It stays with its building, even through a split, unless a validator discards my outline by name.
 5. A true neighbor isn't swallowed as a duplicate, and nothing doubtful reaches the map until a validator settles it.
 6. Only a validator changes the map. What they commit is what they previewed, all of it or none, and only once.
-7. While a batch's shift is doubtful, found or not, nothing of it reaches the map until a validator names an option.
+7. While a batch's shift is doubtful, found or not, nothing of it reaches the map until a validator names an option, or a tie that stands.
 8. An outline that's accepted is stored convex, and no wall of it is more than about 2 cm from where I drew it.
+9. A tie moves all of my outlines by one shift, and only if at least `min_agreeing` buildings agree, and they're more than half as many as it covers, on the map as it is at the commit.
+10. However far a tie moves my batch, no commit leaves two buildings overlapping beyond the allowed share.
 
 ## Other rules
 - Corners are rounded to the millimeter. They may go either way round, and may repeat the first corner at the end. One bad outline refuses the whole upload.
@@ -21,11 +23,15 @@ None.
 - The allowed share is of the smaller outline, so a shed can't hide inside a hall. A map's policy is set when it's made, and can't be changed.
 - Overlaps are exact, and then rounded up to half a square millimeter. Exactly the allowed share is allowed.
 - An outline is `new` if it overlaps no mapped building beyond the allowed share. It's a `duplicate` if it and a building share at least 60% of the ground that they cover, unless another outline of the batch looks like a part of that building. Any other is a `possible_split`, even if it's neither a copy nor a part of a building.
-- A look-alike is a building that an outline would share 60% with if their centers met. Each outline is compared with the 32 nearest buildings of about its size, within `max_shift`. So with tents every 2.5 m, a true shift of 9 m isn't offered, and the validator is asked to choose among wrong ones.
-- A shift needs `min_agreeing` buildings, and more than half of the outlines that have a look-alike. New houses count against it: if three mapped houses agree exactly, and each has a new look-alike next door, there's no shift.
+- A look-alike is a building that an outline would share 60% with if their centers met. Without a tie, each outline is compared with the 32 nearest buildings of about its size, within `max_shift`. So with tents every 2.5 m, a true shift of 9 m isn't offered, and the validator is asked to choose among wrong ones.
+- Without a tie, a shift needs `min_agreeing` buildings, and more than half of the outlines that have a look-alike. New houses count against it: if three mapped houses agree exactly, and each has a new look-alike next door, there's no shift.
 - A shift is found if enough buildings are within nine tenths of the tolerance of it, less 2 mm. One that needs more of the tolerance may be missed, as may one where an outline has several look-alikes within it. It's the median of its votes, or near that if the median would lose too many.
 - A shift is doubtful if another pairing of outlines with buildings also has enough agreement, however near its offset, or if at least half of its agreeing pairs, as drawn, share no more than a quarter of the smaller shape, or than the allowed share if that's larger. Regular camps usually need confirming.
-- When no shift is found, every outline and building in a look-alike pair that's within the tolerance of no move is set aside. If `min_agreeing` of the remaining buildings agree on one offset, each with a different remaining outline, the batch is doubtful. That takes no majority, and the offset is neither offered nor applied. It may be missed only if it needs more than nine tenths of the tolerance, less 2 mm.
+- When no shift is found, every outline and building in a look-alike pair that's within the tolerance of no move is set aside. If `min_agreeing` of the remaining buildings agree on one offset, each with a different remaining outline, the batch is doubtful. That takes no majority, and the offset is only shown, as `suspected`. It may be missed only if it needs more than nine tenths of the tolerance, less 2 mm.
+- The suspected shift is the one of those offsets that the most buildings agree on, and then the one whose median is shortest. It's centered as a tied shift is, but on just the pairs that raise the doubt, so a tie may find more that agree. Its ids are of the nearest of those pairs, and then of the earliest outline.
+- A tied shift starts from the offset between the two centers, which may be 100 m long. It's the median of the look-alike pairs within the tolerance of that, taking the nearest pairs first, and each outline and building once. If too few agree with the median for the tie to stand, it's moved back toward the start until enough do. It may end up a little over 100 m long.
+- For a tie or a suspected shift, `agreeing` is the most buildings that can each be given a different look-alike outline, within the tolerance of the shift once it's centered.
+- A tie with an empty id, or an empty `?tie=`, is malformed. A tie that doesn't stand gets `tie_not_agreed`, even if it would also be `piled_up`.
 - A duplicate doesn't change its building's shape, unless a validator keeps the outline in its place.
 - An outline with no label conflicts with nothing. A new label is compared with the one that the map shows, so a conflict that was settled isn't raised again until someone disagrees with the choice.
 - An outline's id is its batch's id and its position, and a building has the id of the outline that it was made from.
