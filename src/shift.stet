@@ -2,9 +2,9 @@
 //
 // Each outline is paired with the look-alikes near it, and each pair votes for the offset between
 // its centers. Tracings of the same buildings vote together, while chance likenesses scatter.
-import graph
 import ./outline { Outline }
 import ./overlap { clash, Overlap }
+import ./pairing
 import ./plane { Point }
 import ./policy { Policy }
 
@@ -157,19 +157,7 @@ fn enough_agree(votes: [Vote], policy: Policy) -> Bool {
 // Whether this many buildings can each have a vote from a different outline. `supporters` may find
 // fewer, since it takes each outline's first vote, even if another outline needs that building.
 fn can_pair_off(votes: [Vote], count: Int) -> Bool {
-  if votes.size < count { return false }
-
-  // The outlines are the first nodes, and the buildings follow them.
-  var outlines = Map<Size, Int>(), buildings = Map<Size, Int>()
-  for vote in votes {
-    _ = outlines.get_or_insert(vote.outline, outlines.size)
-    _ = buildings.get_or_insert(vote.building, buildings.size)
-  }
-
-  edges = votes.map(vote => (outlines[vote.outline], outlines.size + buildings[vote.building]))
-  network = graph.Network.undirected(outlines.size + buildings.size, edges)
-    else panic("each edge joins two of the nodes")
-  network.maximum_matching().count(partner => partner is not none) >= 2 * count
+  votes.size >= count and pairing.most_pairs(votes, _ => true).size >= count
 }
 
 // In a dense camp, a long `max_shift` would otherwise pair each tent with hundreds of others.
