@@ -441,8 +441,15 @@ fn village_with_row(count: Size, policy: Str = `{}`) -> Village {
   village
 }
 
-fn no_shift(is_doubtful: Bool) -> Text {
-  "\{\"option\":0,\"dx\":0.000,\"dy\":0.000,\"is_doubtful\":{is_doubtful},\"options\":[]}"
+// The id of the mapped building at this position, in the order of their ids.
+fn Village.house(self, position: Int) -> Text { @get("buildings").text_at("items.{position}.id") }
+
+const no_shift = `{"option":0,"dx":0.000,"dy":0.000,"is_doubtful":false,"options":[]}`
+
+// Three buildings agree that the batch is 7 m too far north.
+fn suspected_shift(outline: Str, building: Str) -> Text {
+  `{"option":0,"dx":0.000,"dy":0.000,"is_doubtful":true,"options":[],"suspected":{"dx":0.000,`
+    + "\"dy\":-7.000,\"agreeing\":3,\"outline\":\"{outline}\",\"building\":\"{building}\"}}"
 }
 
 test "houses traced off in two directions aren't mapped twice unless the validator says so"
@@ -451,7 +458,7 @@ test "houses traced off in two directions aren't mapped twice unless the validat
     village = village_with_row(6)
     id = village.upload(row([7, 7, 7, -7, -7, -7]))
     preview = village.preview(id)
-    expect preview.json_at("shift") == no_shift(is_doubtful: true)
+    expect preview.json_at("shift") == suspected_shift("{id}-0", village.house(0))
     for i in 0..6 {
       expect preview.text_at("groups.{i}.outlines.0.class") == "new"
     }
@@ -469,15 +476,17 @@ test "houses traced off in two directions aren't mapped twice unless the validat
 }
 
 test "with no shift, a doubt takes enough buildings that agree, but no majority" with scenarios {
-  (mapped, batch, is_doubtful) = each(
-    (6, row([7, 7, -7, -7]), false),
-    (3, row([7, 7, 7]) + houses([(9, 0), (31, 0), (80, -7)]), true),
-    (10, row([0, 0, 0, 0, 7, 7, 7, -7, -7, -7]), true),
+  (mapped, batch, suspect) = each<(Int, List<Text>, Int?)>(
+    (6, row([7, 7, -7, -7]), none),
+    (3, row([7, 7, 7]) + houses([(9, 0), (31, 0), (80, -7)]), some(0)),
+    (10, row([0, 0, 0, 0, 7, 7, 7, -7, -7, -7]), some(4)),
   )
 
   with_server(() => {
     village = village_with_row(Size(mapped))
-    expect village.preview(village.upload(batch)).json_at("shift") == no_shift(is_doubtful)
+    id = village.upload(batch)
+    expect village.preview(id).json_at("shift")
+      == if suspect is some(i) { suspected_shift("{id}-{i}", village.house(i)) } else { no_shift }
   })
 }
 
@@ -485,7 +494,7 @@ test "buildings that have an outline which fits them as drawn raise no doubt" wi
   with_server(() => {
     village = village_with_row(3)
     id = village.upload(row([0, 0, 0]) + row([7, 7, 7]) + houses([(9, 0)]))
-    expect village.preview(id).json_at("shift") == no_shift(is_doubtful: false)
+    expect village.preview(id).json_at("shift") == no_shift
     expect village.commit(id).status() == 200 and village.building_count() == 7
   })
 }

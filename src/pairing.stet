@@ -4,6 +4,19 @@
 // a wide tolerance. So `counts` is only asked about a vote that there's a use for.
 import ./shift { Vote }
 
+// Takes the votes that count in their order, and skips any whose outline or building is taken.
+pub fn first_pairs(votes: [Vote], counts: fn(Vote) -> Bool) -> List<Vote> {
+  var pairs = List<Vote>(), outlines = Set<Size>(), buildings = Set<Size>()
+  for vote in votes {
+    if outlines.has(vote.outline) or buildings.has(vote.building) or not counts(vote) { continue }
+    outlines.add(vote.outline)
+    buildings.add(vote.building)
+    pairs.push(vote)
+  }
+
+  pairs
+}
+
 // As many of the votes that count as can each have an outline and a building of their own.
 pub fn most_pairs(votes: [Vote], counts: fn(Vote) -> Bool) -> List<Vote> {
   by_outline = votes.group_by(vote => vote.outline)

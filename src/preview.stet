@@ -18,9 +18,11 @@ pub data ShiftView {
   dy: Meters,
   is_doubtful: Bool,
   options: List<OptionView>,
+  suspected: SuspectedView?,
 }
 
 pub data OptionView { option: Int, dx: Meters, dy: Meters, agreeing: Int }
+pub data SuspectedView { dx: Meters, dy: Meters, agreeing: Int, outline: Text, building: Text }
 
 pub data GroupView {
   group: Int,
@@ -56,12 +58,25 @@ pub fn Preview.new(review: Review) -> Preview {
     dy,
     is_doubtful: review.estimate.is_doubtful,
     options,
+    suspected: view_suspected(review),
   }
 
   groups = List.filled_by(review.groups.size, i => view_group(i, review.groups[i]))
   var preview = Preview { token: "", shift, groups }
   preview.token = codec.hex(sha256.sha256(json.encode(preview)))
   preview
+}
+
+fn view_suspected(review: Review) -> SuspectedView? {
+  (shift, tie) = (try review.estimate.suspected?.shift, try review.suggested)
+  (dx, dy) = shift.offset.in_meters()
+  SuspectedView {
+    dx,
+    dy,
+    agreeing: shift.agreeing.size,
+    outline: tie.outline,
+    building: tie.building,
+  }
 }
 
 fn view_group(number: Int, group: Group) -> GroupView {

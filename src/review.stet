@@ -7,11 +7,17 @@ import ./overlap { overlap_too_much }
 import ./plane { Point }
 import ./policy { AllowedPercent, Policy }
 import ./shift { Estimate }
-import ./state { State, Trace }
+import ./state { State, Tie, Trace }
 
 // A validator picks a shift by its number: 0 for none, or else its place in `estimate.shifts`,
-// counting from 1.
-pub data Review { estimate: Estimate, option: Size, offset: Point, groups: List<Group> }
+// counting from 1. `suggested` is the tie that the estimate's suspected shift comes nearest to.
+pub data Review {
+  estimate: Estimate,
+  suggested: Tie?,
+  option: Size,
+  offset: Point,
+  groups: List<Group>,
+}
 
 pub type Unreviewable = no_such_shift | piled_up
 
@@ -109,7 +115,12 @@ fn review(drawn: [Shape], nearby: [Shape], policy: Policy, wanted: Size?) -> Rev
   if count_close_pairs(placed, nearby) > max_pairs_with_map { fail Unreviewable.piled_up }
 
   found = groups.find_groups(placed, nearby, policy.allowed_overlap_percent)
-  Review { estimate, option, offset, groups: found }
+  Review { estimate, suggested: suggest(estimate, drawn, nearby), option, offset, groups: found }
+}
+
+fn suggest(estimate: Estimate, drawn: [Shape], nearby: [Shape]) -> Tie? {
+  pair = try estimate.suspected?.nearest
+  Tie { outline: drawn[pair.outline].id, building: nearby[pair.building].id }
 }
 
 fn count_close_pairs(outlines: [Shape], buildings: [Shape]) -> Int {

@@ -14,7 +14,10 @@ pub data Vote { outline: Size, building: Size, offset: Point }
 // `offset` is what to add to every outline.
 pub data Shift { offset: Point, agreeing: List<Vote> }
 
-pub data Estimate { shifts: List<Shift>, is_doubtful: Bool }
+// The offset that makes a batch with no shift doubtful. `nearest` is the vote that's closest to it.
+pub data Suspicion { shift: Shift, nearest: Vote }
+
+pub data Estimate { shifts: List<Shift>, is_doubtful: Bool, suspected: Suspicion? = none }
 
 // Enough different buildings vote for about this offset, each with a different outline, and those
 // are more than half of the outlines that vote at all.
@@ -104,8 +107,10 @@ pub fn estimate(outlines: [Outline], buildings: [Outline], policy: Policy) -> Es
 
   votes = collect_votes(outlines, buildings, policy)
   shifts = agreed_shifts(votes, policy)
-  best = shifts.first()
-    else return Estimate { shifts: [], is_doubtful: enough_agree(misfits(votes, policy), policy) }
+  best = shifts.first() else {
+    suspected = suspect(misfits(votes, policy), policy)
+    return Estimate { shifts: [], is_doubtful: suspected is not none, suspected }
+  }
 
   overlapping = count_overlapping(best.agreeing, outlines, buildings, policy)
   Estimate { shifts, is_doubtful: shifts.size > 1 or 2 * overlapping <= best.agreeing.size }
@@ -142,22 +147,76 @@ fn misfits(votes: [Vote], policy: Policy) -> List<Vote> {
   votes.filter(vote => not outlines.has(vote.outline) and not buildings.has(vote.building))
 }
 
-// Whether `min_agreeing` buildings agree on some offset, be they a majority or not.
-fn enough_agree(votes: [Vote], policy: Policy) -> Bool {
-  tolerance = policy.shift_tolerance.units
-  crowds_by_square(votes, tolerance).any((corner, crowd) => {
-    can_pair_off(crowd, policy.min_agreeing)
-      and offsets_to_try(corner, crowd.map(vote => vote.offset), tolerance).any(offset => {
-        near = crowd.filter(vote => vote.offset.is_within(tolerance, offset))
-        can_pair_off(near, policy.min_agreeing)
-      })
-  })
+// The offset that the most buildings agree on, be they a majority or not, if `min_agreeing` do.
+fn suspect(votes: [Vote], policy: Policy) -> Suspicion? {
+  (start, middle) = try most_agreed_offset(votes, policy)
+  shift = back_off(middle, start, votes, policy, policy.min_agreeing, _ => true)
+  nearest = nearest_first(votes, shift.offset, policy).first() else panic("enough votes are near")
+  Suspicion { shift, nearest }
 }
 
-// Whether this many buildings can each have a vote from a different outline. `supporters` may find
-// fewer, since it takes each outline's first vote, even if another outline needs that building.
-fn can_pair_off(votes: [Vote], count: Int) -> Bool {
-  votes.size >= count and pairing.most_pairs(votes, _ => true).size >= count
+// Returns the offset that was tried, and the middle of its votes. Equals are ranked by their
+// middles, since the offsets that are tried are too coarse to tell which crowd is nearer.
+fn most_agreed_offset(votes: [Vote], policy: Policy) -> (Point, Point)? {
+  tolerance = policy.shift_tolerance.units
+  var found = List<(Point, Point, Size)>(), most: Size = policy.min_agreeing
+  for corner, crowd in crowds_by_square(votes, tolerance) {
+    if count_if_at_least(most, crowd) is none { continue }
+    for start in offsets_to_try(corner, crowd.map(vote => vote.offset), tolerance) {
+      near = crowd.filter(vote => vote.offset.is_within(tolerance, start))
+      most = count_if_at_least(most, near) else continue
+      found.push((start, middle_near(start, near, policy, _ => true), most))
+    }
+  }
+
+  (start, middle, _) = try found.min_by(((_, middle, count)) => rank(middle, count))
+  (start, middle)
+}
+
+// How many buildings can each have a vote from a different outline. `supporters` may find fewer,
+// since it takes each outline's first vote, even if another outline needs that building.
+fn count_if_at_least(needed: Size, votes: [Vote]) -> Size? {
+  if votes.size < needed { return none }
+  count = pairing.most_pairs(votes, _ => true).size
+  if count >= needed { count } else { none }
+}
+
+// The median of the votes near `start`. Each outline and building has one, and the nearest go
+// first, since the middle of an outline's two look-alikes fits neither.
+fn middle_near(start: Point, votes: [Vote], policy: Policy, counts: fn(Vote) -> Bool) -> Point {
+  pairs = pairing.first_pairs(nearest_first(votes, start, policy), counts)
+  if pairs.is_empty() { start } else { median(pairs.map(pair => pair.offset)) }
+}
+
+// The shift at `middle`, or else the first on the way back to `start` that enough buildings agree
+// with. If none has enough, it's the one at `middle`.
+fn back_off(
+  middle: Point,
+  start: Point,
+  votes: [Vote],
+  policy: Policy,
+  needed: Int,
+  counts: fn(Vote) -> Bool,
+) -> Shift {
+  centered = shift_at(middle, votes, policy, counts)
+  if centered.agreeing.size >= needed or middle == start { return centered }
+  for step in 1..=steps {
+    shift = shift_at(part_way(middle, start, step), votes, policy, counts)
+    if shift.agreeing.size >= needed { return shift }
+  }
+
+  centered
+}
+
+fn shift_at(offset: Point, votes: [Vote], policy: Policy, counts: fn(Vote) -> Bool) -> Shift {
+  Shift { offset, agreeing: pairing.most_pairs(nearest_first(votes, offset, policy), counts) }
+}
+
+// The votes within the tolerance of the offset. Equals keep their order, which is their outlines'.
+fn nearest_first(votes: [Vote], offset: Point, policy: Policy) -> List<Vote> {
+  var near = votes.filter(vote => vote.offset.is_within(policy.shift_tolerance.units, offset))
+  near.sort_by_int(vote => vote.offset.minus(offset).length_squared())
+  near
 }
 
 // In a dense camp, a long `max_shift` would otherwise pair each tent with hundreds of others.
@@ -258,10 +317,7 @@ fn shift_around(start: Point, votes: [Vote], policy: Policy, needed: Int) -> Shi
   middle = median(first.agreeing.map(vote => vote.offset))
   for step in 0..steps {
     offset = part_way(middle, start, step)
-    nearest_first = votes
-      .filter(vote => vote.offset.is_within(policy.shift_tolerance.units, offset))
-      .sorted_by(vote => vote.offset.minus(offset).length_squared())
-    agreeing = supporters(nearest_first, offset, policy)
+    agreeing = supporters(nearest_first(votes, offset, policy), offset, policy)
     if agreeing.size >= needed { return Shift { offset, agreeing } }
   }
 

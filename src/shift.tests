@@ -235,7 +235,16 @@ test "a batch with no shift is doubtful just if three buildings that it misses a
 
     rng.shuffle(edit drawn)
     found = estimate(huts_at(drawn), huts_at(mapped), policy)
+    expect (found.suspected is not none) == (found.is_doubtful and found.shifts.is_empty())
     if not found.shifts.is_empty() { continue }
+    if found.suspected is some(suspected) {
+      expect suspected.shift.agreeing.size >= 3
+      for vote in suspected.shift.agreeing + [suspected.nearest] {
+        moved = drawn[vote.outline].plus(suspected.shift.offset)
+        expect moved.is_within(tolerance, mapped[vote.building])
+      }
+    }
+
     tightest = tightest_agreement(drawn, mapped, policy)
     expect if found.is_doubtful {
       tightest <= F64(tolerance) + 1e-6
@@ -284,4 +293,24 @@ test "a shift is doubtful just if half of its pairs could be neighbors, on any m
   found = estimate(drawn, mapped, Policy { allowed_overlap_percent: AllowedPercent(allowed) })
   expect found.shifts is [only] and only.agreeing.size == count
   expect found.is_doubtful == (2 * norths.count(north => depth - north <= shared) >= count)
+}
+
+// The suspected shift of a street whose houses are drawn this far east: its offset, how many agree,
+// and its nearest outline.
+fn suspicion(errors: [F64]) -> (Int, Int, Int)? {
+  found = try estimate(street(errors), street(errors.map(_ => 0.0)), Policy {}).suspected
+  (found.shift.offset.x, found.shift.agreeing.size, found.nearest.outline)
+}
+
+test "the suspected shift has the most buildings, and is then the shortest" {
+  expect suspicion([3, 3, 3, -9, -9, -9, -9, 6]) == (9_000, 4, 3)
+  expect suspicion([7, 7, 7, -6.999, -6.999, -6.999]) == (6_999, 3, 3)
+  expect suspicion([-7, -7, -7, 6.999, 6.999, 6.999]) == (-6_999, 3, 3)
+  expect suspicion([0, 0, 0, 0, 7, 7, 7, -5]) == (-7_000, 3, 4)
+}
+
+test "the suspected shift is centered, and names its nearest pair" {
+  expect suspicion([7.4, 6.9, 7, -3, -5, -8]) == (-7_000, 3, 2)
+  expect suspicion([7.4, 7.1, 6.9, 6.8, -3, -5, -8, 3]) == (-7_000, 4, 1)
+  expect suspicion([7, 7.1, 8.2, -3, -5, -8]) is some((x, 3, _)) and -8_000 <= x <= -7_200
 }

@@ -17,6 +17,9 @@ pub data DisasterMap { name: MapName, policy: Policy }
 
 pub data Signature { validator: Text, at: Moment }
 
+// Says that an outline of a batch is a tracing of a mapped building, by their ids.
+pub data Tie { outline: Text, building: Text }
+
 // `discarded` has the ids of the outlines that the validator left off the map.
 pub type Status =
   | pending
