@@ -2,6 +2,8 @@
 //
 // Each outline is paired with the look-alikes near it, and each pair votes for the offset between
 // its centers. Tracings of the same buildings vote together, while chance likenesses scatter.
+part shift_tie
+
 import ./outline { Outline }
 import ./overlap { clash, Overlap }
 import ./pairing
@@ -150,7 +152,10 @@ fn misfits(votes: [Vote], policy: Policy) -> List<Vote> {
 // The offset that the most buildings agree on, be they a majority or not, if `min_agreeing` do.
 fn suspect(votes: [Vote], policy: Policy) -> Suspicion? {
   (start, middle) = try most_agreed_offset(votes, policy)
-  shift = back_off(middle, start, votes, policy, policy.min_agreeing, _ => true)
+  shift = back_off(middle, start, policy.min_agreeing, offset => {
+    pairing.most_pairs(nearest_first(votes, offset, policy), _ => true)
+  })
+
   nearest = nearest_first(votes, shift.offset, policy).first() else panic("enough votes are near")
   Suspicion { shift, nearest }
 }
@@ -193,23 +198,18 @@ fn middle_near(start: Point, votes: [Vote], policy: Policy, counts: fn(Vote) -> 
 fn back_off(
   middle: Point,
   start: Point,
-  votes: [Vote],
-  policy: Policy,
   needed: Int,
-  counts: fn(Vote) -> Bool,
+  agreeing_at: fn(Point) -> List<Vote>,
 ) -> Shift {
-  centered = shift_at(middle, votes, policy, counts)
+  centered = Shift { offset: middle, agreeing: agreeing_at(middle) }
   if centered.agreeing.size >= needed or middle == start { return centered }
   for step in 1..=steps {
-    shift = shift_at(part_way(middle, start, step), votes, policy, counts)
-    if shift.agreeing.size >= needed { return shift }
+    offset = part_way(middle, start, step)
+    agreeing = agreeing_at(offset)
+    if agreeing.size >= needed { return Shift { offset, agreeing } }
   }
 
   centered
-}
-
-fn shift_at(offset: Point, votes: [Vote], policy: Policy, counts: fn(Vote) -> Bool) -> Shift {
-  Shift { offset, agreeing: pairing.most_pairs(nearest_first(votes, offset, policy), counts) }
 }
 
 // The votes within the tolerance of the offset. Equals keep their order, which is their outlines'.
@@ -251,13 +251,15 @@ pub fn collect_votes(outlines: [Outline], buildings: [Outline], policy: Policy) 
 
     possible.sort_by(vote => vote.offset.length_squared())
     for vote in possible.first_items(max_compared) {
-      if Overlap(outline.moved(vote.offset), buildings[vote.building]).is_match() {
-        votes.push(vote)
-      }
+      if looks_alike(vote, outlines, buildings) { votes.push(vote) }
     }
   }
 
   votes
+}
+
+fn looks_alike(pair: Vote, outlines: [Outline], buildings: [Outline]) -> Bool {
+  Overlap(outlines[pair.outline].moved(pair.offset), buildings[pair.building]).is_match()
 }
 
 fn agreed_shifts(votes: [Vote], policy: Policy) -> List<Shift> {

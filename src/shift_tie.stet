@@ -1,0 +1,74 @@
+// The shift that a validator asks for, by tying one outline to a building that they recognize.
+part of shift
+
+// `covered` is how many buildings the moved outlines overlap beyond the allowed share.
+pub data Tied { shift: Shift, covered: Size }
+
+pub fn Tied.stands(self, policy: Policy) -> Bool {
+  @shift.agreeing.size >= needed_for_tie(@covered, policy)
+}
+
+// New houses on empty ground don't count against a tie, but those that land on a building do.
+fn needed_for_tie(covered: Size, policy: Policy) -> Int {
+  max(policy.min_agreeing, covered / 2 + 1)
+}
+
+// How far from `start` a building's offset may be, and still matter to `center_tie`. The shift
+// stays within the tolerance of `start`, and a rounded center can lie on its outline's bounds.
+pub fn tie_margin(policy: Policy) -> Int { 2 * policy.shift_tolerance.units + 1 }
+
+// `start` is the offset between the tied pair's centers. The result may not stand.
+pub fn center_tie(start: Point, outlines: [Outline], buildings: [Outline], policy: Policy) -> Tied {
+  var measured = Likenesses {}
+  middle = middle_near(start, pairs_near(start, outlines, buildings, policy), policy, pair => {
+    measured.has(pair, outlines, buildings)
+  })
+
+  needed = needed_for_tie(count_covered(middle, outlines, buildings, policy), policy)
+  shift = back_off(middle, start, needed, offset => {
+    pairing.most_pairs(
+      nearest_first(pairs_near(offset, outlines, buildings, policy), offset, policy),
+      pair => measured.has(pair, outlines, buildings),
+    )
+  })
+
+  Tied { shift, covered: count_covered(shift.offset, outlines, buildings, policy) }
+}
+
+// Every pair of about one size whose offset is within the tolerance of this one, alike or not.
+fn pairs_near(
+  offset: Point,
+  outlines: [Outline],
+  buildings: [Outline],
+  policy: Policy,
+) -> List<Vote> {
+  building_centers = buildings.map(building => building.center())
+  var pairs = List<Vote>()
+  for i, outline in outlines {
+    center = outline.center()
+    for j, building_center in building_centers {
+      own = building_center.minus(center)
+      if own.is_within(policy.shift_tolerance.units, offset)
+          and overlap.sizes_can_match(outline, buildings[j]) {
+        pairs.push(Vote { outline: i, building: j, offset: own })
+      }
+    }
+  }
+
+  pairs
+}
+
+// Remembers which pairs look alike, so that none is measured twice.
+type Likenesses { known: Map<(Size, Size), Bool> = Map() }
+
+fn Likenesses.has(edit self, pair: Vote, outlines: [Outline], buildings: [Outline]) -> Bool {
+  @known.get_or_insert_by(
+    (pair.outline, pair.building),
+    () => looks_alike(pair, outlines, buildings),
+  )
+}
+
+fn count_covered(offset: Point, outlines: [Outline], buildings: [Outline], policy: Policy) -> Size {
+  moved = outlines.map(outline => outline.moved(offset))
+  buildings.count(building => moved.any(it => clash(it, building, policy.allowed_overlap_percent)))
+}
