@@ -5,7 +5,9 @@ import server/access_test { Customer }
 import server/request_search
 import server/scenarios { TestClient, anonymous, as_user, Reply }
 import ./client { rectangle, upload_of }
+import ./preview { Preview }
 import ./settle { Keep, Settlement }
+import ./state { Tie }
 
 fn with_server(scene: fn()) {
   settings = ["COORDINATOR_NAME=cora", "COORDINATOR_PASSWORD=cora password"]
@@ -547,6 +549,141 @@ test "a corner that's written a little inside its wall is left out, and a deeper
     ] {
       refused = village.try_upload(["\{\"corners\":{corners}}"])
       expect refused.status() == 400 and refused.text_at("error") == "not_convex"
+    }
+  })
+}
+
+// The batch's first outline is the first house of the row.
+fn Village.first_tie(self, id: Str) -> Tie { Tie { outline: "{id}-0", building: @house(0) } }
+
+fn Village.preview_tie(self, id: Str, tie: Tie) -> Reply {
+  @get("batches/{id}/preview?tie={tie.outline},{tie.building}")
+}
+
+fn Village.preview_tied(self, id: Str) -> Reply { @preview_tie(id, @first_tie(id)) }
+
+fn classes(preview: Reply) -> Text {
+  groups = json.decode<Preview>(preview.body).groups
+  groups.flat_map(it => it.outlines).filter_map(it => it.class).map(it => "{it}").join(" ")
+}
+
+fn tie_numbers(preview: Reply) -> (Int, Int) {
+  (preview.int_at("shift.tie.agreeing"), preview.int_at("shift.tie.covered"))
+}
+
+fn refusal(reply: Reply) -> Text { "{reply.status()} {reply.text_at("error")}" }
+
+test "a tie lines up a batch that's past the map's reach, and its preview saves nothing"
+    with scenarios {
+  with_server(() => {
+    village = village_with_row(3)
+    id = village.upload(row([12, 12, 12, 12]))
+    untied = village.preview(id)
+    expect untied.json_at("shift") == no_shift and classes(untied) == "new new new new"
+
+    tied = village.preview_tied(id)
+    expect tied.json_at("shift")
+      == `{"dx":0.000,"dy":-12.000,"is_doubtful":false,"options":[],"tie":`
+        + "\{\"outline\":\"{id}-0\",\"building\":\"{village.house(0)}\",\"agreeing\":3,\"covered\":3}}"
+    expect classes(tied) == "duplicate duplicate duplicate new"
+    expect village.preview(id).body == untied.body
+  })
+}
+
+test "a tied preview still lists the shifts that were found" with scenarios {
+  with_server(() => {
+    village = village_with_row(4)
+    id = village.upload(row([2, 2, 2]))
+    tied = village.preview_tie(id, Tie { outline: "{id}-0", building: village.house(1) })
+    expect tied.json_at("shift.dx") == "40.000" and tied.json_at("shift.dy") == "-2.000"
+    expect tied.json_at("shift.options") == `[{"option":1,"dx":0.000,"dy":-2.000,"agreeing":3}]`
+  })
+}
+
+test "a tie needs the map's `min_agreeing`" with scenarios {
+  min_agreeing = each(2, 3)
+  with_server(() => {
+    village = village_with_row(3, "\{\"min_agreeing\":{min_agreeing}}")
+    tied = village.preview_tied(village.upload(row([12, 12, 30])))
+    if min_agreeing == 2 {
+      expect tie_numbers(tied) == (2, 2)
+    } else {
+      expect refusal(tied) == "422 tie_not_agreed"
+    }
+  })
+}
+
+test "a tie needs more than half of the buildings that it covers" with scenarios {
+  with_server(() => {
+    village = village_with_row(6)
+    batch = row([20, 20, 20]) + houses([(124, 20), (164, 20), (204, 20)])
+    refused = village.preview_tied(village.upload(batch))
+    expect refusal(refused) == "422 tie_not_agreed"
+    expect refused.text_at("message").contains("`agreeing` is 3 and `covered` is 6")
+
+    tied = village.preview_tied(village.upload(batch[..5]))
+    expect tie_numbers(tied) == (3, 5)
+    expect classes(tied) == "duplicate duplicate duplicate possible_split possible_split"
+  })
+}
+
+test "a tie may be 100 m long, whatever the map's `max_shift`" with scenarios {
+  with_server(() => {
+    village = village_with_row(3, `{"max_shift":0}`)
+    tied = village.preview_tied(village.upload(houses([(60, 80), (100, 80), (140, 80)])))
+    expect tied.json_at("shift.dx") == "-60.000" and tied.json_at("shift.dy") == "-80.000"
+    expect classes(tied) == "duplicate duplicate duplicate"
+
+    for batch in [houses([(60, 80.001), (100, 80.001), (140, 80.001)]), houses([(-1e6, -1e6)])] {
+      expect refusal(village.preview_tied(village.upload(batch))) == "422 tie_too_far"
+    }
+  })
+}
+
+test "a tie has two ids, and comes without a shift" with scenarios {
+  with_server(() => {
+    village = village_with_row(3)
+    id = village.upload(row([12, 12, 12, 12]))
+    tie = "{id}-0,{village.house(0)}"
+    for query in [
+      "",
+      ",",
+      "{id}-0",
+      "{id}-0,",
+      ",{id}-0",
+      "{tie},x",
+      "{tie}&shift=0",
+      "a,b&shift=0",
+    ] {
+      expect village.get("batches/{id}/preview?tie={query}").status() == 400
+    }
+  })
+}
+
+test "a tie is of this batch's outline, to a building that's on this map now" with scenarios {
+  with_server(() => {
+    village = village_with_row(3)
+    (id, other) = (village.upload(row([12, 12, 12, 12])), village.upload(row([12, 12, 12, 12])))
+    tie = village.first_tie(id)
+
+    map_id = village.validator.post("/maps", `{"name":"Camp"}`).text_at("id")
+    elsewhere = Village { ..village, path: "/maps/{map_id}" }.add(row([0, 0, 0]))
+
+    heir = village.upload(row([0]))
+    keep = Keep { id: "{heir}-0", includes: [tie.building] }
+    expect village.commit(heir, [Settlement { group: 0, keep: [keep] }]).status() == 200
+    good = Tie { ..tie, building: "{heir}-0" }
+    expect tie_numbers(village.preview_tie(id, good)) == (3, 3)
+
+    for bad in [
+      tie,
+      Tie { ..good, building: "{elsewhere}-0" },
+      Tie { ..good, building: "{other}-0" },
+      Tie { ..good, building: "x".repeat(20_000) },
+      Tie { ..good, outline: "{other}-0" },
+      Tie { ..good, outline: "{id}-4" },
+    ] {
+      expect refusal(village.preview_tie(id, bad)) == "422 no_such_tie"
     }
   })
 }

@@ -6,23 +6,27 @@ import ./damage { Damage }
 import ./groups { Class, Doubt, Group }
 import ./plane { Meters, Point }
 import ./review { Review }
+import ./state { Tie }
 
 // `token` is a hash of the rest. A commit sends it back, which shows that the validator has seen
 // just what's about to happen. Changes elsewhere on the map leave it the same.
 pub data Preview { token: Text, shift: ShiftView, groups: List<GroupView> }
 pub Preview is Json
 
+// It has either an `option` or a `tie`.
 pub data ShiftView {
-  option: Int,
+  option: Int?,
   dx: Meters,
   dy: Meters,
   is_doubtful: Bool,
   options: List<OptionView>,
   suspected: SuspectedView?,
+  tie: TieView?,
 }
 
 pub data OptionView { option: Int, dx: Meters, dy: Meters, agreeing: Int }
 pub data SuspectedView { dx: Meters, dy: Meters, agreeing: Int, outline: Text, building: Text }
+pub data TieView { outline: Text, building: Text, agreeing: Int, covered: Int }
 
 pub data GroupView {
   group: Int,
@@ -53,12 +57,13 @@ pub fn Preview.new(review: Review) -> Preview {
 
   (dx, dy) = review.offset.in_meters()
   shift = ShiftView {
-    option: review.option,
+    option: if review.basis is :option(option) { option } else { none },
     dx,
     dy,
     is_doubtful: review.estimate.is_doubtful,
     options,
     suspected: view_suspected(review),
+    tie: view_tie(review),
   }
 
   groups = List.filled_by(review.groups.size, i => view_group(i, review.groups[i]))
@@ -77,6 +82,11 @@ fn view_suspected(review: Review) -> SuspectedView? {
     outline: tie.outline,
     building: tie.building,
   }
+}
+
+fn view_tie(review: Review) -> TieView? {
+  :tie(Tie { outline, building }, tied) = review.basis else return none
+  TieView { outline, building, agreeing: tied.shift.agreeing.size, covered: tied.covered }
 }
 
 fn view_group(number: Int, group: Group) -> GroupView {

@@ -6,27 +6,40 @@ import ./groups { Group, have_distinct_ids, is_grouping, Shape }
 import ./overlap { overlap_too_much }
 import ./plane { Point }
 import ./policy { AllowedPercent, Policy }
-import ./shift { Estimate }
+import ./shift { Estimate, Tied }
 import ./state { State, Tie, Trace }
 
 // A validator picks a shift by its number: 0 for none, or else its place in `estimate.shifts`,
-// counting from 1. `suggested` is the tie that the estimate's suspected shift comes nearest to.
+// counting from 1. Or they tie an outline to a building.
+pub type Choice = option(Size) | tie(Tie)
+
+// Where a review's offset came from.
+pub type Basis = option(Size) | tie(Tie, Tied)
+
+// `suggested` is the tie that the estimate's suspected shift comes nearest to.
 pub data Review {
   estimate: Estimate,
   suggested: Tie?,
-  option: Size,
+  basis: Basis,
   offset: Point,
   groups: List<Group>,
 }
 
-pub type Unreviewable = no_such_shift | piled_up
+pub type Unreviewable =
+  | no_such_shift
+  | no_such_tie
+  | tie_too_far
+  | tie_not_agreed(agreeing: Size, covered: Size)
+  | piled_up
+
+const max_tie_length = 100_000  // 100 m
 
 // A review measures, and may show, each pair of an outline and a building whose bounds overlap. The
 // most crowded batch that can be uploaded has under 41,000 with an earlier tracing of itself.
 const max_pairs_with_map = 50_000
 
-// The batch has to be pending. With no `option`, it's moved by the best shift, if there is one.
-pub fn review_batch(state: State, map_id: Str, batch_id: Str, option: Size?) -> Review {
+// The batch has to be pending. With no `choice`, it's moved by the best shift, if there is one.
+pub fn review_batch(state: State, map_id: Str, batch_id: Str, choice: Choice?) -> Review {
   claim if succeeds {
     hold_the_uploads(result.groups, state.traces_of(map_id, batch_id), result.offset)
   }
@@ -37,7 +50,7 @@ pub fn review_batch(state: State, map_id: Str, batch_id: Str, option: Size?) -> 
   }
 
   // The shift is judged by this map's own policy.
-  claim if succeeds and result.offset != plane.origin {
+  claim if succeeds and result.basis is :option(_) and result.offset != plane.origin {
     state.maps.row(map_id) is some(map) and any agreed in result.estimate.shifts {
       agreed.offset == result.offset and shift.has_quorum(agreed, map.policy)
     }
@@ -46,8 +59,14 @@ pub fn review_batch(state: State, map_id: Str, batch_id: Str, option: Size?) -> 
   policy = state.maps.get(map_id)?.policy else panic("a batch's map exists")
   uploads = state.traces_of(map_id, batch_id)
   drawn = as_drawn(uploads, state, map_id)
-  nearby = load_nearby(state, map_id, drawn, policy)
-  reviewed = review(drawn, nearby, policy, option)
+
+  // No shift is longer than `max_shift` along either axis, so this has all that they might meet.
+  nearby = load_nearby(state, map_id, drawn, policy.max_shift.units)
+  reviewed = match choice {
+    none => review(drawn, nearby, policy, none)
+    some(:option(option)) => review(drawn, nearby, policy, option)
+    some(:tie(tie)) => review_tied(state, map_id, drawn, nearby, policy, tie)
+  }
 
   spec placed = place(drawn, reviewed.offset)
   proof nearby_is_enough(
@@ -71,13 +90,12 @@ fn as_drawn(uploads: [(Text, Trace)], state: State, map_id: Str) -> List<Shape> 
   })
 }
 
-fn load_nearby(state: State, map_id: Str, drawn: [Shape], policy: Policy) -> List<Shape> {
+fn load_nearby(state: State, map_id: Str, drawn: [Shape], margin: Int) -> List<Shape> {
   claim have_distinct_ids(result)
   claim every shape in result { shape.is_mapped and is_as_stored(shape, state, map_id) }
-  claim has_all_in_reach(result, drawn, state, map_id, policy.max_shift.units)
+  claim has_all_in_reach(result, drawn, state, map_id, margin)
 
-  // No shift is longer than `max_shift` along either axis, so this has all that they might meet.
-  reach = drawn.map(shape => shape.outline.bounds.grown(policy.max_shift.units))
+  reach = drawn.map(shape => shape.outline.bounds.grown(margin))
   state.buildings_near(map_id, reach).map(((id, building)) => {
     Shape { id, outline: building.outline, damage: building.damage, is_mapped: true }
   })
@@ -111,11 +129,57 @@ fn review(drawn: [Shape], nearby: [Shape], policy: Policy, wanted: Size?) -> Rev
   if option > estimate.shifts.size { fail Unreviewable.no_such_shift }
   offset = if option == 0 { plane.origin } else { estimate.shifts[option - 1].offset }
 
-  placed = place(drawn, offset)
-  if count_close_pairs(placed, nearby) > max_pairs_with_map { fail Unreviewable.piled_up }
+  found = group_at(offset, drawn, nearby, policy)
+  suggested = suggest(estimate, drawn, nearby)
+  Review { estimate, suggested, basis: :option(option), offset, groups: found }
+}
 
-  found = groups.find_groups(placed, nearby, policy.allowed_overlap_percent)
-  Review { estimate, suggested: suggest(estimate, drawn, nearby), option, offset, groups: found }
+// The estimate is still made from `nearby`, but the outlines land among other buildings.
+fn review_tied(
+  state: State,
+  map_id: Str,
+  drawn: [Shape],
+  nearby: [Shape],
+  policy: Policy,
+  tie: Tie,
+) -> Review {
+  start = start_of(tie, drawn, state, map_id)
+  around = load_nearby(state, map_id, place(drawn, start), shift.tie_margin(policy))
+  outlines = drawn.map(it => it.outline)
+  tied = shift.center_tie(start, outlines, around.map(it => it.outline), policy)
+  if not tied.stands(policy) {
+    fail Unreviewable.tie_not_agreed(agreeing: tied.shift.agreeing.size, covered: tied.covered)
+  }
+
+  offset = tied.shift.offset
+  found = group_at(offset, drawn, around, policy)
+  estimate = shift.estimate(outlines, nearby.map(it => it.outline), policy)
+  suggested = suggest(estimate, drawn, nearby)
+  Review { estimate, suggested, basis: :tie(tie, tied), offset, groups: found }
+}
+
+// The offset from the tied outline's center to its building's.
+fn start_of(tie: Tie, drawn: [Shape], state: State, map_id: Str) -> Point {
+  shape = drawn.first_where(it => it.id == tie.outline) else fail Unreviewable.no_such_tie
+  building = state.buildings.get((map_id, tie.building)) else fail Unreviewable.no_such_tie
+  if not building.is_on_map() { fail Unreviewable.no_such_tie }
+
+  (from, to) = (shape.outline.center(), building.outline.center())
+  if not from.is_within(max_tie_length, to) { fail Unreviewable.tie_too_far }
+  to.minus(from)
+}
+
+fn group_at(offset: Point, drawn: [Shape], buildings: [Shape], policy: Policy) -> List<Group> {
+  proved require have_distinct_ids(drawn + buildings)
+  proved require every shape in drawn { not shape.is_mapped }
+  proved require every shape in buildings { shape.is_mapped }
+  claim if succeeds {
+    is_grouping(result, place(drawn, offset) + buildings, policy.allowed_overlap_percent)
+  }
+
+  placed = place(drawn, offset)
+  if count_close_pairs(placed, buildings) > max_pairs_with_map { fail Unreviewable.piled_up }
+  groups.find_groups(placed, buildings, policy.allowed_overlap_percent)
 }
 
 fn suggest(estimate: Estimate, drawn: [Shape], nearby: [Shape]) -> Tie? {

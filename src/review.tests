@@ -47,9 +47,9 @@ test "the shift tells duplicates from a neighbor, and moves them all" {
 }
 
 test "a validator can decline the shift, but can't invent one" {
-  expect review_batch(village(), "map", "b", 0).classes()
+  expect review_batch(village(), "map", "b", :option(0)).classes()
     == List.filled(4, groups.Class.possible_split)
-  expect review_batch(village(), "map", "b", 2) fails :no_such_shift
+  expect review_batch(village(), "map", "b", :option(2)) fails :no_such_shift
 }
 
 test "the token changes just when the preview does" {
@@ -89,4 +89,31 @@ test "the most crowded batch that can be uploaded can be traced a second time" {
   barracks = List.filled_by(1_000, i => first.moved(Point { x: 4_000 * i, y: 0 }))
   reviewed = review_batch(with_batch(barracks, barracks), "map", "b", none)
   expect reviewed.classes() == List.filled(1_000, groups.Class.duplicate)
+}
+
+const first_tie = Choice.tie(Tie { outline: "b-0", building: "house 0" })
+
+// The fourth pair is beyond the tolerance of the start, and the last house is only met once the
+// shift has been centered.
+test "a tie sees the buildings around where it ends up, and not just where it starts" {
+  norths = [90, 90.9, 90.9, 91.9]
+  drawn = List.filled_by(4, i => block(30 * F64(i), norths[i], 0.5, 0.5)) + [block(200, 90, 1, 1)]
+  mapped = List.filled_by(4, i => block(30 * F64(i), 0, 0.5, 0.5)) + [block(200, -1, 1, 0.5)]
+  reviewed = review_batch(with_batch(mapped, drawn), "map", "b", first_tie)
+  expect reviewed.basis is :tie(_, tied) and (tied.shift.agreeing.size, tied.covered) == (4, 3)
+  expect reviewed.classes().last() == :possible_split
+}
+
+// Once it has moved, each layer covers 500 huts, and another 600 agree with the tie.
+test "the limit on piles holds where a tie puts the batch" {
+  set_time_limit(120s)
+  layers = each(98, 99)
+  huts = List.filled_by(1_100, i => block(2 * F64(i % 100), 2 * F64(i / 100), 1, 1))
+  drawn = huts[..600] + List.filled(layers, block(0, 12, 200, 10))
+  state = with_batch(huts, drawn.map(it => it.moved(Point { x: 0, y: 90_000 })))
+  if layers == 98 {
+    expect review_batch(state, "map", "b", first_tie).offset == Point { x: 0, y: -90_000 }
+  } else {
+    expect review_batch(state, "map", "b", first_tie) fails :piled_up
+  }
 }

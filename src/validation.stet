@@ -8,9 +8,9 @@ import ./batches
 import ./commit
 import ./groups { Group }
 import ./preview { Preview }
-import ./review { Review, Unreviewable }
+import ./review { Choice, Review, Unreviewable }
 import ./settle { is_sound, is_tidy, Outcome, Problem, Refusal, Settlement }
-import ./state { Batch, database, Reason, Signature, State }
+import ./state { Batch, database, Reason, Signature, State, Tie }
 
 pub fn add_routes(edit router: http.Router<Text>) {
   router.read("GET /maps/:map_id/batches/:batch_id/preview", show_preview)
@@ -29,7 +29,27 @@ fn pending_batch(state: State, map_id: Str, batch_id: Str) -> Batch {
   batch
 }
 
-data WantedShift is http.Query { shift: Size? = none }
+// An empty `tie` is told from a missing one, so that it isn't taken for a preview with no tie.
+data WantedShift is http.Query { shift: Size? = none, tie: Text?? = none }
+
+fn parse_tie(text: Str) -> Tie {
+  [outline, building] = text.split(',').list()
+    else fail error.bad_request("`tie` has to be an outline's id, a comma and a building's id.")
+  Tie { outline, building }
+}
+
+fn choice_of(option: Size?, tie: Tie?) -> Choice? {
+  named = tie else return Choice.option(try option)
+  if option is not none {
+    fail error.bad_request("Send `shift` or `tie`, and not both.")
+  }
+
+  if named.outline.is_empty() or named.building.is_empty() {
+    fail error.bad_request("`tie` needs the ids of both an outline and a building.")
+  }
+
+  Choice.tie(named)
+}
 
 // A preview can take seconds, and anyone can join, so each member's are made one at a time.
 fn show_preview(
@@ -39,10 +59,11 @@ fn show_preview(
   batch_id: Str,
   wanted: WantedShift,
 ) -> Preview {
+  choice = choice_of(wanted.shift, wanted.tie.map(text => parse_tie(text else "")))
   made = slots.run_when_free("previews for {caller.id}", () => 1, 10s, () => {
     database.read(request, state => {
       _ = pending_batch(state, map_id, batch_id)
-      reviewed = review.review_batch(state, map_id, batch_id, wanted.shift) catch reason {
+      reviewed = review.review_batch(state, map_id, batch_id, choice) catch reason {
         fail preview_error(reason)
       }
 
@@ -58,6 +79,21 @@ fn preview_error(reason: Unreviewable) -> error.Error {
     :no_such_shift => error.bad_request(
       "`shift` has to be 0, or one of the preview's options.",
       code: "no_such_shift",
+    )
+    :no_such_tie => error.new(
+      422,
+      "A tie needs an outline of this batch, and a building that's on this map now.",
+      code: "no_such_tie",
+    )
+    :tie_too_far => error.new(
+      422,
+      "The tied outline's center is over 100 m from the building's.",
+      code: "tie_too_far",
+    )
+    :tie_not_agreed(agreeing, covered) => error.new(
+      422,
+      "With this tie, `agreeing` is {agreeing} and `covered` is {covered}. It needs the map's `min_agreeing`, and more than half of `covered`.",
+      code: "tie_not_agreed",
     )
     :piled_up => error.conflict(
       "This batch's outlines lie on top of too many buildings to review.",
@@ -98,7 +134,7 @@ fn commit_batch(
 fn confirmed_review(state: State, map_id: Str, batch_id: Str, sent: Commit) -> Review {
   claim if succeeds and result.estimate.is_doubtful { sent.shift is not none }
   claim if succeeds {
-    result == review.review_batch(state, map_id, batch_id, sent.shift)
+    result == review.review_batch(state, map_id, batch_id, choice_of(sent.shift, none))
   }
 
   claim if succeeds { Preview(result).token == sent.token }
@@ -108,7 +144,8 @@ fn confirmed_review(state: State, map_id: Str, batch_id: Str, sent: Commit) -> R
     code: "stale_preview",
   )
 
-  reviewed = review.review_batch(state, map_id, batch_id, sent.shift) catch Unreviewable(_) {
+  choice = choice_of(sent.shift, none)
+  reviewed = review.review_batch(state, map_id, batch_id, choice) catch Unreviewable(_) {
     fail stale
   }
 

@@ -182,7 +182,12 @@ fn GroupView.labels_of(self, keep: Keep) -> List<Damage> {
 }
 
 fn Campaign.send_commit(self, batch: Waiting, settlements: List<Settlement>) -> scenarios.Reply {
-  sent = Commit { token: batch.seen.token, shift: Size(batch.seen.shift.option), settlements }
+  sent = Commit {
+    token: batch.seen.token,
+    shift: batch.seen.shift.option.map(it => Size(it)),
+    settlements,
+  }
+
   @validator.post("{@path}/batches/{batch.id}/commit", json.encode(sent))
 }
 
