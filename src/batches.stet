@@ -8,7 +8,7 @@ import ./damage { Damage }
 import ./outline { Outline }
 import ./paging { Page, PageSize }
 import ./plane { Meters }
-import ./state { Batch, database, Signature, Stage, Trace, trace_id }
+import ./state { Batch, database, Signature, Stage, Tie, Trace, trace_id }
 
 // Reviewing a batch measures every pair of outlines whose bounds overlap. A village has a few such
 // pairs for each building, but a thousand outlines in one heap would have half a million.
@@ -32,6 +32,7 @@ pub data BatchView {
   status: Stage,
   decided: Signature? = none,
   shift: Offset? = none,
+  tie: Tie? = none,
   discarded: List<Text>? = none,
   reason: Text? = none,
 }
@@ -41,14 +42,14 @@ pub data Offset { dx: Meters, dy: Meters }
 pub BatchView is Json
 
 pub fn view(id: Str, batch: Batch) -> BatchView {
-  Batch { volunteer, uploaded_at, outline_count, status } = batch
+  Batch { volunteer, uploaded_at, outline_count, status, tie } = batch
   plain = BatchView { id, volunteer, uploaded_at, outline_count, status: status.stage() }
   match status {
     :pending => plain
     :rejected(signature, reason) => BatchView { ..plain, decided: signature, reason }
     :committed(signature, shift, discarded) => {
       (dx, dy) = shift.in_meters()
-      BatchView { ..plain, decided: signature, shift: Offset { dx, dy }, discarded }
+      BatchView { ..plain, decided: signature, shift: Offset { dx, dy }, tie, discarded }
     }
   }
 }

@@ -44,6 +44,7 @@ pub fn commit_batch(
 
   signature = Signature { validator: tx.user_id, at: tx.now }
   batch.status = :committed(signature, shift: review.offset, discarded: discarded)
+  if review.basis is :tie(tie, _) { batch.tie = tie }
   state.batches.put((map_id, batch_id), batch)
   proof commit_adds_no_overlap(old state, state, map_id, batch.volunteer, review.groups, outcomes)
   batch

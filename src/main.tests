@@ -158,9 +158,17 @@ fn Village.send_commit(
   token: Str,
   settlements: List<Settlement> = [],
   shift: Int? = none,
+  tie: Tie? = none,
 ) -> Reply {
   var body = json.object().put("token", token).put("settlements", settlements)
   if shift is some(option) { body = body.put("shift", option) }
+  if tie is some(named) {
+    body = body.object(
+      "tie",
+      json.object().put("outline", named.outline).put("building", named.building),
+    )
+  }
+
   @validator.post("{@path}/batches/{id}/commit", body.finish())
 }
 
@@ -684,6 +692,133 @@ test "a tie is of this batch's outline, to a building that's on this map now" wi
       Tie { ..good, outline: "{id}-4" },
     ] {
       expect refusal(village.preview_tie(id, bad)) == "422 no_such_tie"
+      expect refusal(village.send_commit(id, "any token", tie: bad)) == "409 stale_preview"
     }
+  })
+}
+
+fn Village.commit_tied(self, id: Str, settlements: List<Settlement> = []) -> Reply {
+  @send_commit(id, @preview_tied(id).text_at("token"), settlements, tie: @first_tie(id))
+}
+
+test "a commit needs the tie that was previewed, and the batch keeps it" with scenarios {
+  with_server(() => {
+    village = village_with_row(3)
+    id = village.upload(row([12, 12, 12, 12]))
+    (tie, token) = (village.first_tie(id), village.preview_tied(id).text_at("token"))
+    same_shift = Tie { outline: "{id}-1", building: village.house(1) }
+    expect refusal(village.send_commit(id, token)) == "409 stale_preview"
+    expect refusal(village.send_commit(id, token, tie: same_shift)) == "409 stale_preview"
+    expect refusal(village.send_commit(id, village.token(id), tie: tie)) == "409 stale_preview"
+
+    committed = village.send_commit(id, token, tie: tie)
+    expect committed.status() == 200 and village.building_count() == 4
+    expect village.get("buildings/{id}-3").json_at("corners.0") == "[120.000,0.000]"
+
+    scenarios.kill()
+    scenarios.start([])
+    for batch in [committed, village.get("batches/{id}")] {
+      expect batch.json_at("shift") == `{"dx":0.000,"dy":-12.000}`
+      expect batch.json_at("tie")
+        == "\{\"outline\":\"{tie.outline}\",\"building\":\"{tie.building}\"}"
+    }
+
+    expect not village.get("batches/{village.add(row([50]))}").contains(`"tie"`)
+  })
+}
+
+test "any of the pairs gives the same tied shift, and labels still go to a validator"
+    with scenarios {
+  with_server(() => {
+    village = Village()
+    _ = village.add([rectangle(0, 0, 8, 6, "minor")] + houses([(40, 0), (80, 0)]))
+    id = village.upload([rectangle(0, 20.4, 8, 6, "destroyed")] + houses([(40, 20), (80, 19.9)]))
+    for i in [0, 2] {
+      tied = village.preview_tie(id, Tie { outline: "{id}-{i}", building: village.house(i) })
+      expect tied.json_at("shift.dy") == "-20.000"
+      expect tied.json_at("groups.0.doubts") == `["conflicting_damage"]`
+    }
+
+    expect refusal(village.commit_tied(id)) == "422 unsettled"
+    keep = Keep { id: village.house(0), includes: ["{id}-0"], damage: :destroyed }
+    expect village.commit_tied(id, [Settlement { group: 0, keep: [keep] }]).status() == 200
+  })
+}
+
+test "the suspected shift's tie settles the doubt" with scenarios {
+  with_server(() => {
+    village = village_with_row(3)
+    id = village.upload(row([7, 7, 7]) + houses([(9, 0), (31, 0), (80, -7)]))
+    untied = village.preview(id)
+    expect untied.json_at("shift") == suspected_shift("{id}-0", village.house(0))
+    expect refusal(village.commit(id)) == "422 doubtful_shift"
+
+    tied = village.preview_tied(id)
+    expect tied.json_at("shift.is_doubtful") == "true"
+    expect tied.json_at("shift.suspected") == untied.json_at("shift.suspected")
+    expect classes(tied) == "duplicate duplicate duplicate new new new"
+    expect village.commit_tied(id).status() == 200 and village.building_count() == 6
+  })
+}
+
+test "a tied preview goes stale when another batch takes the ground where it lands" with scenarios {
+  with_server(() => {
+    village = village_with_row(3)
+    id = village.upload(row([60, 60, 60, 60]))
+    token = village.preview_tied(id).text_at("token")
+    _ = village.add(houses([(124, 0)]))
+    expect refusal(village.send_commit(id, token, tie: village.first_tie(id)))
+      == "409 stale_preview"
+
+    tied = village.preview_tied(id)
+    expect tie_numbers(tied) == (3, 4)
+    expect classes(tied) == "duplicate duplicate duplicate possible_split"
+  })
+}
+
+test "a tie is judged again at the commit" with scenarios {
+  with_server(() => {
+    village = village_with_row(3)
+    id = village.upload(row([60, 60, 60, 60, 60, 60]))
+    (tie, token) = (village.first_tie(id), village.preview_tied(id).text_at("token"))
+    _ = village.add(houses([(124, 0), (164, 0), (204, 0)]))
+    expect refusal(village.preview_tied(id)) == "422 tie_not_agreed"
+    expect refusal(village.send_commit(id, token, tie: tie)) == "409 stale_preview"
+
+    far = village.upload(row([101, 101, 101]))
+    expect refusal(village.send_commit(far, token, tie: village.first_tie(far)))
+      == "409 stale_preview"
+    expect village.building_count() == 6
+  })
+}
+
+test "only a validator commits a tie, which has two ids and comes without a shift" with scenarios {
+  with_server(() => {
+    village = village_with_row(3)
+    id = village.upload(row([12, 12, 12, 12]))
+    expect Village { ..village, validator: village.volunteer }.commit_tied(id).status() == 403
+
+    (tie, token) = (village.first_tie(id), village.preview_tied(id).text_at("token"))
+    expect village.send_commit(id, token, shift: 0, tie: tie).status() == 400
+    for bad in [`{"outline":"a"}`, `{"outline":"a","building":""}`, `"a,b"`] {
+      body = "\{\"token\":\"{token}\",\"tie\":{bad}}"
+      expect village.validator.post("{village.path}/batches/{id}/commit", body).status() == 400
+    }
+  })
+}
+
+test "of two ties that race for the same ground from opposite sides, one lands" with scenarios {
+  with_server(() => {
+    village = village_with_row(3)
+    tries = [90.0, -90.0].map(north => {
+      id = village.upload(row(List.filled(4, north)))
+      (id, village.preview_tied(id).text_at("token"), village.first_tie(id))
+    })
+
+    statuses = simulate(only: [], () => {
+      tasks.map_index(2, i => village.send_commit(tries[i].0, tries[i].1, tie: tries[i].2).status())
+    })
+
+    expect statuses.sorted() == [200, 409] and village.building_count() == 4
   })
 }

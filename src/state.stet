@@ -42,6 +42,8 @@ pub data Batch {
   uploaded_at: Moment,
   outline_count: Size,
   status: Status = :pending,
+  // What a committed batch's shift came from, unless that was one of its preview's options.
+  tie: Tie? = none,
 }
 
 pub data BatchIndexes { stage: store.Index<(Text, Text)>, pending_for: store.Index<Text> }
@@ -160,13 +162,19 @@ pub State is saved_state.Stored {
     tx.guard_rule("a batch is decided once, by a validator", decided_once)
 
     // A lower `outline_count` would hide outlines from the last rule here.
-    only_status = batches.all_changes(before.batches, (_, was, now) => {
+    only_decision = batches.all_changes(before.batches, (_, was, now) => {
       batch = now else return false
       earlier = was else return batch.status is :pending
-      batch == Batch { ..earlier, status: batch.status }
+      batch == Batch { ..earlier, status: batch.status, tie: batch.tie }
     })
 
-    tx.guard_rule("a batch starts as pending, and only its status changes", only_status)
+    tx.guard_rule("a batch starts as pending, and only its decision changes", only_decision)
+
+    tied_at_commit = batches.all_changes(before.batches, (_, _, now) => {
+      now is some(batch) and (batch.tie is none or batch.status is :committed(_, _, _))
+    })
+
+    tx.guard_rule("only a committed batch has a tie", tied_at_commit)
 
     changed = map_rules.changed_buildings(before, after)
       else return tx.guard_rule("a building is replaced, and never removed", false)

@@ -135,7 +135,7 @@ test "only a validator decides a batch or changes a building" {
 
 type Tampering = shortened | taken_over | removed | never_pending
 
-test "a batch starts as pending, and only its status changes" {
+test "a batch starts as pending, and only its decision changes" {
   tampering = each(Tampering.all)
   var before = with_house_and(block(50, 0, 5, 5))
   add_batch(edit before, "c", block(60, 0, 5, 5), by: "bo")
@@ -151,7 +151,23 @@ test "a batch starts as pending, and only its status changes" {
     }
   })
 
-  expect broken == "a batch starts as pending, and only its status changes"
+  expect broken == "a batch starts as pending, and only its decision changes"
+}
+
+test "only a committed batch has a tie, which never changes" {
+  (id, commits, rule) = each<(Str, Bool, Text?)>(
+    ("b", true, none),
+    ("b", false, "only a committed batch has a tie"),
+    ("a", false, "a batch is decided once, by a validator"),
+  )
+
+  broken = broken_rule(with_house_and(block(50, 0, 5, 5)), :validator, state => {
+    if commits { force_commit(edit state, id) }
+    tie = Tie { outline: "{id}-0", building: "a-0" }
+    expect state.batches.update(("map", id), it => { it.tie = tie })
+  })
+
+  expect broken == rule
 }
 
 test "a building is where its batch's shift put it" {

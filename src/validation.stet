@@ -102,7 +102,12 @@ fn preview_error(reason: Unreviewable) -> error.Error {
   }
 }
 
-data Commit is Json { token: Text, shift: Size? = none, settlements: List<Settlement> = [] }
+data Commit is Json {
+  token: Text,
+  shift: Size? = none,
+  tie: Tie? = none,
+  settlements: List<Settlement> = [],
+}
 
 // The review is made again inside the change, where no other commit can come between it and the
 // write.
@@ -113,6 +118,8 @@ fn commit_batch(
   batch_id: Str,
   sent: Commit,
 ) -> Response {
+  // As for a preview, a bad request is refused whatever has become of the batch.
+  _ = choice_of(sent.shift, sent.tie)
   database.write(request, validator, (state, tx) => {
     // What's written is the review that the request confirmed, settled as the request says.
     claim before commit.commit_batch(_, _, map, id, written, settled) {
@@ -132,9 +139,12 @@ fn commit_batch(
 }
 
 fn confirmed_review(state: State, map_id: Str, batch_id: Str, sent: Commit) -> Review {
-  claim if succeeds and result.estimate.is_doubtful { sent.shift is not none }
+  claim if succeeds and result.estimate.is_doubtful {
+    sent.shift is not none or sent.tie is not none
+  }
+
   claim if succeeds {
-    result == review.review_batch(state, map_id, batch_id, choice_of(sent.shift, none))
+    result == review.review_batch(state, map_id, batch_id, choice_of(sent.shift, sent.tie))
   }
 
   claim if succeeds { Preview(result).token == sent.token }
@@ -144,16 +154,16 @@ fn confirmed_review(state: State, map_id: Str, batch_id: Str, sent: Commit) -> R
     code: "stale_preview",
   )
 
-  choice = choice_of(sent.shift, none)
+  choice = choice_of(sent.shift, sent.tie)
   reviewed = review.review_batch(state, map_id, batch_id, choice) catch Unreviewable(_) {
     fail stale
   }
 
   if Preview(reviewed).token != sent.token { fail stale }
-  if reviewed.estimate.is_doubtful and sent.shift is none {
+  if reviewed.estimate.is_doubtful and choice is none {
     fail error.new(
       422,
-      "The shift is doubtful, so send an option as `shift`, or 0 for none.",
+      "The shift is doubtful, so send an option as `shift`, or 0 for none, or a `tie`.",
       code: "doubtful_shift",
     )
   }
