@@ -112,6 +112,39 @@ fn Campaign.upload(edit self) {
   @waiting.push(Waiting { id, volunteer, drawn, seen: @fetch_preview(id) })
 }
 
+fn Campaign.fetch_tied(self, id: Str, tie: Tie) -> Preview? {
+  reply = @validator.get("{@path}/batches/{id}/preview?tie={tie.outline},{tie.building}")
+  if reply.status() == 422 { none } else { json.decode<Preview>(reply.body) }
+}
+
+// Traces most of the map from imagery that's far off, along with a few houses that may not fit it.
+// Each outline in turn is tied to the building nearest to its true place, until a tie stands.
+fn Campaign.upload_far_off(edit self) {
+  (east, north) = (130 * @rng.float() - 65, 130 * @rng.float() - 65)
+  buildings = @standing.values()
+  var drawn = trace_village(edit @rng, (@middle.0 + east, @middle.1 + north))
+  drawn.truncate(1 + @rng.below(4))
+  for building in buildings {
+    if @rng.below(3) == 0 { continue }
+    (dx, dy) = (east + @rng.float(), north + @rng.float())
+    corners = building.corners.map(((x, y)) => (x + dx, y + dy))
+    drawn.push(Drawn { corners, damage: Damage.all.get(@rng.below(7)) })
+  }
+
+  (volunteer, client) = @volunteers[@rng.below(@volunteers.size)]
+  id = client.post("{@path}/batches", upload_of(drawn.map(it => json.encode(it)))).text_at("id")
+  for i, outline in drawn {
+    (x, y) = (outline.corners[0].0 - east, outline.corners[0].1 - north)
+    nearest = buildings.min_by(it => (it.corners[0].0 - x).hypot(it.corners[0].1 - y)) else return
+    seen = @fetch_tied(id, Tie { outline: "{id}-{i}", building: nearest.id }) else continue
+    return @waiting.push(Waiting { id, volunteer, drawn, seen })
+  }
+}
+
+fn Waiting.tie(self) -> Tie? {
+  @seen.shift.tie.map(it => Tie { outline: it.outline, building: it.building })
+}
+
 // A current preview has each outline once, linked to just what it overlaps too much.
 fn Campaign.check_preview(self, batch: Waiting) {
   outlines = batch.seen.groups.flat_map(group => group.outlines)
@@ -120,6 +153,14 @@ fn Campaign.check_preview(self, batch: Waiting) {
     expect outlines.any(it => {
       it.id == placed.id and it.damage == placed.damage and is_same_ring(it.ring(), placed.corners)
     })
+  }
+
+  if batch.seen.shift.tie is some(tie) {
+    covered = @fetch_map().count(building => {
+      outlines.any(it => @excess(it.ring(), building.corners) > 1e-9)
+    })
+
+    expect tie.covered == covered and tie.agreeing >= 3 and 2 * tie.agreeing > covered
   }
 
   others = outlines.map(it => (it.id, it.ring())) + @fetch_map().map(it => (it.id, it.corners))
@@ -185,6 +226,7 @@ fn Campaign.send_commit(self, batch: Waiting, settlements: List<Settlement>) -> 
   sent = Commit {
     token: batch.seen.token,
     shift: batch.seen.shift.option.map(it => Size(it)),
+    tie: batch.tie(),
     settlements,
   }
 
@@ -196,7 +238,8 @@ fn Campaign.check_refusals(edit self, batch: Waiting, settlements: List<Settleme
   if batch.seen.shift.is_doubtful {
     sent = json.encode(Commit { token: batch.seen.token, settlements })
     refused = @validator.post("{@path}/batches/{batch.id}/commit", sent)
-    expect refused.text_at("error") == "doubtful_shift"
+    expect refused.text_at("error")
+      == if batch.tie() is none { "doubtful_shift" } else { "stale_preview" }
   }
 
   if settlements.is_empty() { return }
@@ -215,10 +258,16 @@ fn Campaign.commit(edit self) {
   batch = @waiting.remove(@rng.below(@waiting.size))
   doubtful = batch.seen.groups.filter(it => not it.doubts.is_empty())
   settlements = doubtful.map(it => settle_at_random(edit @rng, it))
-  current = @fetch_preview(batch.id)
+  current = if batch.tie() is some(tie) {
+    @fetch_tied(batch.id, tie)
+  } else {
+    some(@fetch_preview(batch.id))
+  }
+
   if current != batch.seen {
     expect @send_commit(batch, settlements).status() == 409
-    return @waiting.push(Waiting { ..batch, seen: current })
+    if current is some(seen) { @waiting.push(Waiting { ..batch, seen }) }
+    return
   }
 
   @check_preview(batch)
@@ -270,7 +319,7 @@ fn Campaign.check_map(self) {
   }
 }
 
-fn play_campaign(seed: u64, check_end: fn(Campaign)) {
+fn play_campaign(seed: u64, has_ties: Bool, check_end: fn(Campaign)) {
   settings = ["COORDINATOR_NAME=cora", "COORDINATOR_PASSWORD=cora password"]
   scenarios.run(main.main, settings: settings, () => {
     volunteers = [("/login", "cora"), ("/join", "ann")].map(((route, name)) => {
@@ -289,6 +338,7 @@ fn play_campaign(seed: u64, check_end: fn(Campaign)) {
     path = "/maps/{made.text_at("id")}"
     var campaign = Campaign { validator, volunteers, path, allowed_percent, middle, rng }
     for _ in 0..14 {
+      if has_ties and campaign.waiting.size < 2 { campaign.upload_far_off() }
       if campaign.waiting.size <= campaign.rng.below(3) { campaign.upload() }
       campaign.commit()
       campaign.check_map()
@@ -306,18 +356,31 @@ test "however commits interleave, nothing overlaps too much and each label stays
   seed: u64,
 ) with scenarios {
   set_time_limit(120s)
-  play_campaign(seed, campaign => { expect not campaign.standing.is_empty() })
+  play_campaign(seed, has_ties: false, campaign => { expect not campaign.standing.is_empty() })
 }
 
 // A change to the generators could otherwise leave the campaigns passing, with nothing hard in
 // them.
 test "a campaign has a split, an overruled label and a building that spans cells" with scenarios {
   set_time_limit(120s)
-  play_campaign(3, campaign => {
+  play_campaign(3, has_ties: false, campaign => {
     expect campaign.replaced.any(it => it.replaced_by.size > 1)
 
     standing = campaign.standing.values()
     expect standing.any(it => it.reports[0].damage is some(first) and it.damage != first)
     expect standing.any(it => plain_area(it.corners) > 2 * 64 * 64)
+  })
+}
+
+test "however far ties move their batches, nothing overlaps too much" (seed: u64) with scenarios {
+  set_time_limit(120s)
+  play_campaign(seed, has_ties: true, campaign => { expect not campaign.standing.is_empty() })
+}
+
+test "a campaign with ties commits some" with scenarios {
+  set_time_limit(120s)
+  play_campaign(1, has_ties: true, campaign => {
+    committed = campaign.validator.get("{campaign.path}/batches?status=committed")
+    expect committed.body.count(`"tie"`) >= 2
   })
 }
