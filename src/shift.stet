@@ -9,6 +9,7 @@ import ./overlap { clash, Overlap }
 import ./pairing
 import ./plane { Point }
 import ./policy { Policy }
+import ./profile { Profile }
 
 // `outline` and `building` are positions in the lists that `estimate` was given.
 pub data Vote { outline: Size, building: Size, offset: Point }

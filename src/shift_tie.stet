@@ -58,14 +58,21 @@ fn pairs_near(
   pairs
 }
 
-// Remembers which pairs look alike, so that none is measured twice.
-type Likenesses { known: Map<(Size, Size), Bool> = Map() }
+// Remembers what it has measured. No limit hides a pair from a tie, so where nothing looks alike,
+// every pair within the tolerance is asked about, and the profiles have to answer for most.
+type Likenesses {
+  outlines: Map<Size, Profile> = Map(),
+  buildings: Map<Size, Profile> = Map(),
+  known: Map<(Size, Size), Bool> = Map(),
+}
 
 fn Likenesses.has(edit self, pair: Vote, outlines: [Outline], buildings: [Outline]) -> Bool {
-  @known.get_or_insert_by(
-    (pair.outline, pair.building),
-    () => looks_alike(pair, outlines, buildings),
-  )
+  drawn = @outlines.get_or_insert_by(pair.outline, () => Profile(outlines[pair.outline]))
+  mapped = @buildings.get_or_insert_by(pair.building, () => Profile(buildings[pair.building]))
+  if not drawn.could_match(mapped) { return false }
+
+  key = (pair.outline, pair.building)
+  @known.get_or_insert_by(key, () => looks_alike(pair, outlines, buildings))
 }
 
 fn count_covered(offset: Point, outlines: [Outline], buildings: [Outline], policy: Policy) -> Size {
