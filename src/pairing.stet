@@ -6,6 +6,8 @@ import ./shift { Vote }
 
 // Takes the votes that count in their order, and skips any whose outline or building is taken.
 pub fn first_pairs(votes: [Vote], counts: fn(Vote) -> Bool) -> List<Vote> {
+  claim every pair in result { votes.has(pair) }
+
   var pairs = List<Vote>(), outlines = Set<Size>(), buildings = Set<Size>()
   for vote in votes {
     if outlines.has(vote.outline) or buildings.has(vote.building) or not counts(vote) { continue }
@@ -31,8 +33,7 @@ pub fn most_pairs(votes: [Vote], counts: fn(Vote) -> Bool) -> List<Vote> {
 
 type Pairing { by_building: Map<Size, Vote> = Map(), searched: Set<Size> = Set() }
 
-// Gives the outline a free building, or else one whose outline can move to another. The depth is at
-// most the number of outlines.
+// Gives the outline a free building, or else one whose outline can move to another.
 fn Pairing.add(
   edit self,
   outline: Size,
@@ -50,6 +51,8 @@ fn Pairing.add(
     holder = @by_building.get(vote.building)?.outline else continue
     if not counts(vote) { continue }
     @searched.add(vote.building)
+
+    // allow(may-not-terminate): each level searches another outline's building, of at most 1,000.
     if @add(holder, by_outline, counts) {
       @by_building[vote.building] = vote
       return true

@@ -24,6 +24,11 @@ pub spec fn Point.is_at_most(self, limit: Int) -> Bool {
   -limit <= @x <= limit and -limit <= @y <= limit
 }
 
+// Whether the two are no farther apart than this along either axis.
+pub spec fn Point.is_beside(self, other: Point, limit: Int) -> Bool {
+  other.x - limit <= @x <= other.x + limit and other.y - limit <= @y <= other.y + limit
+}
+
 // Twice the area of the triangle. It's positive if `point` is to the left of the line from `start`
 // to `end`, and negative if it's to the right.
 pub fn turn(start: Point, end: Point, point: Point) -> Int {

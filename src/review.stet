@@ -56,17 +56,31 @@ pub fn review_batch(state: State, map_id: Str, batch_id: Str, choice: Choice?) -
     }
   }
 
+  // A tie is used just if it was asked for, and only if enough buildings agree.
+  claim if succeeds {
+    match result.basis {
+      :option(_) => choice is not some(:tie(_))
+      :tie(tie, tied) => choice == Choice.tie(tie)
+        and tied.shift.offset == result.offset
+        and state.maps.row(map_id) is some(map)
+        and shift.has_quorum(tied.shift, map.policy)
+        and 2 * tied.shift.agreeing.size > tied.covered
+    }
+  }
+
   policy = state.maps.get(map_id)?.policy else panic("a batch's map exists")
   uploads = state.traces_of(map_id, batch_id)
   drawn = as_drawn(uploads, state, map_id)
 
   // No shift is longer than `max_shift` along either axis, so this has all that they might meet.
   nearby = load_nearby(state, map_id, drawn, policy.max_shift.units)
-  reviewed = match choice {
-    none => review(drawn, nearby, policy, none)
-    some(:option(option)) => review(drawn, nearby, policy, option)
-    some(:tie(tie)) => review_tied(state, map_id, drawn, nearby, policy, tie)
+  option = match choice {
+    none => none
+    some(:option(number)) => some(number)
+    some(:tie(tie)) => return review_tied(state, map_id, uploads, nearby, policy, tie)
   }
+
+  reviewed = review(drawn, nearby, policy, option)
 
   spec placed = place(drawn, reviewed.offset)
   proof nearby_is_enough(
@@ -106,7 +120,9 @@ fn review(drawn: [Shape], nearby: [Shape], policy: Policy, wanted: Size?) -> Rev
   proved require every shape in drawn { not shape.is_mapped }
   proved require every shape in nearby { shape.is_mapped }
 
-  claim if succeeds { result.offset.is_at_most(policy.max_shift.units) }
+  claim if succeeds {
+    result.basis is :option(_) and result.offset.is_at_most(policy.max_shift.units)
+  }
 
   // The groups hold every outline once, moved by the review's one offset.
   claim if succeeds {
@@ -138,13 +154,41 @@ fn review(drawn: [Shape], nearby: [Shape], policy: Policy, wanted: Size?) -> Rev
 fn review_tied(
   state: State,
   map_id: Str,
-  drawn: [Shape],
+  uploads: [(Text, Trace)],
   nearby: [Shape],
   policy: Policy,
   tie: Tie,
 ) -> Review {
+  proved require every j in 0..uploads.size {
+    every i in 0..j { uploads[i].0 != uploads[j].0 }
+  }
+
+  claim if succeeds { hold_the_uploads(result.groups, uploads, result.offset) }
+  claim if succeeds {
+    fit_the_map(result.groups, state, map_id, policy.allowed_overlap_percent)
+  }
+
+  claim if succeeds {
+    result.basis is :tie(named, tied)
+      and named == tie
+      and tied.shift.offset == result.offset
+      and shift.has_quorum(tied.shift, policy)
+      and 2 * tied.shift.agreeing.size > tied.covered
+  }
+
+  // The two numbers are of this batch, and of every building on the map that it could cover.
+  claim if succeeds and result.basis is :tie(_, tied) {
+    shapes = as_drawn(uploads, state, map_id)
+    loaded = load_around(start_of(tie, shapes, state, map_id), shapes, state, map_id, policy)
+    has_all_in_reach(loaded, place(shapes, result.offset), state, map_id, 0)
+      and have_distinct_ids(loaded)
+      and (every shape in loaded { shape.is_mapped and is_as_stored(shape, state, map_id) })
+      and tied.is_fairly_counted(shapes.map(it => it.outline), loaded.map(it => it.outline), policy)
+  }
+
+  drawn = as_drawn(uploads, state, map_id)
   start = start_of(tie, drawn, state, map_id)
-  around = load_nearby(state, map_id, place(drawn, start), shift.tie_margin(policy))
+  around = load_around(start, drawn, state, map_id, policy)
   outlines = drawn.map(it => it.outline)
   tied = shift.center_tie(start, outlines, around.map(it => it.outline), policy)
   if not tied.stands(policy) {
@@ -153,13 +197,35 @@ fn review_tied(
 
   offset = tied.shift.offset
   found = group_at(offset, drawn, around, policy)
+
+  spec placed = place(drawn, offset)
+  proof nearby_is_enough(found, drawn, placed, offset, around, state, map_id, policy)
+  prove every i, upload in uploads { is_upload((placed + around)[i], upload, offset) }
+
   estimate = shift.estimate(outlines, nearby.map(it => it.outline), policy)
   suggested = suggest(estimate, drawn, nearby)
   Review { estimate, suggested, basis: :tie(tie, tied), offset, groups: found }
 }
 
+fn load_around(
+  start: Point,
+  drawn: [Shape],
+  state: State,
+  map_id: Str,
+  policy: Policy,
+) -> List<Shape> {
+  load_nearby(state, map_id, place(drawn, start), shift.tie_margin(policy))
+}
+
 // The offset from the tied outline's center to its building's.
 fn start_of(tie: Tie, drawn: [Shape], state: State, map_id: Str) -> Point {
+  claim if succeeds {
+    state.buildings.row((map_id, tie.building)) is some(mapped)
+      and mapped.is_on_map()
+      and (any it in drawn { it.id == tie.outline })
+      and result.x * result.x + result.y * result.y <= 100_000 * 100_000
+  }
+
   shape = drawn.first_where(it => it.id == tie.outline) else fail Unreviewable.no_such_tie
   building = state.buildings.get((map_id, tie.building)) else fail Unreviewable.no_such_tie
   if not building.is_on_map() { fail Unreviewable.no_such_tie }

@@ -64,7 +64,7 @@ spec fn has_all_in_reach(
   }
 }
 
-// A shift stays within reach, so grouping with the buildings in reach is as good as with them all.
+// Grouping with the buildings that the placed outlines meet is as good as with them all.
 proof fn nearby_is_enough(
   found: [Group],
   drawn: [Shape],
@@ -77,11 +77,11 @@ proof fn nearby_is_enough(
 ) {
   spec allowed = policy.allowed_overlap_percent
 
-  require are_moved(placed, drawn, offset) and offset.is_at_most(policy.max_shift.units)
+  require are_moved(placed, drawn, offset)
   require is_grouping(found, placed + nearby, allowed)
   require every shape in drawn { not shape.is_mapped and is_as_stored(shape, state, map_id) }
   require every shape in nearby { shape.is_mapped and is_as_stored(shape, state, map_id) }
-  require has_all_in_reach(nearby, drawn, state, map_id, policy.max_shift.units)
+  require has_all_in_reach(nearby, placed, state, map_id, 0)
 
   claim fit_the_map(found, state, map_id, allowed)
 }

@@ -43,20 +43,25 @@ spec fn voter_count(votes: [Vote]) -> Int {
   voter_count(earlier) + if any vote in earlier { vote.outline == last.outline } { 0 } else { 1 }
 }
 
-// The offset is at most `max_shift` long, and puts the outline's center on the building's. There
-// the two share 60% of the ground that they cover.
+// The offset is at most `max_shift` long, and the pair looks alike.
 spec fn is_look_alike(
   vote: Vote,
   outlines: [Outline],
   buildings: [Outline],
   policy: Policy,
 ) -> Bool {
+  (offset, reach) = (vote.offset, policy.max_shift.units)
+  offset.x * offset.x + offset.y * offset.y <= reach * reach
+    and is_matched_pair(vote, outlines, buildings)
+}
+
+// The offset puts the outline's center on the building's. There the two share 60% of the ground
+// that they cover.
+spec fn is_matched_pair(vote: Vote, outlines: [Outline], buildings: [Outline]) -> Bool {
   outline = outlines.get(vote.outline) else return false
   building = buildings.get(vote.building) else return false
   (from, to, offset) = (outline.center(), building.center(), vote.offset)
   if offset.x != to.x - from.x or offset.y != to.y - from.y { return false }
-  reach = policy.max_shift.units
-  if offset.x * offset.x + offset.y * offset.y > reach * reach { return false }
   shared = Overlap(outline.moved(offset), building).shared
   100 * shared >= 60 * (outline.double_area + building.double_area - shared)
 }
@@ -104,6 +109,8 @@ pub fn estimate(outlines: [Outline], buildings: [Outline], policy: Policy) -> Es
       and 2 * best.agreeing.count(vote => lies_well_over(vote, outlines, buildings, policy))
         > best.agreeing.size
   }
+
+  claim (result.suspected is not none) == (result.is_doubtful and result.shifts.is_empty())
 
   // A review relies on this to know which buildings a moved outline might meet.
   claim every shift in result.shifts { shift.offset.is_at_most(policy.max_shift.units) }
@@ -190,6 +197,8 @@ fn count_if_at_least(needed: Size, votes: [Vote]) -> Size? {
 // The median of the votes near `start`. Each outline and building has one, and the nearest go
 // first, since the middle of an outline's two look-alikes fits neither.
 fn middle_near(start: Point, votes: [Vote], policy: Policy, counts: fn(Vote) -> Bool) -> Point {
+  claim result.is_beside(start, policy.shift_tolerance.units)
+
   pairs = pairing.first_pairs(nearest_first(votes, start, policy), counts)
   if pairs.is_empty() { start } else { median(pairs.map(pair => pair.offset)) }
 }
@@ -202,6 +211,10 @@ fn back_off(
   needed: Int,
   agreeing_at: fn(Point) -> List<Vote>,
 ) -> Shift {
+  claim every limit: Int {
+    if middle.is_beside(start, limit) { result.offset.is_beside(start, limit) }
+  }
+
   centered = Shift { offset: middle, agreeing: agreeing_at(middle) }
   if centered.agreeing.size >= needed or middle == start { return centered }
   for step in 1..=steps {
@@ -215,6 +228,10 @@ fn back_off(
 
 // The votes within the tolerance of the offset. Equals keep their order, which is their outlines'.
 fn nearest_first(votes: [Vote], offset: Point, policy: Policy) -> List<Vote> {
+  claim every vote in result {
+    votes.has(vote) and vote.offset.is_beside(offset, policy.shift_tolerance.units)
+  }
+
   var near = votes.filter(vote => vote.offset.is_within(policy.shift_tolerance.units, offset))
   near.sort_by_int(vote => vote.offset.minus(offset).length_squared())
   near
@@ -333,6 +350,10 @@ fn part_way(from: Point, to: Point, step: Int) -> Point {
     if from.is_at_most(limit) and to.is_at_most(limit) { result.is_at_most(limit) }
   }
 
+  claim every limit: Int {
+    if from.is_beside(to, limit) { result.is_beside(to, limit) }
+  }
+
   Point {
     x: (from.x * (steps - step) + to.x * step) / steps,
     y: (from.y * (steps - step) + to.y * step) / steps,
@@ -427,6 +448,14 @@ fn median(points: [Point]) -> Point {
   require not points.is_empty()
   claim every limit: Int {
     if every point in points { point.is_at_most(limit) } { result.is_at_most(limit) }
+  }
+
+  claim every center: Point {
+    every limit: Int {
+      if every point in points { point.is_beside(center, limit) } {
+        result.is_beside(center, limit)
+      }
+    }
   }
 
   (xs, ys) = (points.map(point => point.x).sorted(), points.map(point => point.y).sorted())

@@ -4,7 +4,30 @@ part of shift
 // `covered` is how many buildings the moved outlines overlap beyond the allowed share.
 pub data Tied { shift: Shift, covered: Size }
 
+// Different buildings agree, each with its own look-alike, and no covered building is left out.
+pub spec fn Tied.is_fairly_counted(
+  self,
+  outlines: [Outline],
+  buildings: [Outline],
+  policy: Policy,
+) -> Bool {
+  is_one_to_one(@shift.agreeing)
+    and (every vote in @shift.agreeing {
+      is_matched_pair(vote, outlines, buildings) and is_near(vote.offset, @shift.offset, policy)
+    })
+    and @covered == buildings.count(it => is_covered(it, outlines, @shift.offset, policy))
+}
+
+spec fn is_covered(building: Outline, outlines: [Outline], offset: Point, policy: Policy) -> Bool {
+  any outline in outlines {
+    clash(outline.moved(offset), building, policy.allowed_overlap_percent)
+  }
+}
+
 pub fn Tied.stands(self, policy: Policy) -> Bool {
+  claim result
+    == (@shift.agreeing.size >= policy.min_agreeing and 2 * @shift.agreeing.size > @covered)
+
   @shift.agreeing.size >= needed_for_tie(@covered, policy)
 }
 
@@ -19,20 +42,51 @@ pub fn tie_margin(policy: Policy) -> Int { 2 * policy.shift_tolerance.units + 1 
 
 // `start` is the offset between the tied pair's centers. The result may not stand.
 pub fn center_tie(start: Point, outlines: [Outline], buildings: [Outline], policy: Policy) -> Tied {
+  claim result.is_fairly_counted(outlines, buildings, policy)
+
+  // A review relies on this to know which buildings a moved outline might meet.
+  claim result.shift.offset.is_beside(start, policy.shift_tolerance.units)
+
   var measured = Likenesses {}
   middle = middle_near(start, pairs_near(start, outlines, buildings, policy), policy, pair => {
     measured.has(pair, outlines, buildings)
   })
 
   needed = needed_for_tie(count_covered(middle, outlines, buildings, policy), policy)
-  shift = back_off(middle, start, needed, offset => {
+  Shift { offset, agreeing } = back_off(middle, start, needed, tried => {
     pairing.most_pairs(
-      nearest_first(pairs_near(offset, outlines, buildings, policy), offset, policy),
+      nearest_first(pairs_near(tried, outlines, buildings, policy), tried, policy),
       pair => measured.has(pair, outlines, buildings),
     )
   })
 
-  Tied { shift, covered: count_covered(shift.offset, outlines, buildings, policy) }
+  shift = Shift { offset, agreeing: confirm(agreeing, offset, outlines, buildings, policy) }
+  Tied { shift, covered: count_covered(offset, outlines, buildings, policy) }
+}
+
+// Checks the search's pairs afresh, so that no slip in it can make a tie stand.
+fn confirm(
+  pairs: [Vote],
+  offset: Point,
+  outlines: [Outline],
+  buildings: [Outline],
+  policy: Policy,
+) -> List<Vote> {
+  claim is_one_to_one(result)
+  claim every vote in result {
+    is_matched_pair(vote, outlines, buildings) and is_near(vote.offset, offset, policy)
+  }
+
+  var matched = List<Vote>()
+  for Vote { outline, building, .. } in pairs {
+    invariant every vote in matched { is_matched_pair(vote, outlines, buildings) }
+
+    own = buildings[building].center().minus(outlines[outline].center())
+    pair = Vote { outline, building, offset: own }
+    if looks_alike(pair, outlines, buildings) { matched.push(pair) }
+  }
+
+  supporters(matched, offset, policy)
 }
 
 // Every pair of about one size whose offset is within the tolerance of this one, alike or not.
@@ -76,6 +130,8 @@ fn Likenesses.has(edit self, pair: Vote, outlines: [Outline], buildings: [Outlin
 }
 
 fn count_covered(offset: Point, outlines: [Outline], buildings: [Outline], policy: Policy) -> Size {
+  claim result == buildings.count(it => is_covered(it, outlines, offset, policy))
+
   moved = outlines.map(outline => outline.moved(offset))
   buildings.count(building => moved.any(it => clash(it, building, policy.allowed_overlap_percent)))
 }
