@@ -1,6 +1,7 @@
 // Runs the largest batch through the built server: a camp of 1,000 round huts with 64 corners each,
 // which is then traced again from shifted imagery, with labels that all conflict. Previews of that
 // size also show whether members take turns, and that a tracing with no one shift is doubted.
+// Last, a far denser camp is lined up by a tie, on a map with the widest tolerance.
 import exec
 import json { Json }
 import math { tau }
@@ -11,6 +12,7 @@ import web
 data Login is Json { name: Text, password: Text }
 data LoggedIn is Json { token: Text }
 data Made is Json { id: Text }
+data Ids is Json { items: List<Made> }
 data Drawn is Json { corners: List<(F64, F64)>, damage: Text }
 data Upload is Json { outlines: List<Drawn> }
 
@@ -21,6 +23,12 @@ data Preview is Json { token: Text, shift: Shift, groups: List<Group> }
 data Keep { id: Text, includes: List<Text>, damage: Text }
 data Settlement { group: Int, keep: List<Keep> }
 data Commit is Json { token: Text, shift: Int, settlements: List<Settlement> }
+
+data Tie { outline: Text, building: Text }
+data TiedCommit is Json { token: Text, tie: Tie }
+data Counts { agreeing: Int, covered: Int }
+data TiedShift { dx: F64, dy: F64, tie: Counts }
+data TiedPreview is Json { token: Text, shift: TiedShift }
 
 data Report { damage: Text }
 data Building { damage: Text, reports: List<Report> }
@@ -93,6 +101,42 @@ fn commit(api: web.Client, map_id: Str, upload: Upload) -> Shift {
   preview.shift
 }
 
+// Slanted ovals 30 cm apart, so that every outline is within the tolerance of most buildings.
+fn dense_camp(east: F64, north: F64, slant: F64) -> Upload {
+  Upload {
+    outlines: List.filled_by(1_000, oval => {
+      (x, y) = (east + 0.3 * F64(oval % 32), north + 0.3 * F64(oval / 32))
+      corners = List.filled_by(64, i => {
+        (along, across) = (0.12 * (tau * F64(i) / 64).cos(), 0.04 * (tau * F64(i) / 64).sin())
+        (x + along - across, y + slant * (along + across))
+      })
+
+      Drawn { corners, damage: "minor" }
+    }),
+  }
+}
+
+fn check_ties(api: web.Client) {
+  map_id = api.post_json<Made>("/maps", `{"name":"Dense","policy":{"shift_tolerance":10}}`).id
+  _ = commit(api, map_id, dense_camp(0, 0, slant: 1))
+  building = api.get_json<Ids>("/maps/{map_id}/buildings?limit=1").items[0].id
+
+  // These slant the other way, so no pair looks alike, and each has to be ruled out.
+  unlike = api.post_json<Made>("/maps/{map_id}/batches", json.encode(dense_camp(60, 80, -1))).id
+  refused: Url = "/maps/{map_id}/batches/{unlike}/preview?tie={unlike}-0,{building}"
+  if api.send(refused, web.Request {}).status() != 422 { panic("a bad tie wasn't refused") }
+
+  id = api.post_json<Made>("/maps/{map_id}/batches", json.encode(dense_camp(60, 80, 1))).id
+  preview = api.get_json<TiedPreview>("/maps/{map_id}/batches/{id}/preview?tie={id}-0,{building}")
+  if preview.shift
+      != TiedShift { dx: -60, dy: -80, tie: Counts { agreeing: 1_000, covered: 1_000 } } {
+    panic("the tied shift is wrong")
+  }
+
+  sent = TiedCommit { token: preview.token, tie: Tie { outline: "{id}-0", building } }
+  _ = api.post_json<Made>("/maps/{map_id}/batches/{id}/commit", json.encode(sent))
+}
+
 // A volunteer asks for 16 large previews at once, and then a validator asks for one.
 fn check_turns(validator: web.Client, volunteer: web.Client, map_id: Str) {
   id = volunteer.post_json<Made>("/maps/{map_id}/batches", json.encode(camp(1, "minor"))).id
@@ -134,6 +178,7 @@ fn main() {
 
   check_turns(api, volunteer, map_id)
   check_doubt(volunteer, map_id)
+  check_ties(api)
 
   // The map is really on the disk.
   _ = exec.stop(server, :kill, 0s)
