@@ -1,10 +1,10 @@
 # Notes
 
 ## Open questions
-None.
+- What should happen when a validator lowers the allowed share below what two mapped buildings already overlap? The ticket lets each field go down, but rule 1 has to hold, and no building may move or go (rule 12). So for now just that change is refused, with 409 `buildings_overlap`. Letting the old overlaps stay would mean weakening rule 1.
 
 ## Rules that must always hold
-1. No two buildings on a map overlap by more than its allowed share, whatever was committed since I previewed.
+1. No two buildings on a map overlap by more than its allowed share, whatever was committed since I previewed, and however its policy has changed.
 2. My outlines all move by the same shift or not at all, and only when enough buildings agree on it. Without a tie, that takes a majority too. A doubt moves nothing, and nor does a suspected shift.
 3. When damage labels conflict, a validator chooses. The service never does.
 4. My damage label is never lost or rewritten. It stays with its building, even through a split, unless a validator discards my outline by name.
@@ -14,13 +14,17 @@ None.
 8. An outline that's accepted is stored convex, and no wall of it is more than about 2 cm from where I drew it.
 9. A tie moves all of my outlines by one shift, and only if at least `min_agreeing` buildings agree, and they're more than half as many as it covers, on the map as it is at the commit.
 10. However far a tie moves my batch, no commit leaves two buildings overlapping beyond the allowed share.
+11. Only a validator changes a map's policy, and all of a change is made, or none of it.
+12. Changing a policy never moves, removes or relabels a building.
 
 ## Other rules
 - Corners are rounded to the millimeter. They may go either way round, and may repeat the first corner at the end. One bad outline refuses the whole upload.
 - An outline that isn't convex once it's rounded is stored as its convex hull, and its corners are counted as they were sent. It has to have been convex as it was sent (to a micrometer or so), or else have no dent deeper than 2 cm once it's rounded, and no walls that cross or double back.
 - A dent is measured from the wall of the hull that spans it. So a notch that reaches across a house is refused, even if it ends within 2 cm of another wall (rule 8).
 - Walls cross or double back if, as they were sent, they touch anywhere but at the corner between them, or if they go back along a wall of the hull by more than 2 cm.
-- The allowed share is of the smaller outline, so a shed can't hide inside a hall. A map's policy is set when it's made, and can't be changed.
+- The allowed share is of the smaller outline, so a shed can't hide inside a hall.
+- A lower allowed share is judged by the buildings that are on that map now. Waiting outlines and replaced buildings don't count. A refusal names one pair that overlaps too much, and there may be others.
+- Previews, ties and commits go by the policy as it is then, even for a batch that was already waiting. A token outlasts a change of policy just if its preview is still the same.
 - Overlaps are exact, and then rounded up to half a square millimeter. Exactly the allowed share is allowed.
 - An outline is `new` if it overlaps no mapped building beyond the allowed share. It's a `duplicate` if it and a building share at least 60% of the ground that they cover, unless another outline of the batch looks like a part of that building. Any other is a `possible_split`, even if it's neither a copy nor a part of a building.
 - A look-alike is a building that an outline would share 60% with if their centers met. Without a tie, each outline is compared with the 32 nearest buildings of about its size, within `max_shift`. So with tents every 2.5 m, a true shift of 9 m isn't offered, and the validator is asked to choose among wrong ones.
