@@ -131,7 +131,7 @@ pub fn Bounds.cells(self) -> List<(Int, Int)> {
   cells
 }
 
-pub spec fn common_cell(a: Bounds, b: Bounds) -> (Int, Int) {
+pub fn common_cell(a: Bounds, b: Bounds) -> (Int, Int) {
   claim if a.shares_ground(b) { a.touches(result) and b.touches(result) }
 
   (max(a.low.x, b.low.x).floor_div(cell_size), max(a.low.y, b.low.y).floor_div(cell_size))

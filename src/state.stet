@@ -1,13 +1,14 @@
 // The stored data, and the rules that every change to it has to pass.
-part state_search
+part state_clashes, state_search
 
 import server/saved_state { Tx }
 import server/store
 import ./damage { Damage }
 import ./map_rules
 import ./outline { Outline }
+import ./overlap { clash }
 import ./plane { Bounds, Point }
-import ./policy { Policy }
+import ./policy { AllowedPercent, Policy }
 import ./roles { Role }
 
 pub type MapName = Text where 1 <= it.char_count() <= 200

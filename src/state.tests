@@ -1,5 +1,5 @@
 // These tests break each rule in `State.rules` on purpose. The routes never do, so nothing else
-// would notice if a rule were weakened or removed. The last one is for the index of buildings.
+// would notice if a rule were weakened or removed. The last ones are for the index of buildings.
 import random
 import ./shapes { block }
 
@@ -301,5 +301,35 @@ test "the index finds just the buildings that a scan of the map does" (seed: u64
     found = state.buildings_near("map", areas)
     expect found.map(it => it.0) == scanned
     expect found.all(it => state.buildings.get(("map", it.0)) == it.1)
+  }
+}
+
+test "a clash is found just if measuring every pair on the map finds one" (seed: u64) {
+  var rng = random.new(seed), state = State {}, standing = Map<Text, Outline>()
+  first_cell = [-3, -15_624, 15_617][rng.below(3)]
+  for i in 0..20 {
+    (map_id, id) = (if rng.below(4) == 0 { "other" } else { "map" }, "b-{rng.below(100)}-{i}")
+    Bounds { low, high } = random_box(edit rng, first_cell)
+    outline = Outline([low, Point { x: high.x, y: low.y }, high])
+    replaced_by: List<Text> = if rng.below(4) == 0 { ["heir"] } else { [] }
+    state.buildings.put((map_id, id), Building { outline, damage: none, reports: [], replaced_by })
+    if map_id != "map" or not replaced_by.is_empty() { continue }
+
+    allowed = AllowedPercent([0, 10, 50][rng.below(3)])
+    standing[id] = outline
+    clashing = standing.keys().flat_map(a => {
+      standing.keys()
+        .filter(b => a != b and clash(standing[a], standing[b], allowed))
+        .map(b => (a, b))
+    })
+
+    found = state.find_clash("map", allowed)
+    expect if found is some(pair) { clashing.has(pair) } else { clashing.is_empty() }
+
+    // This keeps clashes rare, so that one that's missed isn't hidden by another.
+    if found is not none {
+      state.buildings.remove((map_id, id))
+      _ = standing.swap_remove(id)
+    }
   }
 }
