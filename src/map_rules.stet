@@ -35,7 +35,17 @@ pub spec fn are_apart(state: State, map_id: Str, a: Str, b: Str) -> Bool {
 
 pub proof fn new_store_is_free_of_overlaps() { claim is_free_of_overlaps(State {}) }
 
-// Outlines never change and no building comes back, so only a new one can bring an overlap.
+// A lower allowed share holds for the buildings that are already mapped too.
+pub fn lowered_shares_fit(before: State, after: State) -> Bool {
+  after.maps.all_changes(before.maps, (map_id, was, now) => {
+    earlier = was?.policy.allowed_overlap_percent else return true
+    allowed = now?.policy.allowed_overlap_percent else return true
+    allowed >= earlier or after.find_clash(map_id, allowed) is none
+  })
+}
+
+// Outlines never change and no building comes back, so while the allowed share stays the same, only
+// a new one can bring an overlap.
 pub fn no_clashes(after: State, changed: [Changed]) -> Bool {
   for map_id, added in changed.filter(it => it.was is none).group_by(it => it.map_id) {
     allowed = after.maps.get(map_id)?.policy.allowed_overlap_percent else return false

@@ -145,11 +145,16 @@ pub State is saved_state.Stored {
     State { maps, batches, traces, buildings: _ } = after
     is_validator = tx.role >= Role.validator.rank
 
-    made_by_validator = maps.all_changes(before.maps, (_, _, _) => is_validator)
-    tx.guard_rule("only a validator makes a map", made_by_validator)
+    by_validator = maps.all_changes(before.maps, (_, _, _) => is_validator)
+    tx.guard_rule("only a validator makes a map or changes its policy", by_validator)
 
-    // Lowering the allowed share would leave the buildings that are already mapped in breach of it.
-    tx.guard_rule("a map's policy never changes", maps.all_old_rows(before.maps, _ => false))
+    only_policy = maps.all_changes(before.maps, (_, was, now) => {
+      map = now else return false
+      earlier = was else return true
+      map == DisasterMap { ..earlier, policy: map.policy }
+    })
+
+    tx.guard_rule("a map stays, and only its policy changes", only_policy)
 
     own_name =
       batches.all_new_values(before.batches, batch => batch.volunteer, id => id == tx.user_id)
@@ -181,7 +186,12 @@ pub State is saved_state.Stored {
       else return tx.guard_rule("a building is replaced, and never removed", false)
 
     tx.guard_rule("only a validator changes the buildings", changed.is_empty() or is_validator)
-    tx.guard_rule("no two buildings overlap too much", map_rules.no_clashes(after, changed))
+
+    buildings_stay = changed.is_empty() or maps.all_old_rows(before.maps, _ => false)
+    tx.guard_rule("a change of policy leaves the buildings as they are", buildings_stay)
+
+    apart = map_rules.no_clashes(after, changed) and map_rules.lowered_shares_fit(before, after)
+    tx.guard_rule("no two buildings overlap too much", apart)
 
     in_place = changed.all(it => map_rules.is_in_place(before, after, it))
     tx.guard_rule("a building is where its batch's shift put it", in_place)

@@ -18,15 +18,21 @@ fn add_map(edit state: State, policy: Policy = Policy {}) {
 test "only a validator makes a map" {
   expect broken_rule(State {}, :validator, state => add_map(edit state)) is none
   expect broken_rule(State {}, :volunteer, state => add_map(edit state))
-    == "only a validator makes a map"
+    == "only a validator makes a map or changes its policy"
 }
 
-test "a map's policy never changes" {
+test "only a validator changes a map, and only its policy" {
   var before = State {}
   add_map(edit before)
   stricter = Policy { allowed_overlap_percent: 0 }
-  expect broken_rule(before, :coordinator, state => add_map(edit state, stricter))
-    == "a map's policy never changes"
+  expect broken_rule(before, :validator, state => add_map(edit state, stricter)) is none
+  expect broken_rule(before, :volunteer, state => add_map(edit state, stricter))
+    == "only a validator makes a map or changes its policy"
+
+  rule = "a map stays, and only its policy changes"
+  renamed = DisasterMap { name: "Camp", policy: Policy {} }
+  expect broken_rule(before, :coordinator, state => state.maps.put("map", renamed)) == rule
+  expect broken_rule(before, :coordinator, state => state.maps.remove("map")) == rule
 }
 
 // Adds a batch of one outline, whose id is "{id}-0".
@@ -116,6 +122,27 @@ test "no two buildings overlap too much" {
   add_batch(edit before, "c", block(51, 0, 5, 5))
   expect broken_rule(before, :validator, it => for id in ["b", "c"] { force_commit(edit it, id) })
     == rule
+}
+
+test "the allowed share can't go below what two buildings overlap" {
+  var before = with_house_and(block(4.5, -5, 10, 10))
+  force_commit(edit before, "b")
+  expect broken_rule(before, :validator, it => add_map(edit it, Policy {
+    allowed_overlap_percent: 5,
+  })) is none
+
+  expect broken_rule(before, :validator, it => add_map(edit it, Policy {
+    allowed_overlap_percent: 4,
+  })) == "no two buildings overlap too much"
+}
+
+test "a change of policy leaves the buildings as they are" {
+  broken = broken_rule(with_house_and(block(-5, -5, 10, 10)), :validator, state => {
+    add_map(edit state, Policy { max_shift: 15 })
+    merge_duplicate(edit state, :minor)
+  })
+
+  expect broken == "a change of policy leaves the buildings as they are"
 }
 
 test "only a validator decides a batch or changes a building" {
