@@ -5,12 +5,17 @@ import server/http { Created, Reply, Request, Response, SignedIn, Staff }
 import server/verbs { Verbs }
 import ./paging { Page, Wanted }
 import ./policy { Policy }
-import ./state { database, DisasterMap, MapName }
+import ./state { database, DisasterMap, MapName, State }
 
 pub fn add_routes(edit router: http.Router<Text>) {
   router.write("POST /maps", create)
   router.read("GET /maps", list)
   router.read("GET /maps/:map_id", show)
+
+  // Lowering the allowed share measures the whole map.
+  router.with(http.Options { cpu: 60s }, group => {
+    group.write("PATCH /maps/:map_id/policy", change_policy)
+  })
 }
 
 data NewMap is Json { name: MapName, policy: Policy = Policy {} }
@@ -35,4 +40,45 @@ fn list(_: SignedIn<Text>, request: Request, wanted: Wanted) -> Page<MapView> {
 
 fn show(_: SignedIn<Text>, map_id: Str) -> MapView {
   view(map_id, error.found(database.state().maps.get(map_id)))
+}
+
+// The patch is applied inside the change, so that it can't undo one that came just before it.
+fn change_policy(
+  validator: Staff<Text>,
+  request: Request,
+  map_id: Str,
+  patch: http.Patch<Policy>,
+) -> Response {
+  database.write(request, validator, (state, _) => {
+    policy = patch.applied_to(error.found(state.maps.get(map_id)).policy)
+    map = set_policy(edit state, map_id, policy) catch clash { return clash_response(clash) }
+
+    http.json_of(200, view(map_id, map))
+  })
+}
+
+// Two mapped buildings that overlap by more than a policy would allow, by their ids.
+data Clash { buildings: (Text, Text) }
+
+// Returns the map as it's now stored.
+fn set_policy(edit state: State, map_id: Str, policy: Policy) -> DisasterMap {
+  earlier = state.maps.get(map_id) else panic("the map exists")
+  allowed = policy.allowed_overlap_percent
+  if allowed < earlier.policy.allowed_overlap_percent
+      and state.find_clash(map_id, allowed) is some(buildings) {
+    fail Clash { buildings }
+  }
+
+  map = DisasterMap { ..earlier, policy }
+  state.maps.put(map_id, map)
+  map
+}
+
+// This is the usual error body, along with the buildings that are in the way.
+data ClashView is Json { error: Text, message: Text, buildings: (Text, Text) }
+
+fn clash_response(clash: Clash) -> Response {
+  message = "Two mapped buildings already overlap by more than that `allowed_overlap_percent`."
+  body = ClashView { error: "buildings_overlap", message, buildings: clash.buildings }
+  http.json(409, json.encode(body))
 }
