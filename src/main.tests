@@ -993,3 +993,42 @@ test "replaced buildings and other maps don't hold the allowed share up" with sc
     expect village.patch(`{"allowed_overlap_percent": 0}`).status() == 200
   })
 }
+
+test "changes to different fields that race are all kept" with scenarios {
+  with_server(() => {
+    village = village_with_row(3)
+    bodies = [`{"allowed_overlap_percent": 5}`, `{"min_agreeing": 4}`, `{"max_shift": 15}`]
+    statuses = simulate(only: [], () => tasks.map_index(3, i => village.patch(bodies[i]).status()))
+    expect statuses == [200, 200, 200] and village.policy() == policy_json(5, 4, 15)
+  })
+}
+
+test "of a lower share and a commit that needs the higher one, just one lands" with scenarios {
+  with_server(() => {
+    village = village_with_row(3)
+    id = village.upload(houses([(7.4, 0)]))
+    token = village.token(id)
+    statuses = simulate(only: [], () => {
+      tasks.map_index(2, i => {
+        if i == 0 { return village.send_commit(id, token).status() }
+        village.patch(`{"allowed_overlap_percent": 5}`).status()
+      })
+    })
+
+    expect statuses.sorted() == [200, 409]
+    expect (village.building_count(), village.policy())
+      == if statuses[0] == 200 { (4, policy_json()) } else { (3, policy_json(allowed: 5)) }
+  })
+}
+
+test "whatever fails, a change of policy is made whole or not at all" with scenarios {
+  with_server(() => {
+    village = village_with_row(3)
+    (buildings, wanted) = (village.get("buildings").body, policy_json(5, 4, 15, 2))
+    reply = simulate(() => village.patch(wanted))
+
+    found = village.policy()
+    expect found == wanted or (found == policy_json() and reply.end is not :status(200))
+    expect village.get("buildings").body == buildings
+  })
+}

@@ -36,6 +36,8 @@ type Campaign {
   waiting: List<Waiting> = [],
   standing: Map<Text, SeenBuilding> = Map(),
   replaced: List<SeenBuilding> = [],
+  lowered_shares: Int = 0,
+  refused_shares: Int = 0,
 }
 
 // Tilted houses on a tight grid, around a corner where four of the index's cells meet. Beside them
@@ -319,7 +321,27 @@ fn Campaign.check_map(self) {
   }
 }
 
-fn play_campaign(seed: u64, has_ties: Bool, check_end: fn(Campaign)) {
+// Asks for another allowed share, which is refused just if two buildings on the map exceed it.
+fn Campaign.change_share(edit self) {
+  earlier = @allowed_percent
+  @allowed_percent = [0, 2, 5, 10, 20, 50][@rng.below(6)]
+  reply = @validator.patch("{@path}/policy", "\{\"allowed_overlap_percent\":{@allowed_percent}}")
+  if reply.status() != 200 {
+    expect reply.status() == 409
+    rings = Map.of(@fetch_map(), it => (it.id, it.corners))
+    (first, second) = (reply.text_at("buildings.0"), reply.text_at("buildings.1"))
+    expect first != second and @excess(rings[first], rings[second]) > -1e-9
+    @allowed_percent = earlier
+    @refused_shares += 1
+  } else if @allowed_percent < earlier {
+    @lowered_shares += 1
+  }
+
+  expect @validator.get(@path).int_at("policy.allowed_overlap_percent") == @allowed_percent
+  @check_map()
+}
+
+fn play_campaign(seed: u64, has_ties: Bool, changes_share: Bool = false, check_end: fn(Campaign)) {
   settings = ["COORDINATOR_NAME=cora", "COORDINATOR_PASSWORD=cora password"]
   scenarios.run(main.main, settings: settings, () => {
     volunteers = [("/login", "cora"), ("/join", "ann")].map(((route, name)) => {
@@ -340,6 +362,7 @@ fn play_campaign(seed: u64, has_ties: Bool, check_end: fn(Campaign)) {
     for _ in 0..14 {
       if has_ties and campaign.waiting.size < 2 { campaign.upload_far_off() }
       if campaign.waiting.size <= campaign.rng.below(3) { campaign.upload() }
+      if changes_share { campaign.change_share() }
       campaign.commit()
       campaign.check_map()
     }
@@ -382,5 +405,20 @@ test "a campaign with ties commits some" with scenarios {
   play_campaign(1, has_ties: true, campaign => {
     committed = campaign.validator.get("{campaign.path}/batches?status=committed")
     expect committed.body.count(`"tie"`) >= 2
+  })
+}
+
+test "however the allowed share changes between commits, nothing overlaps too much" (seed: u64)
+    with scenarios {
+  set_time_limit(120s)
+  play_campaign(seed, has_ties: seed % 2 == 0, changes_share: true, campaign => {
+    expect not campaign.standing.is_empty()
+  })
+}
+
+test "a campaign lowers its allowed share, and is refused a lower one" with scenarios {
+  set_time_limit(120s)
+  play_campaign(1, has_ties: false, changes_share: true, campaign => {
+    expect campaign.lowered_shares >= 2 and campaign.refused_shares >= 2
   })
 }
