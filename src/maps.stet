@@ -3,6 +3,7 @@ import error
 import json { Json }
 import server/http { Created, Reply, Request, Response, SignedIn, Staff }
 import server/verbs { Verbs }
+import ./map_rules { is_free_of_overlaps }
 import ./paging { Page, Wanted }
 import ./policy { Policy }
 import ./state { database, DisasterMap, MapName, State }
@@ -62,15 +63,28 @@ data Clash { buildings: (Text, Text) }
 
 // Returns the map as it's now stored.
 fn set_policy(edit state: State, map_id: Str, policy: Policy) -> DisasterMap {
-  earlier = state.maps.get(map_id) else panic("the map exists")
-  allowed = policy.allowed_overlap_percent
-  if allowed < earlier.policy.allowed_overlap_percent
-      and state.find_clash(map_id, allowed) is some(buildings) {
+  claim if is_free_of_overlaps(old state) { is_free_of_overlaps(state) }
+
+  // No building, batch or other map changes, and nothing at all does if the policy is refused.
+  claim identical(state, State { ..old state, maps: state.maps })
+  claim state.maps.differs_only_at((old state).maps, map_id)
+  claim if fails { identical(state, old state) }
+  claim if succeeds { state.maps.row(map_id) == result and result.policy == policy }
+
+  // It's refused only for two buildings that really are in the way.
+  claim if fails Clash { buildings: (a, b) } {
+    state.are_clashing(map_id, a, b, policy.allowed_overlap_percent)
+  }
+
+  var map = state.maps.get(map_id) else panic("the map exists")
+  (earlier, allowed) = (map.policy.allowed_overlap_percent, policy.allowed_overlap_percent)
+  if allowed < earlier and state.find_clash(map_id, allowed) is some(buildings) {
     fail Clash { buildings }
   }
 
-  map = DisasterMap { ..earlier, policy }
+  map.policy = policy
   state.maps.put(map_id, map)
+  proof map_rules.policy_adds_no_overlap(old state, state, map_id, earlier, allowed)
   map
 }
 

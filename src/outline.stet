@@ -16,6 +16,7 @@ pub type Outline {
   pub readonly bounds: Bounds,
   pub readonly double_area: Int,
 }
+  claim @double_area > 0
 
 pub Outline is store.Row
 

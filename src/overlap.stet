@@ -46,7 +46,7 @@ pub fn clash(a: Outline, b: Outline, allowed: AllowedPercent) -> Bool {
   }
 
   a.bounds.overlaps(b.bounds)
-    and 100 * shared_double_area(a, b) > allowed * min(a.double_area, b.double_area)
+    and 100 * shared_double_area(a, b) > i128(allowed) * min(a.double_area, b.double_area)
 }
 
 // `clash` for claims, in which the order of the two can't matter. That it never does to `clash`
@@ -58,6 +58,17 @@ pub spec fn overlap_too_much(a: Outline, b: Outline, allowed: AllowedPercent) ->
 // A pair that can't be measured without a panic counts as clashing.
 pub spec fn may_clash(a: Outline, b: Outline, allowed: AllowedPercent) -> Bool {
   if clash(a, b, allowed) returns clashes { clashes }
+}
+
+// Two outlines that may both be on a map still may once its allowed share is raised.
+pub proof fn more_is_allowed(
+  a: Outline,
+  b: Outline,
+  lower: AllowedPercent,
+  higher: AllowedPercent,
+) {
+  require lower <= higher
+  claim if overlap_too_much(a, b, higher) { overlap_too_much(a, b, lower) }
 }
 
 // The shared region is bounded by the parts of each outline's walls that lie inside the other. Its

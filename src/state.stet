@@ -6,7 +6,7 @@ import server/store
 import ./damage { Damage }
 import ./map_rules
 import ./outline { Outline }
-import ./overlap { clash }
+import ./overlap { clash, overlap_too_much }
 import ./plane { Bounds, Point }
 import ./policy { AllowedPercent, Policy }
 import ./roles { Role }
@@ -88,6 +88,8 @@ pub BuildingIndexes is store.Indexes<(Text, Text), Building> {
         @cell.has((key.0, cell.0, cell.1))
       }
     }
+
+    claim if building.is_on_map() { @on_map.has(key.0) }
 
     if not building.is_on_map() { return }
     @on_map.add(key.0)
