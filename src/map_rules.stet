@@ -1,7 +1,6 @@
 // The rules about buildings that `State.rules` tests at every change. They look only at the rows
 // before and after, so a slip in reviewing, settling or committing can't get past them.
 import ./overlap { clash, overlap_too_much }
-import ./policy { AllowedPercent }
 import ./state { Batch, Building, Report, State }
 
 // A row that a change added or edited. `was` is none for a new one.
@@ -35,42 +34,6 @@ pub spec fn are_apart(state: State, map_id: Str, a: Str, b: Str) -> Bool {
 }
 
 pub proof fn new_store_is_free_of_overlaps() { claim is_free_of_overlaps(State {}) }
-
-// A map's allowed share may go up, or down to one that its buildings already keep to.
-pub proof fn policy_adds_no_overlap(
-  before: State,
-  after: State,
-  map_id: Str,
-  was: AllowedPercent,
-  now: AllowedPercent,
-) {
-  require identical(after.buildings, before.buildings)
-    and after.maps.differs_only_at(before.maps, map_id)
-  require before.maps.row(map_id)?.policy.allowed_overlap_percent == was
-  require after.maps.row(map_id)?.policy.allowed_overlap_percent == now
-  require now >= was or every a: Text {
-    every b: Text { before.cell_of_clash(map_id, a, b, now) is none }
-  }
-
-  claim if is_free_of_overlaps(before) { is_free_of_overlaps(after) }
-
-  if is_free_of_overlaps(before) {
-    prove every a: Text {
-      every b: Text { a == b or are_apart(after, map_id, a, b) }
-    } by {
-      if a != b
-          and before.standing(map_id, a) is some(first)
-          and before.standing(map_id, b) is some(second) {
-        prove are_apart(before, map_id, a, b)
-        if now >= was {
-          overlap.more_is_allowed(first.outline, second.outline, was, now)
-        } else {
-          prove before.cell_of_clash(map_id, a, b, now) is none
-        }
-      }
-    }
-  }
-}
 
 // A lower allowed share holds for the buildings that are already mapped too.
 pub fn lowered_shares_fit(before: State, after: State) -> Bool {

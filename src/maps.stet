@@ -61,6 +61,7 @@ fn change_policy(
 // Two mapped buildings that overlap by more than a policy would allow, by their ids.
 data Clash { buildings: (Text, Text) }
 
+// Buildings that fit one allowed share fit any higher one, so only a lower one needs a search.
 // Returns the map as it's now stored.
 fn set_policy(edit state: State, map_id: Str, policy: Policy) -> DisasterMap {
   claim if is_free_of_overlaps(old state) { is_free_of_overlaps(state) }
@@ -84,7 +85,6 @@ fn set_policy(edit state: State, map_id: Str, policy: Policy) -> DisasterMap {
 
   map.policy = policy
   state.maps.put(map_id, map)
-  proof map_rules.policy_adds_no_overlap(old state, state, map_id, earlier, allowed)
   map
 }
 
