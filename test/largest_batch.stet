@@ -1,7 +1,8 @@
 // Runs the largest batch through the built server: a camp of 1,000 round huts with 64 corners each,
 // which is then traced again from shifted imagery, with labels that all conflict. Previews of that
 // size also show whether members take turns, and that a tracing with no one shift is doubted.
-// Last, a far denser camp is lined up by a tie, on a map with the widest tolerance.
+// Then a far denser camp is lined up by a tie, on a map with the widest tolerance. Last, the
+// allowed share is lowered on a map of ten such batches, whose huts all overlap their neighbors.
 import exec
 import json { Json }
 import math { tau }
@@ -54,10 +55,10 @@ fn start() -> exec.Child {
   server
 }
 
-fn camp(east: F64, damage: Str) -> Upload {
+fn camp(east: F64, damage: Str, spacing: F64 = 4.2) -> Upload {
   Upload {
     outlines: List.filled_by(1_000, hut => {
-      (x, y) = (east + 4.2 * F64(hut % 32), 4.2 * F64(hut / 32))
+      (x, y) = (east + spacing * F64(hut % 32), spacing * F64(hut / 32))
       angles = List.filled_by(64, i => tau * F64(i) / 64)
       Drawn { corners: angles.map(angle => (x + 2 * angle.cos(), y + 2 * angle.sin())), damage }
     }),
@@ -137,6 +138,23 @@ fn check_ties(api: web.Client) {
   _ = api.post_json<Made>("/maps/{map_id}/batches/{id}/commit", json.encode(sent))
 }
 
+fn ask_for_share(api: web.Client, map_id: Str, percent: Int) -> Int? {
+  body = json.object().put("allowed_overlap_percent", percent).finish()
+  request = web.Request { method: "PATCH", body: :bytes("application/json", body.into_bytes()) }
+  api.send("/maps/{map_id}/policy", request).status()
+}
+
+// Neighboring huts share a little over 1%.
+fn check_policy(api: web.Client) {
+  map_id = api.post_json<Made>("/maps", `{"name":"Crowded"}`).id
+  for i in 0..10 {
+    _ = commit(api, map_id, camp(200 * F64(i), "minor", spacing: 3.8))
+  }
+
+  if ask_for_share(api, map_id, 2) != 200 { panic("a share that the map fits was refused") }
+  if ask_for_share(api, map_id, 1) != 409 { panic("a share that the map exceeds wasn't refused") }
+}
+
 // A volunteer asks for 16 large previews at once, and then a validator asks for one.
 fn check_turns(validator: web.Client, volunteer: web.Client, map_id: Str) {
   id = volunteer.post_json<Made>("/maps/{map_id}/batches", json.encode(camp(1, "minor"))).id
@@ -179,6 +197,7 @@ fn main() {
   check_turns(api, volunteer, map_id)
   check_doubt(volunteer, map_id)
   check_ties(api)
+  check_policy(api)
 
   // The map is really on the disk.
   _ = exec.stop(server, :kill, 0s)
