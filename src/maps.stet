@@ -14,7 +14,7 @@ pub fn add_routes(edit router: http.Router<Text>) {
   router.read("GET /maps/:map_id", show)
 
   // Lowering the allowed share measures the whole map.
-  router.with(http.Options { cpu: 60s }, group => {
+  router.with(http.Options { cpu: 20s }, group => {
     group.write("PATCH /maps/:map_id/policy", change_policy)
   })
 }
