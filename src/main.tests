@@ -1032,3 +1032,35 @@ test "whatever fails, a change of policy is made whole or not at all" with scena
     expect village.get("buildings").body == buildings
   })
 }
+
+// The label of each mapped building, in the order of their ids, with "-" for none.
+fn Village.labels(self) -> Text {
+  items = json.parse(@get("buildings").body).at("items").items()
+  items.map(it => it.at("damage").opt_text() else "-").join(" ")
+}
+
+// The first two tents also fit the ones next door, and the hall agrees with either shift.
+test "an exact tracing's labels don't go to the tents next door" with scenarios {
+  (scale, policy) =
+    each((1.0, `{"shift_tolerance":2}`), (0.5, `{}`), (1.0, `{"shift_tolerance":3}`))
+  with_server(() => {
+    village = Village(policy)
+    tents = [0, 2.5, 5].map(x => rectangle(scale * x, 0, 2 * scale, 2 * scale))
+    _ = village.add(tents + [rectangle(0, 30 * scale, 20 * scale, 12 * scale)])
+    id = village.upload([
+      rectangle(2 * scale, 0, 2 * scale, 2 * scale, "destroyed"),
+      rectangle(4.5 * scale, 0, 2 * scale, 2 * scale, "intact"),
+      rectangle(2 * scale, 30 * scale, 20 * scale, 12 * scale),
+    ])
+
+    shift = json.decode<Preview>(village.preview(id).body).shift
+    expect shift.options.size == 2 and shift.is_doubtful
+    expect refusal(village.commit(id)) == "422 doubtful_shift"
+
+    right = shift.options[1]
+    expect F64(right.dx) == -2 * scale and right.dy == 0 and right.agreeing == 3
+    token = village.get("batches/{id}/preview?shift=2").text_at("token")
+    expect village.send_commit(id, token, shift: 2).status() == 200
+    expect village.labels() == "destroyed intact - -"
+  })
+}
