@@ -428,3 +428,100 @@ test "a tie's two numbers are those that a plain count of rectangles gives" (see
   expect (tied.shift.agreeing.size, tied.covered) == (agreeing, covered)
   expect tied.stands(policy) == (agreeing >= 3 and 2 * agreeing > covered)
 }
+
+// The outlines that trace a mapped building are `true_pairs`, and the rest are new.
+data Camp { mapped: List<Outline> = [], drawn: List<Outline> = [], true_pairs: List<Vote> = [] }
+
+// Tents in rows and blocks, of which some are mapped and some are traced, and a few lone halls.
+fn trace_camp(edit rng: random.Rng, side: Int, pitch: Int, shift: Point) -> Camp {
+  tent = block(0, 0, F64(side) / 1_000, F64(side) / 1_000)
+  var plots = List.filled_by(rng.below(4), i => block(100 * F64(i), -100, 20, 12))
+  for site in 0..1 + rng.below(3) {
+    (columns, rows) = (2 + rng.below(3), 1 + rng.below(2))
+    gap = Point { x: pitch + rng.below(2) * rng.below(pitch / 2), y: pitch }
+    for i in 0..columns * rows {
+      plots.push(tent.moved(Point {
+        x: 100_000 * site + i % columns * gap.x,
+        y: i / columns * gap.y,
+      }))
+    }
+  }
+
+  rng.shuffle(edit plots)
+  var camp = Camp {}
+  for plot in plots {
+    (is_mapped, is_traced) = (rng.below(5) > 0, rng.below(3) > 0)
+    if is_mapped and is_traced {
+      camp.true_pairs.push(Vote {
+        outline: camp.drawn.size,
+        building: camp.mapped.size,
+        offset: shift,
+      })
+    }
+
+    if is_mapped { camp.mapped.push(plot) }
+    if is_traced { camp.drawn.push(plot.moved(plane.origin.minus(shift))) }
+  }
+
+  camp
+}
+
+// So if the shift isn't doubtful, it's the true one, and each label goes to its own building.
+test "the true shift of an exact tracing is offered, whatever else the batch fits" (seed: u64) {
+  var rng = random.new(seed)
+  for _ in 0..40 {
+    side = 500 + 100 * rng.below(21)
+    pitch = side + rng.below(side / 2)
+    policy = Policy { shift_tolerance: plane.Meters.units(pitch / 4 + rng.below(2 * pitch)) }
+    reach = random_offset(edit rng, 3 * pitch / 2)
+    shift = Point { x: reach.x, y: rng.below(2) * reach.y }
+    Camp { mapped, drawn, true_pairs } = trace_camp(edit rng, side, pitch, shift)
+
+    voters = Set.of(collect_votes(drawn, mapped, policy).map(vote => vote.outline))
+    if true_pairs.size < 3 or 2 * true_pairs.size <= voters.size { continue }
+    found = estimate(drawn, mapped, policy)
+    expect found.shifts.any(
+      it => it.offset == shift and true_pairs.all(pair => it.agreeing.has(pair))
+    )
+    expect found.is_doubtful or found.shifts.size == 1
+  }
+}
+
+// The houses are needed for either shift. The shed is traced between two mapped ones, or else two
+// are traced on either side of the one that's mapped.
+test "two pairings are rivals even if they differ in just one pair" (seed: u64) {
+  var rng = random.new(seed)
+  (count, tolerance) = (2 + rng.below(5), 500 + rng.below(3_000))
+  policy = Policy {
+    min_agreeing: Quorum(count + 1),
+    shift_tolerance: plane.Meters.units(tolerance),
+  }
+
+  (houses, shed) = (street(List.filled(count, 0.0)), block(0, 50, 1, 1))
+  sheds = [-1, 1].map(way => {
+    shed.moved(Point { x: way * (tolerance + 1 + rng.below(tolerance / 2)), y: 0 })
+  })
+
+  (drawn, mapped) = if rng.below(2) == 0 {
+    ([shed][..], sheds[..])
+  } else {
+    (sheds[..], [shed][..])
+  }
+
+  error = random_offset(edit rng, 1_000)
+  found = estimate((houses + drawn).map(it => it.moved(error)), houses + mapped, policy)
+  expect found.shifts.size == 2 and found.is_doubtful
+}
+
+// The houses' offsets spread wider than the tolerance, so different sets of them agree.
+test "houses that each have one look-alike make no rival, however they're traced" (seed: u64) {
+  var rng = random.new(seed), drawn = List<Outline>()
+  mapped = street(List.filled(5 + rng.below(8), 0.0))
+  for i, house in mapped {
+    for _ in 0..if i == 0 { 2 } else { 1 } {
+      drawn.push(house.moved(random_offset(edit rng, 1_200)))
+    }
+  }
+
+  expect estimate(drawn, mapped, Policy {}).shifts.size <= 1
+}
