@@ -219,6 +219,11 @@ pub fn Outline.center(self) -> Point {
   first.plus(Point { x: (x + total / 2).floor_div(total), y: (y + total / 2).floor_div(total) })
 }
 
+// A point on a wall isn't inside.
+pub fn Outline.surrounds(self, point: Point) -> Bool {
+  every i, start in @corners { turn(start, corner_after(@corners, i), point) > 0 }
+}
+
 pub fn Outline.in_meters(self) -> List<(Meters, Meters)> {
   @corners.map(corner => corner.in_meters())
 }

@@ -2,7 +2,7 @@
 //
 // Each outline is paired with the look-alikes near it, and each pair votes for the offset between
 // its centers. Tracings of the same buildings vote together, while chance likenesses scatter.
-part shift_tie
+part shift_rivals, shift_tie
 
 import ./outline { Outline }
 import ./overlap { clash, Overlap }
@@ -116,7 +116,7 @@ pub fn estimate(outlines: [Outline], buildings: [Outline], policy: Policy) -> Es
   claim every shift in result.shifts { shift.offset.is_at_most(policy.max_shift.units) }
 
   votes = collect_votes(outlines, buildings, policy)
-  shifts = agreed_shifts(votes, policy)
+  shifts = agreed_shifts(votes, outlines, policy)
   best = shifts.first() else {
     suspected = suspect(misfits(votes, policy), policy)
     return Estimate { shifts: [], is_doubtful: suspected is not none, suspected }
@@ -280,7 +280,7 @@ fn looks_alike(pair: Vote, outlines: [Outline], buildings: [Outline]) -> Bool {
   Overlap(outlines[pair.outline].moved(pair.offset), buildings[pair.building]).is_match()
 }
 
-fn agreed_shifts(votes: [Vote], policy: Policy) -> List<Shift> {
+fn agreed_shifts(votes: [Vote], outlines: [Outline], policy: Policy) -> List<Shift> {
   proved require every vote in votes { vote.offset.is_at_most(policy.max_shift.units) }
   claim every shift in result { is_agreed(shift, votes, policy) }
   claim every shift in result { shift.offset.is_at_most(policy.max_shift.units) }
@@ -290,16 +290,39 @@ fn agreed_shifts(votes: [Vote], policy: Policy) -> List<Shift> {
 
   var candidates = crowded_offsets(votes, policy, needed)
   candidates.sort_by(((offset, count)) => rank(offset, count))
+  starts = candidates.map(((offset, _)) => offset)
 
-  // A vote counts for one shift. So a second majority pairs the outlines with other buildings, and
-  // is a rival however near its offset is.
+  fits = fitting_shifts(starts, votes, outlines, policy, needed)
+  shifts = merge_shifts(fits, separate_shifts(starts, votes, policy, needed), outlines)
+  shifts.sorted_by(shift => rank(shift.offset, shift.agreeing.size))
+}
+
+spec fn are_in_reach(starts: [Point], votes: [Vote], policy: Policy) -> Bool {
+  (every start in starts { start.is_at_most(policy.max_shift.units) })
+    and every vote in votes { vote.offset.is_at_most(policy.max_shift.units) }
+}
+
+// The shift is within the map's reach, and this many of the votes agree with it.
+spec fn is_supported(shift: Shift, votes: [Vote], policy: Policy, needed: Int) -> Bool {
+  shift.offset.is_at_most(policy.max_shift.units)
+    and shift.agreeing.size >= needed
+    and is_one_to_one(shift.agreeing)
+    and every vote in shift.agreeing {
+      votes.has(vote) and is_near(vote.offset, shift.offset, policy)
+    }
+}
+
+// Here a vote counts for one shift. So a second majority pairs the outlines with other buildings,
+// and is a rival however near its offset is, and however badly it fits.
+fn separate_shifts(starts: [Point], votes: [Vote], policy: Policy, needed: Int) -> List<Shift> {
+  proved require are_in_reach(starts, votes, policy)
+  claim every shift in result { is_supported(shift, votes, policy, needed) }
+
   var shifts = List<Shift>(), unspent = copy votes
-  for (offset, _) in candidates {
-    invariant every it in shifts { it.offset.is_at_most(policy.max_shift.units) }
-
-    while shift_around(offset, unspent, policy, needed) is some(shift) {
+  for start in starts {
+    while shift_around(start, unspent, unspent, policy, needed) is some(shift) {
       invariant every vote in unspent { votes.has(vote) }
-      invariant every it in shifts { is_agreed(it, votes, policy) }
+      invariant every it in shifts { is_supported(it, votes, policy, needed) }
 
       spent = Set.of(shift.agreeing)
       unspent = unspent.filter(vote => not spent.has(vote))
@@ -307,7 +330,6 @@ fn agreed_shifts(votes: [Vote], policy: Policy) -> List<Shift> {
     }
   }
 
-  shifts.sort_by(shift => rank(shift.offset, shift.agreeing.size))
   shifts
 }
 
@@ -316,32 +338,34 @@ fn rank(offset: Point, vote_count: Size) -> (Int, Int, Int, Int) {
   (-vote_count, offset.length_squared(), offset.x, offset.y)
 }
 
-// If enough votes are near `start`, returns the shift in the middle of them. That takes one vote
-// from each outline, since the middle of an outline's two look-alikes fits neither.
-fn shift_around(start: Point, votes: [Vote], policy: Policy, needed: Int) -> Shift? {
+// If enough of the `seeds` are near `start`, returns the shift in the middle of them. That takes
+// one from each outline, since the middle of an outline's two look-alikes fits neither.
+fn shift_around(start: Point, seeds: [Vote], votes: [Vote], policy: Policy, needed: Int) -> Shift? {
   spec reach = policy.max_shift.units
   proved require start.is_at_most(reach) and every vote in votes { vote.offset.is_at_most(reach) }
-  claim if result is some(shift) { shift.offset.is_at_most(reach) }
-  claim if result is some(shift) {
-    shift.agreeing.size >= needed
-      and is_one_to_one(shift.agreeing)
-      and every vote in shift.agreeing {
-        votes.has(vote) and is_near(vote.offset, shift.offset, policy)
-      }
-  }
+  proved require every seed in seeds { votes.has(seed) }
+  claim if result is some(shift) { is_supported(shift, votes, policy, needed) }
 
-  first = Shift { offset: start, agreeing: supporters(votes, start, policy) }
+  first = Shift { offset: start, agreeing: supporters(seeds, start, policy) }
   if first.agreeing.size < needed { return none }
 
   // The middle of a lopsided crowd may be too far from votes that are needed, so back off from it.
   middle = median(first.agreeing.map(vote => vote.offset))
   for step in 0..steps {
     offset = part_way(middle, start, step)
-    agreeing = supporters(nearest_first(votes, offset, policy), offset, policy)
+    agreeing = nearest_pairs(votes, offset, policy)
     if agreeing.size >= needed { return Shift { offset, agreeing } }
   }
 
   first
+}
+
+// Each outline goes with the look-alike that the offset puts it nearest to, if that one is free.
+fn nearest_pairs(votes: [Vote], offset: Point, policy: Policy) -> List<Vote> {
+  claim is_one_to_one(result)
+  claim every vote in result { votes.has(vote) and is_near(vote.offset, offset, policy) }
+
+  supporters(nearest_first(votes, offset, policy), offset, policy)
 }
 
 fn part_way(from: Point, to: Point, step: Int) -> Point {
@@ -409,7 +433,12 @@ fn crowded_offsets(votes: [Vote], policy: Policy, needed: Int) -> List<(Point, S
     if crowd.size < needed { continue }
     for Point { x, y } in offsets_to_try(corner, crowd.map(vote => vote.offset), tolerance) {
       offset = Point { x: x.clamp(-reach, reach), y: y.clamp(-reach, reach) }
-      count = supporters(crowd, offset, policy).size
+      near = crowd.filter(vote => vote.offset.is_within(tolerance, offset))
+      if near.size < needed { continue }
+
+      // An outline's first vote may take a building that a nearer outline needs.
+      var count = supporters(near, offset, policy).size
+      if count < needed { count = first_choices(near, offset, policy).size }
       if count >= needed { found.push((offset, count)) }
     }
   }
@@ -419,6 +448,10 @@ fn crowded_offsets(votes: [Vote], policy: Policy, needed: Int) -> List<(Point, S
 
 // The votes in and beside each square, by its low corner.
 fn crowds_by_square(votes: [Vote], width: Int) -> Map<Point, List<Vote>> {
+  claim every _, crowd in result {
+    every vote in crowd { votes.has(vote) }
+  }
+
   var crowds = Map<Point, List<Vote>>()
   for vote in votes {
     (column, row) = (vote.offset.x.floor_div(width), vote.offset.y.floor_div(width))
