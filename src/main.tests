@@ -1064,3 +1064,42 @@ test "an exact tracing's labels don't go to the tents next door" with scenarios 
     expect village.labels() == "destroyed intact - -"
   })
 }
+
+fn tent_at(x: F64, y: F64, damage: Str = "") -> Text { rectangle(x, y, 2, 2, damage) }
+
+// The last four outlines are new neighbors, and the median is theirs.
+test "a tie isn't pulled off the tied building by its neighbors" with scenarios {
+  with_server(() => {
+    village = Village(`{"shift_tolerance":3}`)
+    _ = village.add(List.filled_by(7, i => tent_at(20 * F64(i), 0)))
+    id = village.upload(List.filled_by(7, i => {
+      if i < 3 {
+        tent_at(20 * F64(i), 20, "destroyed")
+      } else {
+        tent_at(20 * F64(i), 22.5, "intact")
+      }
+    }))
+
+    tied = village.preview_tied(id)
+    expect tied.json_at("shift.dx") == "0.000" and tied.json_at("shift.dy") == "-20.000"
+    expect tie_numbers(tied) == (7, 3)
+    expect classes(tied) == "duplicate duplicate duplicate new new new new"
+    expect village.commit_tied(id).status() == 200
+    expect village.labels() == "destroyed destroyed destroyed - - - - intact intact intact intact"
+  })
+}
+
+test "a tie of two shapes that would barely overlap is refused, and says why" with scenarios {
+  with_server(() => {
+    village = Village()
+    base = village.add(row([0, 0, 0]) + [rectangle(200, 0, 20, 1)])
+    id = village.upload(row([20, 20, 20]) + [rectangle(209.5, 10.5, 1, 20)])
+    strips = Tie { outline: "{id}-3", building: "{base}-3" }
+
+    refused = village.preview_tie(id, strips)
+    expect refusal(refused) == "422 tie_not_agreed"
+    expect refused.text_at("message").contains("overlap the tied building")
+    expect refusal(village.send_commit(id, "any token", tie: strips)) == "409 stale_preview"
+    expect village.preview_tied(id).json_at("shift.dy") == "-20.000"
+  })
+}
