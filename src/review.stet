@@ -68,6 +68,19 @@ pub fn review_batch(state: State, map_id: Str, batch_id: Str, choice: Choice?) -
     }
   }
 
+  // A tie doesn't leave its own building to be mapped twice.
+  claim if succeeds and result.basis is :tie(tie, _) {
+    state.maps.row(map_id) is some(map)
+      and is_tied_on(
+        tie,
+        result.offset,
+        state.traces_of(map_id, batch_id),
+        state,
+        map_id,
+        map.policy,
+      )
+  }
+
   policy = state.maps.get(map_id)?.policy else panic("a batch's map exists")
   uploads = state.traces_of(map_id, batch_id)
   drawn = as_drawn(uploads, state, map_id)
@@ -174,6 +187,10 @@ fn review_tied(
       and tied.shift.offset == result.offset
       and shift.has_quorum(tied.shift, policy)
       and 2 * tied.shift.agreeing.size > tied.covered
+  }
+
+  claim if succeeds {
+    is_tied_on(tie, result.offset, uploads, state, map_id, policy)
   }
 
   // The two numbers are of this batch, and of every building on the map that it could cover.

@@ -1,3 +1,4 @@
+import random
 import ./outline { Outline }
 import ./preview { Preview }
 import ./shapes { block }
@@ -14,9 +15,9 @@ fn village() -> State {
   ])
 }
 
-fn with_batch(mapped: [Outline], drawn: [Outline]) -> State {
+fn with_batch(mapped: [Outline], drawn: [Outline], policy: Policy = Policy {}) -> State {
   var state = State {}
-  state.maps.put("map", DisasterMap { name: "Riverside", policy: Policy {} })
+  state.maps.put("map", DisasterMap { name: "Riverside", policy })
   for i, outline in mapped { add_building(edit state, "house {i}", outline) }
   state.batches.put(("map", "b"), Batch {
     volunteer: "ann",
@@ -115,5 +116,34 @@ test "the limit on piles holds where a tie puts the batch" {
     expect review_batch(state, "map", "b", first_tie).offset == Point { x: 0, y: -90_000 }
   } else {
     expect review_batch(state, "map", "b", first_tie) fails :piled_up
+  }
+}
+
+// The tied outline has any shape. Most of the others stray the same way, and pull the median along.
+test "a tie that stands puts the tied outline in the tied building's group" (seed: u64) {
+  var rng = random.new(seed)
+  for _ in 0..20 {
+    tolerance = [1, 3, 10][rng.below(3)]
+    policy = Policy {
+      allowed_overlap_percent: AllowedPercent([0, 10, 50][rng.below(3)]),
+      shift_tolerance: plane.Meters.units(1_000 * tolerance),
+    }
+
+    (width, depth, stray) =
+      (0.2 + 4 * rng.float(), 0.2 + 4 * rng.float(), F64(tolerance) * rng.float())
+    mapped = List.filled_by(7, i => block(40 * F64(i), 0, width, depth))
+    drawn = List.filled_by(7, i => {
+      if i == 0 {
+        return block(0, 20, 0.2 + 4 * rng.float(), 0.2 + 4 * rng.float())
+      }
+
+      block(40 * F64(i), if rng.below(3) == 0 { 20 } else { 20 + stray }, width, depth)
+    })
+
+    reviewed = review_batch(with_batch(mapped, drawn, policy), "map", "b", first_tie) catch _ {
+      continue
+    }
+
+    expect reviewed.groups[0].shapes.map(shape => shape.id) == ["b-0", "house 0"]
   }
 }

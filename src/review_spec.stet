@@ -115,3 +115,23 @@ spec fn hold_the_uploads(found: [Group], uploads: [(Text, Trace)], offset: Point
       }
     }
 }
+
+// Once it's moved, the tied outline overlaps the tied building beyond the allowed share.
+spec fn is_tied_on(
+  tie: Tie,
+  offset: Point,
+  uploads: [(Text, Trace)],
+  state: State,
+  map_id: Str,
+  policy: Policy,
+) -> Bool {
+  building = state.buildings.row((map_id, tie.building)) else return false
+  building.is_on_map() and any (id, trace) in uploads {
+    id == tie.outline
+      and overlap.clash(
+        trace.outline.moved(offset),
+        building.outline,
+        policy.allowed_overlap_percent,
+      )
+  }
+}
