@@ -6,7 +6,7 @@ import ./groups { Group, have_distinct_ids, is_grouping, Shape }
 import ./overlap { overlap_too_much }
 import ./plane { Point }
 import ./policy { AllowedPercent, Policy }
-import ./shift { Estimate, Tied }
+import ./shift { Estimate, Tied, TiedPair }
 import ./state { State, Tie, Trace }
 
 // A validator picks a shift by its number: 0 for none, or else its place in `estimate.shifts`,
@@ -29,6 +29,7 @@ pub type Unreviewable =
   | no_such_shift
   | no_such_tie
   | tie_too_far
+  | tie_off_building
   | tie_not_agreed(agreeing: Size, covered: Size)
   | piled_up
 
@@ -196,7 +197,7 @@ fn review_tied(
   // The two numbers are of this batch, and of every building on the map that it could cover.
   claim if succeeds and result.basis is :tie(_, tied) {
     shapes = as_drawn(uploads, state, map_id)
-    loaded = load_around(start_of(tie, shapes, state, map_id), shapes, state, map_id, policy)
+    loaded = load_around(pair_of(tie, shapes, state, map_id).start(), shapes, state, map_id, policy)
     has_all_in_reach(loaded, place(shapes, result.offset), state, map_id, 0)
       and have_distinct_ids(loaded)
       and (every shape in loaded { shape.is_mapped and is_as_stored(shape, state, map_id) })
@@ -204,10 +205,11 @@ fn review_tied(
   }
 
   drawn = as_drawn(uploads, state, map_id)
-  start = start_of(tie, drawn, state, map_id)
-  around = load_around(start, drawn, state, map_id, policy)
+  pair = pair_of(tie, drawn, state, map_id)
+  around = load_around(pair.start(), drawn, state, map_id, policy)
   outlines = drawn.map(it => it.outline)
-  tied = shift.center_tie(start, outlines, around.map(it => it.outline), policy)
+  tied = shift.center_tie(pair, outlines, around.map(it => it.outline), policy)
+  if not tied.is_on_building { fail Unreviewable.tie_off_building }
   if not tied.stands(policy) {
     fail Unreviewable.tie_not_agreed(agreeing: tied.shift.agreeing.size, covered: tied.covered)
   }
@@ -234,22 +236,23 @@ fn load_around(
   load_nearby(state, map_id, place(drawn, start), shift.tie_margin(policy))
 }
 
-// The offset from the tied outline's center to its building's.
-fn start_of(tie: Tie, drawn: [Shape], state: State, map_id: Str) -> Point {
+fn pair_of(tie: Tie, drawn: [Shape], state: State, map_id: Str) -> TiedPair {
   claim if succeeds {
+    start = result.start()
     state.buildings.row((map_id, tie.building)) is some(mapped)
       and mapped.is_on_map()
-      and (any it in drawn { it.id == tie.outline })
-      and result.x * result.x + result.y * result.y <= 100_000 * 100_000
+      and mapped.outline == result.building
+      and (any it in drawn { it.id == tie.outline and it.outline == result.outline })
+      and start.x * start.x + start.y * start.y <= 100_000 * 100_000
   }
 
   shape = drawn.first_where(it => it.id == tie.outline) else fail Unreviewable.no_such_tie
   building = state.buildings.get((map_id, tie.building)) else fail Unreviewable.no_such_tie
   if not building.is_on_map() { fail Unreviewable.no_such_tie }
 
-  (from, to) = (shape.outline.center(), building.outline.center())
-  if not from.is_within(max_tie_length, to) { fail Unreviewable.tie_too_far }
-  to.minus(from)
+  pair = TiedPair { outline: shape.outline, building: building.outline }
+  if not pair.start().is_within(max_tie_length, plane.origin) { fail Unreviewable.tie_too_far }
+  pair
 }
 
 fn group_at(offset: Point, drawn: [Shape], buildings: [Shape], policy: Policy) -> List<Group> {

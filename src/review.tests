@@ -98,10 +98,13 @@ const first_tie = Choice.tie(Tie { outline: "b-0", building: "house 0" })
 // shift has been centered.
 test "a tie sees the buildings around where it ends up, and not just where it starts" {
   norths = [90, 90.9, 90.9, 91.9]
-  drawn = List.filled_by(4, i => block(30 * F64(i), norths[i], 0.5, 0.5)) + [block(200, 90, 1, 1)]
-  mapped = List.filled_by(4, i => block(30 * F64(i), 0, 0.5, 0.5)) + [block(200, -1, 1, 0.5)]
+  sides = [4, 0.5, 0.5, 0.5]
+  drawn = List.filled_by(4, i => block(30 * F64(i), norths[i], sides[i], sides[i]))
+    + [block(200, 90, 1, 1)]
+  mapped =
+    List.filled_by(4, i => block(30 * F64(i), 0, sides[i], sides[i])) + [block(200, -1, 1, 0.5)]
   reviewed = review_batch(with_batch(mapped, drawn), "map", "b", first_tie)
-  expect reviewed.basis is :tie(_, tied) and (tied.shift.agreeing.size, tied.covered) == (4, 3)
+  expect reviewed.basis is :tie(_, tied) and (tied.shift.agreeing.size, tied.covered) == (4, 4)
   expect reviewed.classes().last() == :possible_split
 }
 

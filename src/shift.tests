@@ -321,8 +321,8 @@ fn tie_first(
   mapped: [Outline],
   policy: Policy = Policy {},
 ) -> (Int, Int, Int, Int) {
-  Tied { shift, covered } =
-    center_tie(mapped[0].center().minus(drawn[0].center()), drawn, mapped, policy)
+  Tied { shift, covered, .. } =
+    center_tie(TiedPair { outline: drawn[0], building: mapped[0] }, drawn, mapped, policy)
   (shift.offset.x, shift.offset.y, shift.agreeing.size, covered)
 }
 
@@ -413,8 +413,10 @@ test "a tie's two numbers are those that a plain count of rectangles gives" (see
     Plot { ..plot, center: plot.center.plus(error).plus(random_offset(edit rng, tolerance)) }
   })
 
-  start = mapped[rng.below(7)].center.minus(drawn[0].center)
-  tied = center_tie(start, drawn.map(it => it.outline()), mapped.map(it => it.outline()), policy)
+  target = mapped[rng.below(7)]
+  start = target.center.minus(drawn[0].center)
+  pair = TiedPair { outline: drawn[0].outline(), building: target.outline() }
+  tied = center_tie(pair, drawn.map(it => it.outline()), mapped.map(it => it.outline()), policy)
   expect tied.shift.offset.is_within(tolerance + 2, start)
 
   moved = drawn.map(plot => Plot { ..plot, center: plot.center.plus(tied.shift.offset) })
@@ -426,7 +428,8 @@ test "a tie's two numbers are those that a plain count of rectangles gives" (see
 
   covered = mapped.count(building => moved.any(plot => plot.covers(building, allowed)))
   expect (tied.shift.agreeing.size, tied.covered) == (agreeing, covered)
-  expect tied.stands(policy) == (agreeing >= 3 and 2 * agreeing > covered)
+  expect tied.stands(policy)
+    == (moved[0].covers(target, allowed) and agreeing >= 3 and 2 * agreeing > covered)
 }
 
 // The outlines that trace a mapped building are `true_pairs`, and the rest are new.

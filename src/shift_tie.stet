@@ -1,8 +1,19 @@
 // The shift that a validator asks for, by tying one outline to a building that they recognize.
 part of shift
 
+// The tied outline, as it was drawn, and the tied building.
+pub data TiedPair { outline: Outline, building: Outline }
+
+// The offset between their centers.
+pub fn TiedPair.start(self) -> Point { @building.center().minus(@outline.center()) }
+
+pub fn TiedPair.overlaps_at(self, offset: Point, policy: Policy) -> Bool {
+  clash(@outline.moved(offset), @building, policy.allowed_overlap_percent)
+}
+
 // `covered` is how many buildings the moved outlines overlap beyond the allowed share.
-pub data Tied { shift: Shift, covered: Size }
+// `is_on_building` says whether the tied outline overlaps the tied building by that much.
+pub data Tied { shift: Shift, covered: Size, is_on_building: Bool }
 
 // Different buildings agree, each with its own look-alike, and no covered building is left out.
 pub spec fn Tied.is_fairly_counted(
@@ -26,9 +37,11 @@ spec fn is_covered(building: Outline, outlines: [Outline], offset: Point, policy
 
 pub fn Tied.stands(self, policy: Policy) -> Bool {
   claim result
-    == (@shift.agreeing.size >= policy.min_agreeing and 2 * @shift.agreeing.size > @covered)
+    == (@is_on_building
+      and @shift.agreeing.size >= policy.min_agreeing
+      and 2 * @shift.agreeing.size > @covered)
 
-  @shift.agreeing.size >= needed_for_tie(@covered, policy)
+  @is_on_building and @shift.agreeing.size >= needed_for_tie(@covered, policy)
 }
 
 // New houses on empty ground don't count against a tie, but those that land on a building do.
@@ -40,17 +53,27 @@ fn needed_for_tie(covered: Size, policy: Policy) -> Int {
 // stays within the tolerance of `start`, and a rounded center can lie on its outline's bounds.
 pub fn tie_margin(policy: Policy) -> Int { 2 * policy.shift_tolerance.units + 1 }
 
-// `start` is the offset between the tied pair's centers. The result may not stand.
-pub fn center_tie(start: Point, outlines: [Outline], buildings: [Outline], policy: Policy) -> Tied {
+// The result may not stand.
+pub fn center_tie(
+  tie: TiedPair,
+  outlines: [Outline],
+  buildings: [Outline],
+  policy: Policy,
+) -> Tied {
   claim result.is_fairly_counted(outlines, buildings, policy)
+  claim result.is_on_building == tie.overlaps_at(result.shift.offset, policy)
 
   // A review relies on this to know which buildings a moved outline might meet.
-  claim result.shift.offset.is_beside(start, policy.shift_tolerance.units)
+  claim result.shift.offset.is_beside(tie.start(), policy.shift_tolerance.units)
 
+  start = tie.start()
   var measured = Likenesses {}
-  middle = middle_near(start, pairs_near(start, outlines, buildings, policy), policy, pair => {
+  var middle = middle_near(start, pairs_near(start, outlines, buildings, policy), policy, pair => {
     measured.has(pair, outlines, buildings)
   })
+
+  // A median that takes the tied outline off its building is that of some other shapes.
+  if not tie.overlaps_at(middle, policy) { middle = start }
 
   needed = needed_for_tie(count_covered(middle, outlines, buildings, policy), policy)
   Shift { offset, agreeing } = back_off(middle, start, needed, tried => {
@@ -61,7 +84,8 @@ pub fn center_tie(start: Point, outlines: [Outline], buildings: [Outline], polic
   })
 
   shift = Shift { offset, agreeing: confirm(agreeing, offset, outlines, buildings, policy) }
-  Tied { shift, covered: count_covered(offset, outlines, buildings, policy) }
+  covered = count_covered(offset, outlines, buildings, policy)
+  Tied { shift, covered, is_on_building: tie.overlaps_at(offset, policy) }
 }
 
 // Checks the search's pairs afresh, so that no slip in it can make a tie stand.

@@ -90,6 +90,11 @@ fn preview_error(reason: Unreviewable) -> error.Error {
       "The tied outline's center is over 100 m from the building's.",
       code: "tie_too_far",
     )
+    :tie_off_building => error.new(
+      422,
+      "Even with their centers together, the tied outline doesn't overlap the tied building by more than the map's allowed share.",
+      code: "tie_not_agreed",
+    )
     :tie_not_agreed(agreeing, covered) => error.new(
       422,
       "With this tie, `agreeing` is {agreeing} and `covered` is {covered}. It needs the map's `min_agreeing`, and more than half of `covered`.",
