@@ -1103,3 +1103,18 @@ test "a tie of two shapes that would barely overlap is refused, and says why" wi
     expect village.preview_tied(id).json_at("shift.dy") == "-20.000"
   })
 }
+
+// The last three outlines are new neighbors, which the median would move too far onto the row.
+test "a tie that covers too much at the median is moved back until it stands" with scenarios {
+  with_server(() => {
+    village = village_with_row(6)
+    id = village.upload(row([20, 20.5, 20.5, 25.7, 25.7, 25.7]))
+    tied = village.preview_tied(id)
+    expect tied.status() == 200 and tie_numbers(tied) == (3, 3)
+
+    shift = json.decode<Preview>(tied.body).shift
+    expect shift.dx == 0 and -20.3 <= shift.dy <= -20
+    expect classes(tied) == "duplicate duplicate duplicate new new new"
+    expect village.commit_tied(id).status() == 200 and village.building_count() == 9
+  })
+}
