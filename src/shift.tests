@@ -392,6 +392,27 @@ fn Plot.covers(self, other: Plot, percent: Int) -> Bool {
   100 * width * depth > percent * 4 * min(@a * @b, other.a * other.b)
 }
 
+// A tie of the first outline to `target`, at this offset: `agreeing`, `covered` and whether it
+// stands.
+fn judge_plainly(
+  drawn: [Plot],
+  mapped: [Plot],
+  target: Plot,
+  offset: Point,
+  policy: Policy,
+) -> (Int, Int, Bool) {
+  (tolerance, allowed) = (policy.shift_tolerance.units, policy.allowed_overlap_percent)
+  moved = drawn.map(plot => Plot { ..plot, center: plot.center.plus(offset) })
+  agreeing = most_paired(moved.map(plot => {
+    List.filled_by(mapped.size, i => i).filter(i => {
+      plot.looks_like(mapped[i]) and plot.center.is_within(tolerance, mapped[i].center)
+    })
+  }))
+
+  covered = mapped.count(building => moved.any(plot => plot.covers(building, allowed)))
+  (agreeing, covered, moved[0].covers(target, allowed) and agreeing >= 3 and 2 * agreeing > covered)
+}
+
 test "a tie's two numbers are those that a plain count of rectangles gives" (seed: u64) {
   var rng = random.new(seed)
   (tolerance, allowed) = ([10, 1_000, 3_000][rng.below(3)], [0, 10, 50][rng.below(3)])
@@ -419,17 +440,34 @@ test "a tie's two numbers are those that a plain count of rectangles gives" (see
   tied = center_tie(pair, drawn.map(it => it.outline()), mapped.map(it => it.outline()), policy)
   expect tied.shift.offset.is_within(tolerance + 2, start)
 
-  moved = drawn.map(plot => Plot { ..plot, center: plot.center.plus(tied.shift.offset) })
-  agreeing = most_paired(moved.map(plot => {
-    List.filled_by(7, i => i).filter(i => {
-      plot.looks_like(mapped[i]) and plot.center.is_within(tolerance, mapped[i].center)
-    })
-  }))
+  expect (tied.shift.agreeing.size, tied.covered, tied.stands(policy))
+    == judge_plainly(drawn, mapped, target, tied.shift.offset, policy)
+}
 
-  covered = mapped.count(building => moved.any(plot => plot.covers(building, allowed)))
-  expect (tied.shift.agreeing.size, tied.covered) == (agreeing, covered)
-  expect tied.stands(policy)
-    == (moved[0].covers(target, allowed) and agreeing >= 3 and 2 * agreeing > covered)
+// Some houses are traced shakily, and the rest have a new neighbor that's about as far onto them as
+// the map allows. So both numbers change on the way from the median to the start.
+test "a tie that stands at its start is never refused" (seed: u64) {
+  var rng = random.new(seed)
+  for _ in 0..20 {
+    allowed = [0, 10, 50][rng.below(3)]
+    policy = Policy { allowed_overlap_percent: AllowedPercent(allowed) }
+    (b, traced) = ([300, 3_000][rng.below(2)], 3 + rng.below(3))
+    mapped = List.filled_by(9, i => Plot { center: Point { x: 40_000 * i, y: 0 }, a: 4_000, b })
+    drawn = List.filled_by(traced + rng.below(5), i => {
+      beside = if i < traced { 0 } else { 2 * b * (100 - allowed) / 100 }
+      north = 20_000 + beside + rng.below(1_400) - 700
+      Plot { ..mapped[i], center: Point { x: 40_000 * i, y: north } }
+    })
+
+    pair = TiedPair { outline: drawn[0].outline(), building: mapped[0].outline() }
+    tied = center_tie(pair, drawn.map(it => it.outline()), mapped.map(it => it.outline()), policy)
+    expect (tied.shift.agreeing.size, tied.covered, tied.stands(policy))
+      == judge_plainly(drawn, mapped, mapped[0], tied.shift.offset, policy)
+
+    start = mapped[0].center.minus(drawn[0].center)
+    (_, _, stands_at_start) = judge_plainly(drawn, mapped, mapped[0], start, policy)
+    if stands_at_start { expect tied.stands(policy) }
+  }
 }
 
 // The outlines that trace a mapped building are `true_pairs`, and the rest are new.
