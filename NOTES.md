@@ -17,7 +17,7 @@
 11. Only a validator changes a map's policy, and all of a change is made, or none of it.
 12. Changing a policy never moves, removes or relabels a building.
 13. If my batch is traced exactly, at a shift that the rules below promise to find, my labels never go to other buildings unless a validator chooses that.
-14. A tie that stands puts the tied outline in the tied building's group.
+14. A tie that stands puts the tied outline in the tied building's group, and a tie that stands at its start is never refused.
 
 ## Other rules
 - Corners are rounded to the millimeter. They may go either way round, and may repeat the first corner at the end. One bad outline refuses the whole upload.
@@ -36,8 +36,8 @@
 - Another pairing is one that gives some outline another building, or some building another outline. The rest of its pairs may be the same. A second tracing whose center is inside the first isn't another outline, and leaving some pairs out doesn't make another pairing.
 - When no shift is found, every outline and building in a look-alike pair that's within the tolerance of no move is set aside. If `min_agreeing` of the remaining buildings agree on one offset, each with a different remaining outline, the batch is doubtful. That takes no majority, and the offset is only shown, as `suspected`. It may be missed only if it needs more than nine tenths of the tolerance, less 2 mm.
 - The suspected shift is the one of those offsets that the most buildings agree on, and then the one whose median is shortest. It's centered as a tied shift is, but with no tied pair, and on just the pairs that raise the doubt, so a tie may find more that agree. Its ids are of the nearest of those pairs, and then of the earliest outline.
-- A tied shift starts from the offset between the two centers, which may be 100 m long. It's the median of the look-alike pairs within the tolerance of that, taking the nearest pairs first, and each outline and building once. If too few agree with the median for the tie to stand, it's moved back toward the start until enough do. It may end up a little over 100 m long.
-- A tie stands only where the moved tied outline overlaps the tied building beyond the allowed share, though the two needn't look alike. If it doesn't at the median, only the start is tried.
+- A tied shift starts from the offset between the two centers, which may be 100 m long. It's the median of the look-alike pairs within the tolerance of that, taking the nearest pairs first, and each outline and building once. If the tie doesn't stand at the median, it's moved back toward the start, an eighth of the way at a time, until it does, by `agreeing` and `covered` as they are there. If it never does, the refusal gives the numbers of the first place that was tried. It may end up a little over 100 m long.
+- A tie stands only where the moved tied outline overlaps the tied building beyond the allowed share, though the two needn't look alike. If they don't overlap that much at the median, only the start is tried.
 - For a tie or a suspected shift, `agreeing` is the most buildings that can each be given a different look-alike outline, within the tolerance of the shift once it's centered.
 - A tie with an empty id, or an empty `?tie=`, is malformed. A tie that doesn't stand gets `tie_not_agreed`, even if it would also be `piled_up`.
 - A duplicate doesn't change its building's shape, unless a validator keeps the outline in its place.

@@ -160,9 +160,14 @@ fn misfits(votes: [Vote], policy: Policy) -> List<Vote> {
 // The offset that the most buildings agree on, be they a majority or not, if `min_agreeing` do.
 fn suspect(votes: [Vote], policy: Policy) -> Suspicion? {
   (start, middle) = try most_agreed_offset(votes, policy)
-  shift = back_off(middle, start, policy.min_agreeing, offset => {
-    pairing.most_pairs(nearest_first(votes, offset, policy), _ => true)
-  })
+  shift = back_off(
+    middle,
+    start,
+    it => it.agreeing.size >= policy.min_agreeing,
+    offset => {
+      pairing.most_pairs(nearest_first(votes, offset, policy), _ => true)
+    },
+  )
 
   nearest = nearest_first(votes, shift.offset, policy).first() else panic("enough votes are near")
   Suspicion { shift, nearest }
@@ -203,12 +208,12 @@ fn middle_near(start: Point, votes: [Vote], policy: Policy, counts: fn(Vote) -> 
   if pairs.is_empty() { start } else { median(pairs.map(pair => pair.offset)) }
 }
 
-// The shift at `middle`, or else the first on the way back to `start` that enough buildings agree
-// with. If none has enough, it's the one at `middle`.
+// The shift at `middle`, or else the first on the way back to `start` that's good enough. If none
+// is, it's the one at `middle`.
 fn back_off(
   middle: Point,
   start: Point,
-  needed: Int,
+  is_good: fn(Shift) -> Bool,
   agreeing_at: fn(Point) -> List<Vote>,
 ) -> Shift {
   claim every limit: Int {
@@ -216,11 +221,11 @@ fn back_off(
   }
 
   centered = Shift { offset: middle, agreeing: agreeing_at(middle) }
-  if centered.agreeing.size >= needed or middle == start { return centered }
+  if middle == start or is_good(centered) { return centered }
   for step in 1..=steps {
     offset = part_way(middle, start, step)
-    agreeing = agreeing_at(offset)
-    if agreeing.size >= needed { return Shift { offset, agreeing } }
+    shift = Shift { offset, agreeing: agreeing_at(offset) }
+    if is_good(shift) { return shift }
   }
 
   centered

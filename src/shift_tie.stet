@@ -41,12 +41,8 @@ pub fn Tied.stands(self, policy: Policy) -> Bool {
       and @shift.agreeing.size >= policy.min_agreeing
       and 2 * @shift.agreeing.size > @covered)
 
-  @is_on_building and @shift.agreeing.size >= needed_for_tie(@covered, policy)
-}
-
-// New houses on empty ground don't count against a tie, but those that land on a building do.
-fn needed_for_tie(covered: Size, policy: Policy) -> Int {
-  max(policy.min_agreeing, covered / 2 + 1)
+  // New houses on empty ground don't count against a tie, but those that land on a building do.
+  @is_on_building and @shift.agreeing.size >= max(policy.min_agreeing, @covered / 2 + 1)
 }
 
 // How far from `start` a building's offset may be, and still matter to `center_tie`. The shift
@@ -75,17 +71,35 @@ pub fn center_tie(
   // A median that takes the tied outline off its building is that of some other shapes.
   if not tie.overlaps_at(middle, policy) { middle = start }
 
-  needed = needed_for_tie(count_covered(middle, outlines, buildings, policy), policy)
-  Shift { offset, agreeing } = back_off(middle, start, needed, tried => {
-    pairing.most_pairs(
-      nearest_first(pairs_near(tried, outlines, buildings, policy), tried, policy),
-      pair => measured.has(pair, outlines, buildings),
-    )
-  })
+  Shift { offset, agreeing } = back_off(
+    middle,
+    start,
+    it => {
+      // Counting what's covered is slow, and needless if too few agree.
+      it.agreeing.size >= policy.min_agreeing
+        and tie.judge(it, outlines, buildings, policy).stands(policy)
+    },
+    tried => {
+      pairing.most_pairs(
+        nearest_first(pairs_near(tried, outlines, buildings, policy), tried, policy),
+        pair => measured.has(pair, outlines, buildings),
+      )
+    },
+  )
 
   shift = Shift { offset, agreeing: confirm(agreeing, offset, outlines, buildings, policy) }
-  covered = count_covered(offset, outlines, buildings, policy)
-  Tied { shift, covered, is_on_building: tie.overlaps_at(offset, policy) }
+  tie.judge(shift, outlines, buildings, policy)
+}
+
+fn TiedPair.judge(
+  self,
+  shift: Shift,
+  outlines: [Outline],
+  buildings: [Outline],
+  policy: Policy,
+) -> Tied {
+  covered = count_covered(shift.offset, outlines, buildings, policy)
+  Tied { shift, covered, is_on_building: @overlaps_at(shift.offset, policy) }
 }
 
 // Checks the search's pairs afresh, so that no slip in it can make a tie stand.
