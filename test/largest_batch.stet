@@ -6,12 +6,10 @@
 import exec
 import json { Json }
 import math { tau }
-import settings
 import tasks
 import web
+import ./harness { start }
 
-data Login is Json { name: Text, password: Text }
-data LoggedIn is Json { token: Text }
 data Made is Json { id: Text }
 data Ids is Json { items: List<Made> }
 data Drawn is Json { corners: List<(F64, F64)>, damage: Text }
@@ -34,26 +32,6 @@ data TiedPreview is Json { token: Text, shift: TiedShift }
 data Report { damage: Text }
 data Building { damage: Text, reports: List<Report> }
 data Buildings is Json { items: List<Building>, next: Text? }
-
-const coordinator = Login { name: "cora", password: "a long password" }
-
-// Starts the server, and waits until it says that it's ready.
-fn start() -> exec.Child {
-  program = settings.program("PROGRAM") else panic("PROGRAM isn't set")
-  options = exec.Start {
-    output: :pipe,
-    error: :inherit,
-    overrides: exec.any_environment(),
-    env: [
-      exec.Variable { name: "COORDINATOR_NAME", value: coordinator.name },
-      exec.Variable { name: "COORDINATOR_PASSWORD", value: coordinator.password },
-    ],
-  }
-
-  :started(server) = exec.start(program, options) else panic("the server didn't start")
-  if Exec.stream(server, :output)?.next() is none { panic("the server didn't start") }
-  server
-}
 
 fn camp(east: F64, damage: Str, spacing: F64 = 4.2) -> Upload {
   Upload {
@@ -176,24 +154,15 @@ fn check_turns(validator: web.Client, volunteer: web.Client, map_id: Str) {
 }
 
 fn main() {
-  url = settings.url("URL") else panic("URL isn't set")
-  var api = web.Client { site: web.site(url), timeout: 60s }, server = start()
-  token = api.post_json<LoggedIn>("/login", json.encode(coordinator)).token
-  api.auth = web.bearer_from_secret(copy token, url)
+  var server = start()
+  api = harness.log_in_coordinator()
   map_id = api.post_json<Made>("/maps", `{"name":"Camp"}`).id
 
   if commit(api, map_id, camp(0, "minor")).option != 0 { panic("an empty map gave a shift") }
   shift = commit(api, map_id, camp(1.25, "destroyed"))
   if (shift.dx, shift.dy) != (-1.25, 0.0) { panic("the shift is wrong") }
 
-  ann = Login { name: "ann", password: "another password" }
-  joined = api.post_json<LoggedIn>("/join", json.encode(ann))
-  volunteer = web.Client {
-    site: web.site(url),
-    timeout: 60s,
-    auth: web.bearer_from_secret(copy joined.token, url),
-  }
-
+  volunteer = harness.join("ann")
   check_turns(api, volunteer, map_id)
   check_doubt(volunteer, map_id)
   check_ties(api)
