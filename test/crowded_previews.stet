@@ -63,6 +63,28 @@ fn check_validator_among_sixteen(validator: web.Client, members: [web.Client], t
   })
 }
 
+// Asks for more previews, of every kind, than the server has places for requests or could make in
+// time. One more task reads and writes in the meantime.
+fn check_flood(api: web.Client, map_id: Str, members: [web.Client], targets: [Target]) {
+  made = tasks.map_index(1 + 40 * members.size, i => {
+    if i > 0 {
+      return is_previewed(members[i % members.size], targets[i % targets.size])
+    }
+
+    for _ in 0..8 {
+      _ = tasks.sleep(1s)
+      asked_at = Clock.monotonic()
+      _ = api.get("/maps/{map_id}/buildings")
+      _ = upload(api, map_id, camp(500, 0))
+      if Clock.monotonic() - asked_at > 8s { panic("previews held up a read and a write") }
+    }
+
+    false
+  })
+
+  if made.count(it => it) < members.size / 2 { panic("hardly any of the previews were made") }
+}
+
 fn main() {
   server = harness.start()
   api = harness.log_in_coordinator()
@@ -76,6 +98,14 @@ fn main() {
   members = List.filled_by(16, i => harness.join("member{i}"))
   check_eight_at_once(members, target)
   check_validator_among_sixteen(api, members, target)
+
+  targets = [
+    target,
+    preview_alone(api, "/maps/{map_id}/batches/{id}/preview?shift=0"),
+    preview_alone(api, "/maps/{map_id}/batches/{id}/preview?tie={id}-0,{base}-1"),
+  ]
+
+  check_flood(api, map_id, members, targets)
 
   if exec.stop(server, :term, 10s) is not :exited(0) { panic("the server didn't stop cleanly") }
 }
