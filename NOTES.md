@@ -18,6 +18,7 @@
 12. Changing a policy never moves, removes or relabels a building.
 13. If my batch is traced exactly, at a shift that the rules below promise to find, my labels never go to other buildings unless a validator chooses that.
 14. A tie that stands puts the tied outline in the tied building's group, and a tie that stands at its start is never refused.
+15. Other members' previews may delay mine, or get me 429 `busy`, but never any other error.
 
 ## Other rules
 - Corners are rounded to the millimeter. They may go either way round, and may repeat the first corner at the end. One bad outline refuses the whole upload.
@@ -48,4 +49,4 @@
 - A batch has 1 to 1,000 outlines, with at most 20,000 pairs whose bounding boxes overlap. An outline has at most 64 corners, spans at most 500 m along each axis, and is within 1,000 km of the origin along each.
 - A batch gets no preview (409 `piled_up`) if, once shifted, it has over 50,000 pairs of an outline and a mapped building whose bounding boxes overlap. A validator can still reject it.
 - A volunteer may have 100 batches waiting.
-- A member's previews are made one at a time. One that has waited 10 s for its turn gets 429 `busy`.
+- A member's previews are made one at a time, and the server makes one for each core, up to four. One gets 429 `busy` once it has waited 10 s behind that member's own, or then 20 s behind other members'. Any preview has 150 s in all.

@@ -2,7 +2,6 @@
 import error
 import json { Json }
 import server/http { Request, Response, SignedIn, Staff }
-import server/slots
 import server/verbs { Verbs }
 import ./batches
 import ./commit
@@ -11,9 +10,15 @@ import ./preview { Preview }
 import ./review { Choice, Review, Unreviewable }
 import ./settle { is_sound, is_tidy, Outcome, Problem, Refusal, Settlement }
 import ./state { Batch, database, Reason, Signature, State, Tie }
+import ./turns
 
 pub fn add_routes(edit router: http.Router<Text>) {
-  router.read("GET /maps/:map_id/batches/:batch_id/preview", show_preview)
+  // With a time limit of its own, a preview isn't stopped for its CPU time when the server is busy,
+  // and doesn't take up another request's place while it waits.
+  router.with(http.Options { time_limit: turns.time_limit }, group => {
+    group.read("GET /maps/:map_id/batches/:batch_id/preview", show_preview)
+  })
+
   router.write("POST /maps/:map_id/batches/:batch_id/reject", reject)
   router.with(http.Options { max_body: 8 << 20, cpu: 20s }, group => {
     group.write("POST /maps/:map_id/batches/:batch_id/commit", commit_batch)
@@ -51,27 +56,25 @@ fn choice_of(option: Size?, tie: Tie?) -> Choice? {
   Choice.tie(named)
 }
 
-// A preview can take seconds, and anyone can join, so each member's are made one at a time.
 fn show_preview(
   caller: SignedIn<Text>,
   request: Request,
   map_id: Str,
   batch_id: Str,
   wanted: WantedShift,
-) -> Preview {
+) -> Response {
   choice = choice_of(wanted.shift, wanted.tie.map(text => parse_tie(text else "")))
-  made = slots.run_when_free("previews for {caller.id}", () => 1, 10s, () => {
+  turns.in_turn(caller.id, () => {
     database.read(request, state => {
       _ = pending_batch(state, map_id, batch_id)
       reviewed = review.review_batch(state, map_id, batch_id, choice) catch reason {
         fail preview_error(reason)
       }
 
-      Preview(reviewed)
+      // Encoding a large preview is long work too, so it's done in here.
+      http.json_of(200, Preview(reviewed))
     })
   })
-
-  made else fail error.new(429, "Your earlier previews are still being made.", code: "busy")
 }
 
 fn preview_error(reason: Unreviewable) -> error.Error {
