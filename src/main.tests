@@ -1118,3 +1118,46 @@ test "a tie that covers too much at the median is moved back until it stands" wi
     expect village.commit_tied(id).status() == 200 and village.building_count() == 9
   })
 }
+
+// Blocks that are 10 m by 6 m, and 40 m apart.
+fn blocks(count: Size, north: F64) -> List<Text> {
+  List.filled_by(count, i => rectangle(40 * F64(i), north, 10, 6))
+}
+
+// Each of those blocks, as parts that are 7 m and 3 m long.
+fn split_blocks(count: Size, north: F64) -> List<Text> {
+  List.filled_by(count, i => rectangle(40 * F64(i), north, 7, 6))
+    + List.filled_by(count, i => rectangle(40 * F64(i) + 7, north, 3, 6))
+}
+
+test "uneven splits don't pass for shifted imagery unasked" with scenarios {
+  (north, dy) = each((0.0, "0.000"), (2.0, "-2.000"))
+  with_server(() => {
+    village = Village()
+    _ = village.add(blocks(3, 0))
+    id = village.upload(split_blocks(3, north) + houses([(200, north)]))
+    preview = village.preview(id)
+    expect preview.json_at("shift.options")
+      == "[\{\"option\":1,\"dx\":1.500,\"dy\":{dy},\"agreeing\":3}]"
+    expect preview.json_at("shift.is_doubtful") == "true"
+    expect refusal(village.commit(id)) == "422 doubtful_shift"
+    expect classes(village.get("batches/{id}/preview?shift=0"))
+      == "possible_split ".repeat(6) + "new"
+  })
+}
+
+test "a few splits, or a house that's traced twice, leave a shift undoubted" with scenarios {
+  (mapped, batch, offset) = each(
+    (blocks(5, 0), split_blocks(2, 2) + blocks(5, 2)[2..], "0.000 -2.000"),
+    (row([0, 0, 0, 0]), houses([(2, 0), (2, 0), (42, 0), (82, 0), (122, 0)]), "-2.000 0.000"),
+  )
+
+  with_server(() => {
+    village = Village()
+    _ = village.add(mapped)
+    preview = village.preview(village.upload(batch))
+    expect "{preview.json_at("shift.dx")} {preview.json_at("shift.dy")}" == offset
+    expect preview.int_at("shift.options.size") == 1
+      and preview.json_at("shift.is_doubtful") == "false"
+  })
+}
