@@ -79,6 +79,21 @@ spec fn lies_well_over(
   100 * shared > max(25, policy.allowed_overlap_percent) * smaller
 }
 
+// Once the batch has moved, the pair's building shares over a quarter of the smaller shape with an
+// outline that isn't the pair's.
+spec fn has_second_outline(
+  vote: Vote,
+  offset: Point,
+  outlines: [Outline],
+  buildings: [Outline],
+) -> Bool {
+  building = buildings.get(vote.building) else return false
+  any i, outline in outlines {
+    Overlap { shared, smaller, .. } = Overlap(outline.moved(offset), building)
+    i != vote.outline and 100 * shared > 25 * smaller
+  }
+}
+
 spec fn is_one_to_one(votes: [Vote]) -> Bool {
   every j in 0..votes.size {
     every i in 0..j {
@@ -108,6 +123,12 @@ pub fn estimate(outlines: [Outline], buildings: [Outline], policy: Policy) -> Es
     result.shifts.size == 1
       and 2 * best.agreeing.count(vote => lies_well_over(vote, outlines, buildings, policy))
         > best.agreeing.size
+  }
+
+  // Nor is a batch moved unasked to suit the larger parts of buildings that it splits.
+  claim if not result.is_doubtful and result.shifts.first() is some(best) {
+    2 * best.agreeing.count(vote => has_second_outline(vote, best.offset, outlines, buildings))
+      < best.agreeing.size
   }
 
   claim (result.suspected is not none) == (result.is_doubtful and result.shifts.is_empty())

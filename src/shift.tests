@@ -566,3 +566,26 @@ test "houses that each have one look-alike make no rival, however they're traced
 
   expect estimate(drawn, mapped, Policy {}).shifts.size <= 1
 }
+
+// Beside each house is a shed or a hall, which reaches about a quarter of the smaller shape onto
+// it.
+test "a shift is doubtful just if half of its buildings have a second outline, on any map" (
+  seed: u64,
+) {
+  var rng = random.new(seed)
+  mapped = List.filled_by(3 + rng.below(4), i => block(60 * F64(i), 0, 8, 6))
+  var drawn = copy mapped, shared = 0
+  for house in mapped {
+    (width, beyond) = ([2, 20][rng.below(2)], [-400, 0, 1, 400][rng.below(4)])
+    x = house.bounds.high.x - 250 * min(width, 8) - beyond
+    drawn.push(block(0, 0, F64(width), 6).moved(Point { x, y: 0 }))
+    if beyond > 0 { shared += 1 }
+  }
+
+  rng.shuffle(edit drawn)
+  error = random_offset(edit rng, 1_000)
+  policy = Policy { allowed_overlap_percent: AllowedPercent(rng.below(51)) }
+  found = estimate(drawn.map(it => it.moved(error)), mapped, policy)
+  expect found.shifts is [only] and only.offset.plus(error) == plane.origin
+  expect found.is_doubtful == (2 * shared >= mapped.size)
+}
