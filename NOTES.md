@@ -35,6 +35,7 @@
 - A shift is found if enough buildings are within nine tenths of the tolerance of it, less 2 mm. One that needs more of the tolerance may be missed, as may one where an outline has several look-alikes within it. It's the median of its votes, or near that if the median would lose too many.
 - A shift is doubtful if another pairing of outlines with buildings also has enough agreement, however near its offset, or if at least half of its agreeing pairs, as drawn, share no more than a quarter of the smaller shape, or than the allowed share if that's larger. Regular camps usually need confirming.
 - Another pairing is one that gives some outline another building, or some building another outline. The rest of its pairs may be the same. A second tracing whose center is inside the first isn't another outline, and leaving some pairs out doesn't make another pairing.
+- The best shift is also doubtful if, once it's applied, at least half of its agreeing buildings each share more than a quarter of the smaller shape with a second outline, whatever the allowed share. That changes no option and no class.
 - When no shift is found, every outline and building in a look-alike pair that's within the tolerance of no move is set aside. If `min_agreeing` of the remaining buildings agree on one offset, each with a different remaining outline, the batch is doubtful. That takes no majority, and the offset is only shown, as `suspected`. It may be missed only if it needs more than nine tenths of the tolerance, less 2 mm.
 - The suspected shift is the one of those offsets that the most buildings agree on, and then the one whose median is shortest. It's centered as a tied shift is, but with no tied pair, and on just the pairs that raise the doubt, so a tie may find more that agree. Its ids are of the nearest of those pairs, and then of the earliest outline.
 - A tied shift starts from the offset between the two centers, which may be 100 m long. It's the median of the look-alike pairs within the tolerance of that, taking the nearest pairs first, and each outline and building once. If the tie doesn't stand at the median, it's moved back toward the start, an eighth of the way at a time, until it does, by `agreeing` and `covered` as they are there. If it never does, the refusal gives the numbers of the first place that was tried. It may end up a little over 100 m long.

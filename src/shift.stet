@@ -111,8 +111,10 @@ spec fn is_near(a: Point, b: Point, policy: Policy) -> Bool {
 //
 // Rows of identical houses can fit in several ways, and an unmapped row looks just like a shifted
 // copy of the row next door. So the best shift is doubtful if it has a rival, or if half of its
-// pairs could pass for true neighbors where they were drawn. Having no shift is doubtful if the
-// batch seems to miss buildings that it traces, since they'd be mapped twice.
+// pairs could pass for true neighbors where they were drawn. The larger part of a split building
+// looks like a shifted copy too, so it's also doubtful if half of its buildings seem to be split.
+// Having no shift is doubtful if the batch seems to miss buildings that it traces, since they'd be
+// mapped twice.
 pub fn estimate(outlines: [Outline], buildings: [Outline], policy: Policy) -> Estimate {
   claim every shift in result.shifts {
     is_agreed(shift, collect_votes(outlines, buildings, policy), policy)
@@ -143,8 +145,10 @@ pub fn estimate(outlines: [Outline], buildings: [Outline], policy: Policy) -> Es
     return Estimate { shifts: [], is_doubtful: suspected is not none, suspected }
   }
 
-  overlapping = count_overlapping(best.agreeing, outlines, buildings, policy)
-  Estimate { shifts, is_doubtful: shifts.size > 1 or 2 * overlapping <= best.agreeing.size }
+  is_doubtful = shifts.size > 1
+    or 2 * count_overlapping(best.agreeing, outlines, buildings, policy) <= best.agreeing.size
+    or 2 * count_split(best, outlines, buildings) >= best.agreeing.size
+  Estimate { shifts, is_doubtful }
 }
 
 // A neighbor may be traced this far onto a building, however little overlap the map allows.
@@ -168,6 +172,19 @@ fn count_overlapping(
   }
 
   count
+}
+
+// How many of the agreeing buildings the shift puts a second outline well onto.
+fn count_split(shift: Shift, outlines: [Outline], buildings: [Outline]) -> Int {
+  claim result
+    >= shift.agreeing.count(it => has_second_outline(it, shift.offset, outlines, buildings))
+
+  moved = outlines.map(outline => outline.moved(shift.offset))
+  shift.agreeing.count(pair => {
+    any i, outline in moved {
+      i != pair.outline and clash(outline, buildings[pair.building], neighbor_percent)
+    }
+  })
 }
 
 // The votes of the outlines and buildings that have no look-alike where they are.
