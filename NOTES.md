@@ -1,7 +1,7 @@
 # Notes
 
 ## Open questions
-- What should happen when a validator lowers the allowed share below what two mapped buildings already overlap? The ticket lets each field go down, but rule 1 has to hold, and no building may move or go (rule 12). So for now just that change is refused, with 409 `buildings_overlap`. Letting the old overlaps stay would mean weakening rule 1.
+None.
 
 ## Rules that must always hold
 1. No two buildings on a map overlap by more than its allowed share, whatever was committed since I previewed, and however its policy has changed.
@@ -26,7 +26,7 @@
 - A dent is measured from the wall of the hull that spans it. So a notch that reaches across a house is refused, even if it ends within 2 cm of another wall (rule 8).
 - Walls cross or double back if, as they were sent, they touch anywhere but at the corner between them, or if they go back along a wall of the hull by more than 2 cm.
 - The allowed share is of the smaller outline, so a shed can't hide inside a hall.
-- A lower allowed share is judged by the buildings that are on that map now. Waiting outlines and replaced buildings don't count. A refusal names one pair that overlaps too much, and there may be others.
+- A lower allowed share is judged by the buildings that are on that map now, and old overlaps are never excused. Waiting outlines and replaced buildings don't count. A refusal names one pair that overlaps too much, and there may be others.
 - Previews, ties and commits go by the policy as it is then, even for a batch that was already waiting. A token outlasts a change of policy just if its preview is still the same.
 - Overlaps are exact, and then rounded up to half a square millimeter. Exactly the allowed share is allowed.
 - An outline is `new` if it overlaps no mapped building beyond the allowed share. It's a `duplicate` if it and a building share at least 60% of the ground that they cover, unless another outline of the batch looks like a part of that building. Any other is a `possible_split`, even if it's neither a copy nor a part of a building.
