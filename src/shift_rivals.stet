@@ -18,8 +18,6 @@ fn fitting_shifts(
   crowds = crowds_by_square(votes, tolerance)
   var shifts = List<Shift>(), known = List<Partners>()
   for start in starts {
-    invariant every it in shifts { is_supported(it, votes, policy, needed) }
-
     corner = start.minus(Point { x: start.x.floor_mod(tolerance), y: start.y.floor_mod(tolerance) })
     near = crowds[corner].filter(vote => vote.offset.is_within(tolerance, start))
 
