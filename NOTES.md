@@ -1,7 +1,7 @@
 # Notes
 
 ## Open questions
-None.
+- Should rule 13 hold where the tolerance is wider than the buildings? There, new neighbors of mapped tents can count toward the true shift. If they outnumber the traced ones, the batch looks just like an exact tracing of the tents next door, and their labels can land on those. For now that's taken as part of the limit on wide tolerances that README.md gives.
 
 ## Rules that must always hold
 1. No two buildings on a map overlap by more than its allowed share, whatever was committed since I previewed, and however its policy has changed.
