@@ -1161,3 +1161,138 @@ test "a few splits, or a house that's traced twice, leave a shift undoubted" wit
       and preview.json_at("shift.is_doubtful") == "false"
   })
 }
+
+// Each option's `dx`, `dy` and `agreeing`, in order.
+fn options_of(preview: Reply) -> List<(F64, F64, Int)> {
+  json.decode<Preview>(preview.body).shift.options.map(it => (F64(it.dx), F64(it.dy), it.agreeing))
+}
+
+test "a camp's options are ranked by how many agree, then by length, then by `dx`" with scenarios {
+  with_server(() => {
+    village = Village()
+    places = List.filled_by(9, i => (4 * F64(i % 3), 4 * F64(i / 3)))
+    _ = village.add(places.map(((x, y)) => tent_at(x, y)))
+    preview = village.preview(village.upload(places.map(((x, y)) => tent_at(x + 1, y + 1))))
+    expect preview.json_at("shift.is_doubtful") == "true"
+    expect options_of(preview) == [(-1, -1, 9), (-1, 3, 6), (3, -1, 6), (-5, -1, 6), (-1, -5, 6)]
+  })
+}
+
+test "a shift backs off from a median that loses a house, even where a tie can't reach it"
+    with scenarios {
+  with_server(() => {
+    village = village_with_row(3)
+    id = village.upload(row([7, 7.1, 8.2]))
+    preview = village.preview(id)
+    expect options_of(preview) == [(0, -7.212, 3)]
+    expect preview.json_at("shift.is_doubtful") == "true"
+
+    refused = village.preview_tied(id)
+    expect refusal(refused) == "422 tie_not_agreed"
+    expect refused.text_at("message").contains("`agreeing` is 2 and `covered` is 3")
+  })
+}
+
+test "a tie goes only as far back from the median as it has to" with scenarios {
+  with_server(() => {
+    village = village_with_row(5, `{"min_agreeing":5}`)
+    tied = village.preview_tied(village.upload(row([20, 19.4, 20.8, 20.8, 20.8])))
+    expect tied.json_at("shift.dx") == "0.000" and tied.json_at("shift.dy") == "-20.400"
+    expect tie_numbers(tied) == (5, 5)
+    expect classes(tied) == "duplicate duplicate duplicate duplicate duplicate"
+  })
+}
+
+test "a house that's traced twice pulls the shift by its first tracing" with scenarios {
+  (first, second) = each((2.6, 2.0), (2.0, 2.6))
+  with_server(() => {
+    village = village_with_row(3)
+    id = village.upload(houses([(first, 0), (second, 0), (41.8, 0), (82.8, 0)]))
+    preview = village.preview(id)
+    expect options_of(preview) == [(-first, 0, 3)]
+    expect preview.json_at("shift.is_doubtful") == "false"
+  })
+}
+
+test "one outline replaces two buildings, with a label that one of them had" with scenarios {
+  with_server(() => {
+    village = Village()
+    base = village.add([rectangle(0, 0, 5, 6, "minor"), rectangle(5, 0, 5, 6, "major")])
+    id = village.upload([rectangle(0, 0, 10, 6)])
+    preview = village.preview(id)
+    expect classes(preview) == "possible_split"
+    expect preview.json_at("groups.0.doubts")
+      == `["possible_split","several_buildings","conflicting_damage"]`
+
+    keep = Keep { id: "{id}-0", includes: ["{base}-0", "{base}-1"] }
+    undecided = Settlement { group: 0, keep: [keep] }
+    expect refusal(village.commit(id, [undecided])) == "422 conflicting_damage"
+    invented = Settlement { group: 0, keep: [Keep { ..keep, damage: :destroyed }] }
+    expect refusal(village.commit(id, [invented])) == "422 unreported_damage"
+    chosen = Settlement { group: 0, keep: [Keep { ..keep, damage: :major }] }
+    expect village.commit(id, [chosen]).status() == 200
+
+    expect village.labels() == "major"
+    expect village.get("buildings").int_at("items.0.reports.size") == 3
+    for replaced in keep.includes {
+      expect village.get("buildings/{replaced}").json_at("replaced_by") == json.encode([keep.id])
+    }
+  })
+}
+
+test "a share that just misses a threshold isn't rounded onto it" with scenarios {
+  (outline, shown) = each(
+    (rectangle(8.999, 0, 10, 10), "10.01 10.1 5.2"),
+    (rectangle(0, 0, 5.999, 10), "59.99 100.0 59.9"),
+  )
+
+  with_server(() => {
+    village = Village()
+    _ = village.add([rectangle(0, 0, 10, 10)])
+    preview = village.preview(village.upload([outline]))
+    fields = ["area", "percent_of_smaller", "percent_of_both"]
+    expect fields.map(it => preview.json_at("groups.0.overlaps.0.{it}")).join(" ") == shown
+    expect classes(preview) == "possible_split"
+  })
+}
+
+test "the buildings are listed a page at a time, of 1 to 1,000" with scenarios {
+  with_server(() => {
+    village = Village()
+    id = village.add(row([0, 0, 0, 0, 0]))
+    var listed = List<Text>(), from = ""
+    for size in [2, 2, 1] {
+      page = village.get("buildings?limit=2&from={from}")
+      expect page.int_at("items.size") == size
+      listed.append(List.filled_by(size, i => page.text_at("items.{i}.id")))
+      if size == 2 { from = page.text_at("next") } else { expect page.json_at("next") == "null" }
+    }
+
+    expect listed == List.filled_by(5, i => "{id}-{i}")
+    for list in ["buildings", "batches"] {
+      for limit in [0, 1_001] { expect village.get("{list}?limit={limit}").status() == 400 }
+    }
+  })
+}
+
+test "a committed batch is no longer pending, but a bad request is refused first" with scenarios {
+  with_server(() => {
+    village = Village()
+    id = village.add(row([0, 0, 0, 0, 0]))
+    expect refusal(village.preview(id)) == "409 not_pending"
+    expect village.get("batches/{id}/preview?tie=x").status() == 400
+    expect refusal(village.send_commit(id, "any token")) == "409 not_pending"
+    expect village.send_commit(id, "any token", shift: 0, tie: village.first_tie(id)).status()
+      == 400
+  })
+}
+
+test "logging out ends a token, and logging in gives a new one" with scenarios {
+  with_server(() => {
+    ann = sign_up("ann")
+    expect ann.get("/maps").status() == 200
+    expect ann.post("/logout", "").status() == 204
+    expect ann.get("/maps").status() == 401
+    expect log_in("ann").get("/maps").status() == 200
+  })
+}
