@@ -2,7 +2,7 @@
 //
 // Measuring whether two shapes look alike is slow, and a dense camp can have a million pairs within
 // a wide tolerance. So `counts` is only asked about a vote that there's a use for.
-import ./shift { Vote }
+import ./voting { Vote }
 
 // Takes the votes that count in their order, and skips any whose outline or building is taken.
 pub fn first_pairs(votes: [Vote], counts: fn(Vote) -> Bool) -> List<Vote> {

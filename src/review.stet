@@ -8,6 +8,7 @@ import ./plane { Point }
 import ./policy { AllowedPercent, Policy }
 import ./shift { Estimate, Tied, TiedPair }
 import ./state { State, Tie, Trace }
+import ./voting
 
 // A validator picks a shift by its number: 0 for none, or else its place in `estimate.shifts`,
 // counting from 1. Or they tie an outline to a building.
@@ -148,7 +149,7 @@ fn review(drawn: [Shape], nearby: [Shape], policy: Policy, wanted: Size?) -> Rev
       agreed.offset == result.offset
         and shift.is_agreed(
           agreed,
-          shift.collect_votes(drawn.map(it => it.outline), nearby.map(it => it.outline), policy),
+          voting.collect_votes(drawn.map(it => it.outline), nearby.map(it => it.outline), policy),
           policy,
         )
     }

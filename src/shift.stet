@@ -1,8 +1,5 @@
 // Estimates how far a batch's imagery is off, from the buildings that are already mapped.
-//
-// Each outline is paired with the look-alikes near it, and each pair votes for the offset between
-// its centers. Tracings of the same buildings vote together, while chance likenesses scatter.
-part shift_rivals, shift_tie
+part shift_rivals, shift_spec, shift_tie
 
 import ./outline { Outline }
 import ./overlap { clash, Overlap }
@@ -10,9 +7,10 @@ import ./pairing
 import ./plane { Point }
 import ./policy { Policy }
 import ./profile { Profile }
-
-// `outline` and `building` are positions in the lists that `estimate` was given.
-pub data Vote { outline: Size, building: Size, offset: Point }
+import ./voting {
+  candidates_near, collect_votes, count_voters, is_matched_pair, is_near, is_one_to_one,
+  looks_alike, nearest_first, Vote, voter_count,
+}
 
 // `offset` is what to add to every outline.
 pub data Shift { offset: Point, agreeing: List<Vote> }
@@ -21,91 +19,6 @@ pub data Shift { offset: Point, agreeing: List<Vote> }
 pub data Suspicion { shift: Shift, nearest: Vote }
 
 pub data Estimate { shifts: List<Shift>, is_doubtful: Bool, suspected: Suspicion? = none }
-
-// Enough different buildings vote for about this offset, each with a different outline, and those
-// are more than half of the outlines that vote at all.
-pub spec fn is_agreed(shift: Shift, votes: [Vote], policy: Policy) -> Bool {
-  has_quorum(shift, policy)
-    and 2 * shift.agreeing.size > voter_count(votes)
-    and every vote in shift.agreeing { votes.has(vote) }
-}
-
-pub spec fn has_quorum(shift: Shift, policy: Policy) -> Bool {
-  shift.agreeing.size >= policy.min_agreeing
-    and is_one_to_one(shift.agreeing)
-    and every vote in shift.agreeing { is_near(vote.offset, shift.offset, policy) }
-}
-
-// How many different outlines have a vote.
-spec fn voter_count(votes: [Vote]) -> Int {
-  last = votes.last() else return 0
-  earlier = votes[..votes.size - 1]
-  voter_count(earlier) + if any vote in earlier { vote.outline == last.outline } { 0 } else { 1 }
-}
-
-// The offset is at most `max_shift` long, and the pair looks alike.
-spec fn is_look_alike(
-  vote: Vote,
-  outlines: [Outline],
-  buildings: [Outline],
-  policy: Policy,
-) -> Bool {
-  (offset, reach) = (vote.offset, policy.max_shift.units)
-  offset.x * offset.x + offset.y * offset.y <= reach * reach
-    and is_matched_pair(vote, outlines, buildings)
-}
-
-// The offset puts the outline's center on the building's. There the two share 60% of the ground
-// that they cover.
-spec fn is_matched_pair(vote: Vote, outlines: [Outline], buildings: [Outline]) -> Bool {
-  outline = outlines.get(vote.outline) else return false
-  building = buildings.get(vote.building) else return false
-  (from, to, offset) = (outline.center(), building.center(), vote.offset)
-  if offset.x != to.x - from.x or offset.y != to.y - from.y { return false }
-  shared = Overlap(outline.moved(offset), building).shared
-  100 * shared >= 60 * (outline.double_area + building.double_area - shared)
-}
-
-// As drawn, the pair shares over a quarter of the smaller shape, and more than neighbors may.
-spec fn lies_well_over(
-  vote: Vote,
-  outlines: [Outline],
-  buildings: [Outline],
-  policy: Policy,
-) -> Bool {
-  outline = outlines.get(vote.outline) else return false
-  building = buildings.get(vote.building) else return false
-  Overlap { shared, smaller, .. } = Overlap(outline, building)
-  100 * shared > max(25, policy.allowed_overlap_percent) * smaller
-}
-
-// Once the batch has moved, the pair's building shares over a quarter of the smaller shape with an
-// outline that isn't the pair's.
-spec fn has_second_outline(
-  vote: Vote,
-  offset: Point,
-  outlines: [Outline],
-  buildings: [Outline],
-) -> Bool {
-  building = buildings.get(vote.building) else return false
-  any i, outline in outlines {
-    Overlap { shared, smaller, .. } = Overlap(outline.moved(offset), building)
-    i != vote.outline and 100 * shared > 25 * smaller
-  }
-}
-
-spec fn is_one_to_one(votes: [Vote]) -> Bool {
-  every j in 0..votes.size {
-    every i in 0..j {
-      votes[i].outline != votes[j].outline and votes[i].building != votes[j].building
-    }
-  }
-}
-
-spec fn is_near(a: Point, b: Point, policy: Policy) -> Bool {
-  (a.x - b.x) * (a.x - b.x) + (a.y - b.y) * (a.y - b.y)
-    <= policy.shift_tolerance.units * policy.shift_tolerance.units
-}
 
 // Returns every shift that enough buildings agree on, best first.
 //
@@ -269,60 +182,6 @@ fn back_off(
   centered
 }
 
-// The votes within the tolerance of the offset. Equals keep their order, which is their outlines'.
-fn nearest_first(votes: [Vote], offset: Point, policy: Policy) -> List<Vote> {
-  claim every vote in result {
-    votes.has(vote) and vote.offset.is_beside(offset, policy.shift_tolerance.units)
-  }
-
-  var near = votes.filter(vote => vote.offset.is_within(policy.shift_tolerance.units, offset))
-  near.sort_by_int(vote => vote.offset.minus(offset).length_squared())
-  near
-}
-
-// In a dense camp, a long `max_shift` would otherwise pair each tent with hundreds of others.
-const max_compared = 32
-
-pub fn collect_votes(outlines: [Outline], buildings: [Outline], policy: Policy) -> List<Vote> {
-  claim every vote in result { is_look_alike(vote, outlines, buildings, policy) }
-  claim every vote in result { vote.offset.is_at_most(policy.max_shift.units) }
-
-  building_centers = buildings.map(building => building.center())
-  var votes = List<Vote>()
-  for i, outline in outlines {
-    invariant every vote in votes { is_look_alike(vote, outlines, buildings, policy) }
-
-    center = outline.center()
-    var possible = List<Vote>()
-    for j, building_center in building_centers {
-      invariant every vote in possible {
-        vote.outline == i
-          and vote.building < buildings.size
-          and vote.offset.x == building_centers[vote.building].x - center.x
-          and vote.offset.y == building_centers[vote.building].y - center.y
-          and vote.offset.x * vote.offset.x + vote.offset.y * vote.offset.y
-            <= policy.max_shift.units * policy.max_shift.units
-      }
-
-      if center.is_within(policy.max_shift.units, building_center)
-          and overlap.sizes_can_match(outline, buildings[j]) {
-        possible.push(Vote { outline: i, building: j, offset: building_center.minus(center) })
-      }
-    }
-
-    possible.sort_by(vote => vote.offset.length_squared())
-    for vote in possible.first_items(max_compared) {
-      if looks_alike(vote, outlines, buildings) { votes.push(vote) }
-    }
-  }
-
-  votes
-}
-
-fn looks_alike(pair: Vote, outlines: [Outline], buildings: [Outline]) -> Bool {
-  Overlap(outlines[pair.outline].moved(pair.offset), buildings[pair.building]).is_match()
-}
-
 fn agreed_shifts(votes: [Vote], outlines: [Outline], policy: Policy) -> List<Shift> {
   proved require every vote in votes { vote.offset.is_at_most(policy.max_shift.units) }
   claim every shift in result { is_agreed(shift, votes, policy) }
@@ -338,21 +197,6 @@ fn agreed_shifts(votes: [Vote], outlines: [Outline], policy: Policy) -> List<Shi
   fits = fitting_shifts(starts, votes, outlines, policy, needed)
   shifts = merge_shifts(fits, separate_shifts(starts, votes, policy, needed), outlines)
   shifts.sorted_by(shift => rank(shift.offset, shift.agreeing.size))
-}
-
-spec fn are_in_reach(starts: [Point], votes: [Vote], policy: Policy) -> Bool {
-  (every start in starts { start.is_at_most(policy.max_shift.units) })
-    and every vote in votes { vote.offset.is_at_most(policy.max_shift.units) }
-}
-
-// The shift is within the map's reach, and this many of the votes agree with it.
-spec fn is_supported(shift: Shift, votes: [Vote], policy: Policy, needed: Int) -> Bool {
-  shift.offset.is_at_most(policy.max_shift.units)
-    and shift.agreeing.size >= needed
-    and is_one_to_one(shift.agreeing)
-    and every vote in shift.agreeing {
-      votes.has(vote) and is_near(vote.offset, shift.offset, policy)
-    }
 }
 
 // Here a vote counts for one shift. So a second majority pairs the outlines with other buildings,
@@ -425,21 +269,6 @@ fn part_way(from: Point, to: Point, step: Int) -> Point {
     x: (from.x * (steps - step) + to.x * step) / steps,
     y: (from.y * (steps - step) + to.y * step) / steps,
   }
-}
-
-fn count_voters(votes: [Vote]) -> Size {
-  claim result == voter_count(votes)
-
-  var voters = Set<Size>()
-  for at, vote in votes {
-    invariant every outline: Size {
-      voters.has(outline) == any it in votes[..at] { it.outline == outline }
-    }
-
-    voters.add(vote.outline)
-  }
-
-  voters.size
 }
 
 // The votes that are near the offset. A building that was traced twice counts once.

@@ -64,9 +64,12 @@ pub fn center_tie(
 
   start = tie.start()
   var measured = Likenesses {}
-  var middle = middle_near(start, pairs_near(start, outlines, buildings, policy), policy, pair => {
-    measured.has(pair, outlines, buildings)
-  })
+  var middle = middle_near(
+    start,
+    candidates_near(start, outlines, buildings, policy),
+    policy,
+    pair => { measured.has(pair, outlines, buildings) },
+  )
 
   // A median that takes the tied outline off its building is that of some other shapes.
   if not tie.overlaps_at(middle, policy) { middle = start }
@@ -81,7 +84,7 @@ pub fn center_tie(
     },
     tried => {
       pairing.most_pairs(
-        nearest_first(pairs_near(tried, outlines, buildings, policy), tried, policy),
+        nearest_first(candidates_near(tried, outlines, buildings, policy), tried, policy),
         pair => measured.has(pair, outlines, buildings),
       )
     },
@@ -125,29 +128,6 @@ fn confirm(
   }
 
   supporters(matched, offset, policy)
-}
-
-// Every pair of about one size whose offset is within the tolerance of this one, alike or not.
-fn pairs_near(
-  offset: Point,
-  outlines: [Outline],
-  buildings: [Outline],
-  policy: Policy,
-) -> List<Vote> {
-  building_centers = buildings.map(building => building.center())
-  var pairs = List<Vote>()
-  for i, outline in outlines {
-    center = outline.center()
-    for j, building_center in building_centers {
-      own = building_center.minus(center)
-      if own.is_within(policy.shift_tolerance.units, offset)
-          and overlap.sizes_can_match(outline, buildings[j]) {
-        pairs.push(Vote { outline: i, building: j, offset: own })
-      }
-    }
-  }
-
-  pairs
 }
 
 // Remembers what it has measured. No limit hides a pair from a tie, so where nothing looks alike,
