@@ -24,7 +24,7 @@ test "as many are paired off as by the library's matching" (seed: u64) {
 
 test "a whole batch moves along to make room for its last outline" {
   votes = List.filled_by(2 * 999, i => vote_for(i / 2, i / 2 + i % 2))
-  expect most_pairs(votes + [vote_for(999, 0)], _ => true).size == 1_000
+  expect most_pairs(votes + [vote_for(999, 0)]).size == 1_000
 }
 
 test "a crowd of look-alikes is paired off without measuring every pair" {

@@ -3,13 +3,13 @@ part shift_rivals, shift_spec, shift_tie
 
 import ./outline { Outline }
 import ./overlap { clash, Overlap }
-import ./pairing
+import ./pairing { first_choice_pairs, first_pairs, most_pairs, nearest_pairs }
 import ./plane { Point }
 import ./policy { Policy }
 import ./profile { Profile }
 import ./voting {
   candidates_near, collect_votes, count_voters, is_matched_pair, is_near, is_one_to_one,
-  looks_alike, nearest_first, Vote, voter_count,
+  looks_alike, nearest_first, Vote, voter_count, votes_near,
 }
 
 // `offset` is what to add to every outline.
@@ -115,9 +115,7 @@ fn suspect(votes: [Vote], policy: Policy) -> Suspicion? {
     middle,
     start,
     it => it.agreeing.size >= policy.min_agreeing,
-    offset => {
-      pairing.most_pairs(nearest_first(votes, offset, policy), _ => true)
-    },
+    offset => { most_pairs(nearest_first(votes, offset, policy)) },
   )
 
   nearest = nearest_first(votes, shift.offset, policy).first() else panic("enough votes are near")
@@ -142,11 +140,11 @@ fn most_agreed_offset(votes: [Vote], policy: Policy) -> (Point, Point)? {
   (start, middle)
 }
 
-// How many buildings can each have a vote from a different outline. `supporters` may find fewer,
+// How many buildings can each have a vote from a different outline. `first_pairs` may find fewer,
 // since it takes each outline's first vote, even if another outline needs that building.
 fn count_if_at_least(needed: Size, votes: [Vote]) -> Size? {
   if votes.size < needed { return none }
-  count = pairing.most_pairs(votes, _ => true).size
+  count = most_pairs(votes).size
   if count >= needed { count } else { none }
 }
 
@@ -155,7 +153,7 @@ fn count_if_at_least(needed: Size, votes: [Vote]) -> Size? {
 fn middle_near(start: Point, votes: [Vote], policy: Policy, counts: fn(Vote) -> Bool) -> Point {
   claim result.is_beside(start, policy.shift_tolerance.units)
 
-  pairs = pairing.first_pairs(nearest_first(votes, start, policy), counts)
+  pairs = nearest_pairs(votes, start, policy, counts)
   if pairs.is_empty() { start } else { median(pairs.map(pair => pair.offset)) }
 }
 
@@ -233,7 +231,7 @@ fn shift_around(start: Point, seeds: [Vote], votes: [Vote], policy: Policy, need
   proved require every seed in seeds { votes.has(seed) }
   claim if result is some(shift) { is_supported(shift, votes, policy, needed) }
 
-  first = Shift { offset: start, agreeing: supporters(seeds, start, policy) }
+  first = Shift { offset: start, agreeing: first_pairs(votes_near(seeds, start, policy)) }
   if first.agreeing.size < needed { return none }
 
   // The middle of a lopsided crowd may be too far from votes that are needed, so back off from it.
@@ -245,14 +243,6 @@ fn shift_around(start: Point, seeds: [Vote], votes: [Vote], policy: Policy, need
   }
 
   first
-}
-
-// Each outline goes with the look-alike that the offset puts it nearest to, if that one is free.
-fn nearest_pairs(votes: [Vote], offset: Point, policy: Policy) -> List<Vote> {
-  claim is_one_to_one(result)
-  claim every vote in result { votes.has(vote) and is_near(vote.offset, offset, policy) }
-
-  supporters(nearest_first(votes, offset, policy), offset, policy)
 }
 
 fn part_way(from: Point, to: Point, step: Int) -> Point {
@@ -269,25 +259,6 @@ fn part_way(from: Point, to: Point, step: Int) -> Point {
     x: (from.x * (steps - step) + to.x * step) / steps,
     y: (from.y * (steps - step) + to.y * step) / steps,
   }
-}
-
-// The votes that are near the offset. A building that was traced twice counts once.
-fn supporters(votes: [Vote], offset: Point, policy: Policy) -> List<Vote> {
-  claim is_one_to_one(result)
-  claim every vote in result { votes.has(vote) and is_near(vote.offset, offset, policy) }
-
-  var found = List<Vote>(), outlines = Set<Size>(), buildings = Set<Size>()
-  for vote in votes {
-    invariant every it in found { outlines.has(it.outline) and buildings.has(it.building) }
-
-    if not vote.offset.is_within(policy.shift_tolerance.units, offset) { continue }
-    if outlines.has(vote.outline) or buildings.has(vote.building) { continue }
-    outlines.add(vote.outline)
-    buildings.add(vote.building)
-    found.push(vote)
-  }
-
-  found
 }
 
 // Offsets are tried this many times across the tolerance, so one is within a tenth of it of any
@@ -309,8 +280,8 @@ fn crowded_offsets(votes: [Vote], policy: Policy, needed: Int) -> List<(Point, S
       if near.size < needed { continue }
 
       // An outline's first vote may take a building that a nearer outline needs.
-      var count = supporters(near, offset, policy).size
-      if count < needed { count = first_choices(near, offset, policy).size }
+      var count = first_pairs(near).size
+      if count < needed { count = first_choice_pairs(near, offset, policy).size }
       if count >= needed { found.push((offset, count)) }
     }
   }

@@ -23,7 +23,7 @@ fn fitting_shifts(
 
     // Most starts lead to a fit that's known, and these two tests are quick to say so.
     if not is_rival(near, known, outlines) { continue }
-    choices = first_choices(near, start, policy)
+    choices = first_choice_pairs(near, start, policy)
     if choices.size < needed or not is_rival(choices, known, outlines) { continue }
 
     // Unless there's a choice of partners, a building that was traced twice goes by the first.
@@ -40,16 +40,6 @@ fn fitting_shifts(
   }
 
   shifts
-}
-
-// Each outline's nearest look-alike, unless a nearer outline has it. An outline's votes have to be
-// next to each other.
-fn first_choices(votes: [Vote], offset: Point, policy: Policy) -> List<Vote> {
-  choices = votes.chunks_by(vote => vote.outline).filter_map(own => {
-    own.min_by(vote => vote.offset.minus(offset).length_squared())
-  })
-
-  nearest_pairs(choices, offset, policy)
 }
 
 // Each fit takes the place of one of the others, if one has its offset or pairs off as it does.

@@ -83,7 +83,7 @@ pub fn center_tie(
         and tie.judge(it, outlines, buildings, policy).stands(policy)
     },
     tried => {
-      pairing.most_pairs(
+      most_pairs(
         nearest_first(candidates_near(tried, outlines, buildings, policy), tried, policy),
         pair => measured.has(pair, outlines, buildings),
       )
@@ -127,7 +127,7 @@ fn confirm(
     if looks_alike(pair, outlines, buildings) { matched.push(pair) }
   }
 
-  supporters(matched, offset, policy)
+  first_pairs(votes_near(matched, offset, policy))
 }
 
 // Remembers what it has measured. No limit hides a pair from a tie, so where nothing looks alike,

@@ -88,13 +88,22 @@ pub fn looks_alike(pair: Vote, outlines: [Outline], buildings: [Outline]) -> Boo
   Overlap(outlines[pair.outline].moved(pair.offset), buildings[pair.building]).is_match()
 }
 
-// The votes within the tolerance of the offset. Equals keep their order, which is their outlines'.
+// The votes within the tolerance of the offset, in their order.
+pub fn votes_near(votes: [Vote], offset: Point, policy: Policy) -> List<Vote> {
+  claim every vote in result { votes.has(vote) and is_near(vote.offset, offset, policy) }
+
+  votes.filter(vote => vote.offset.is_within(policy.shift_tolerance.units, offset))
+}
+
+// The same votes, from the nearest. Equals keep their order, which is their outlines'.
 pub fn nearest_first(votes: [Vote], offset: Point, policy: Policy) -> List<Vote> {
   claim every vote in result {
     votes.has(vote) and vote.offset.is_beside(offset, policy.shift_tolerance.units)
   }
 
-  var near = votes.filter(vote => vote.offset.is_within(policy.shift_tolerance.units, offset))
+  claim every vote in result { is_near(vote.offset, offset, policy) }
+
+  var near = votes_near(votes, offset, policy)
   near.sort_by_int(vote => vote.offset.minus(offset).length_squared())
   near
 }
