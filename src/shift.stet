@@ -1,6 +1,7 @@
 // Estimates how far a batch's imagery is off, from the buildings that are already mapped.
 part shift_rivals, shift_spec, shift_tie
 
+import ./centering { median, middle_near, way_back }
 import ./outline { Outline }
 import ./overlap { clash, Overlap }
 import ./pairing { first_choice_pairs, first_pairs, most_pairs, nearest_pairs }
@@ -111,15 +112,15 @@ fn misfits(votes: [Vote], policy: Policy) -> List<Vote> {
 // The offset that the most buildings agree on, be they a majority or not, if `min_agreeing` do.
 fn suspect(votes: [Vote], policy: Policy) -> Suspicion? {
   (start, middle) = try most_agreed_offset(votes, policy)
-  shift = back_off(
-    middle,
-    start,
-    it => it.agreeing.size >= policy.min_agreeing,
-    offset => { most_pairs(nearest_first(votes, offset, policy)) },
-  )
+  for offset in way_back(middle, start) {
+    near = nearest_first(votes, offset, policy)
+    agreeing = most_pairs(near)
+    if agreeing.size >= policy.min_agreeing {
+      return Suspicion { shift: Shift { offset, agreeing }, nearest: near[0] }
+    }
+  }
 
-  nearest = nearest_first(votes, shift.offset, policy).first() else panic("enough votes are near")
-  Suspicion { shift, nearest }
+  panic("enough buildings agree at the start")
 }
 
 // Returns the offset that was tried, and the middle of its votes. Equals are ranked by their
@@ -132,7 +133,7 @@ fn most_agreed_offset(votes: [Vote], policy: Policy) -> (Point, Point)? {
     for start in offsets_to_try(corner, crowd.map(vote => vote.offset), tolerance) {
       near = crowd.filter(vote => vote.offset.is_within(tolerance, start))
       most = count_if_at_least(most, near) else continue
-      found.push((start, middle_near(start, near, policy, _ => true), most))
+      found.push((start, middle_near(start, near, policy), most))
     }
   }
 
@@ -146,38 +147,6 @@ fn count_if_at_least(needed: Size, votes: [Vote]) -> Size? {
   if votes.size < needed { return none }
   count = most_pairs(votes).size
   if count >= needed { count } else { none }
-}
-
-// The median of the votes near `start`. Each outline and building has one, and the nearest go
-// first, since the middle of an outline's two look-alikes fits neither.
-fn middle_near(start: Point, votes: [Vote], policy: Policy, counts: fn(Vote) -> Bool) -> Point {
-  claim result.is_beside(start, policy.shift_tolerance.units)
-
-  pairs = nearest_pairs(votes, start, policy, counts)
-  if pairs.is_empty() { start } else { median(pairs.map(pair => pair.offset)) }
-}
-
-// The shift at `middle`, or else the first on the way back to `start` that's good enough. If none
-// is, it's the one at `middle`.
-fn back_off(
-  middle: Point,
-  start: Point,
-  is_good: fn(Shift) -> Bool,
-  agreeing_at: fn(Point) -> List<Vote>,
-) -> Shift {
-  claim every limit: Int {
-    if middle.is_beside(start, limit) { result.offset.is_beside(start, limit) }
-  }
-
-  centered = Shift { offset: middle, agreeing: agreeing_at(middle) }
-  if middle == start or is_good(centered) { return centered }
-  for step in 1..=steps {
-    offset = part_way(middle, start, step)
-    shift = Shift { offset, agreeing: agreeing_at(offset) }
-    if is_good(shift) { return shift }
-  }
-
-  centered
 }
 
 fn agreed_shifts(votes: [Vote], outlines: [Outline], policy: Policy) -> List<Shift> {
@@ -234,10 +203,9 @@ fn shift_around(start: Point, seeds: [Vote], votes: [Vote], policy: Policy, need
   first = Shift { offset: start, agreeing: first_pairs(votes_near(seeds, start, policy)) }
   if first.agreeing.size < needed { return none }
 
-  // The middle of a lopsided crowd may be too far from votes that are needed, so back off from it.
-  middle = median(first.agreeing.map(vote => vote.offset))
-  for step in 0..steps {
-    offset = part_way(middle, start, step)
+  // The last step is left out, since `first` is already a shift at the start.
+  way = way_back(median(first.agreeing.map(vote => vote.offset)), start)
+  for offset in way[..way.size - 1] {
     agreeing = nearest_pairs(votes, offset, policy)
     if agreeing.size >= needed { return Shift { offset, agreeing } }
   }
@@ -245,25 +213,9 @@ fn shift_around(start: Point, seeds: [Vote], votes: [Vote], policy: Policy, need
   first
 }
 
-fn part_way(from: Point, to: Point, step: Int) -> Point {
-  proved require 0 <= step <= steps
-  claim every limit: Int {
-    if from.is_at_most(limit) and to.is_at_most(limit) { result.is_at_most(limit) }
-  }
-
-  claim every limit: Int {
-    if from.is_beside(to, limit) { result.is_beside(to, limit) }
-  }
-
-  Point {
-    x: (from.x * (steps - step) + to.x * step) / steps,
-    y: (from.y * (steps - step) + to.y * step) / steps,
-  }
-}
-
 // Offsets are tried this many times across the tolerance, so one is within a tenth of it of any
 // shift, give or take a millimeter.
-const steps = 8
+const tries_across = 8
 
 // Returns offsets that have enough supporters, and how many. It divides the plane into squares as
 // wide as the tolerance, and searches those that have enough votes in or beside them.
@@ -310,31 +262,15 @@ fn crowds_by_square(votes: [Vote], width: Int) -> Map<Point, List<Vote>> {
 
 // A grid over the square, and the middle of its crowd, which may suit votes that only just agree.
 fn offsets_to_try(corner: Point, crowd: [Point], tolerance: Int) -> List<Point> {
-  var offsets = List.filled_by(steps * steps, i => {
-    corner.plus(Point { x: i % steps * tolerance / steps, y: i / steps * tolerance / steps })
+  var offsets = List.filled_by(tries_across * tries_across, i => {
+    corner.plus(Point {
+      x: i % tries_across * tolerance / tries_across,
+      y: i / tries_across * tolerance / tries_across,
+    })
   })
 
   rough = median(crowd)
   core = crowd.filter(offset => offset.is_within(tolerance, rough))
   if not core.is_empty() { offsets.push(median(core)) }
   offsets
-}
-
-fn median(points: [Point]) -> Point {
-  require not points.is_empty()
-  claim every limit: Int {
-    if every point in points { point.is_at_most(limit) } { result.is_at_most(limit) }
-  }
-
-  claim every center: Point {
-    every limit: Int {
-      if every point in points { point.is_beside(center, limit) } {
-        result.is_beside(center, limit)
-      }
-    }
-  }
-
-  (xs, ys) = (points.map(point => point.x).sorted(), points.map(point => point.y).sorted())
-  (lower, upper) = ((points.size - 1) / 2, points.size / 2)
-  Point { x: (xs[lower] + xs[upper]) / 2, y: (ys[lower] + ys[upper]) / 2 }
 }

@@ -62,7 +62,17 @@ pub fn center_tie(
   // A review relies on this to know which buildings a moved outline might meet.
   claim result.shift.offset.is_beside(tie.start(), policy.shift_tolerance.units)
 
-  start = tie.start()
+  Shift { offset, agreeing } = tie.search(outlines, buildings, policy)
+  shift = Shift { offset, agreeing: confirm(agreeing, offset, outlines, buildings, policy) }
+  tie.judge(shift, outlines, buildings, policy)
+}
+
+// The first shift on the way back from the median at which the tie stands, or else the first that
+// was tried.
+fn TiedPair.search(self, outlines: [Outline], buildings: [Outline], policy: Policy) -> Shift {
+  claim result.offset.is_beside(@start(), policy.shift_tolerance.units)
+
+  start = @start()
   var measured = Likenesses {}
   var middle = middle_near(
     start,
@@ -72,26 +82,27 @@ pub fn center_tie(
   )
 
   // A median that takes the tied outline off its building is that of some other shapes.
-  if not tie.overlaps_at(middle, policy) { middle = start }
+  if not @overlaps_at(middle, policy) { middle = start }
 
-  Shift { offset, agreeing } = back_off(
-    middle,
-    start,
-    it => {
-      // Counting what's covered is slow, and needless if too few agree.
-      it.agreeing.size >= policy.min_agreeing
-        and tie.judge(it, outlines, buildings, policy).stands(policy)
-    },
-    tried => {
-      most_pairs(
-        nearest_first(candidates_near(tried, outlines, buildings, policy), tried, policy),
-        pair => measured.has(pair, outlines, buildings),
-      )
-    },
-  )
+  var refused = List<Shift>()
+  for offset in way_back(middle, start) {
+    if refused.last()?.offset == offset { continue }
+    near = nearest_first(candidates_near(offset, outlines, buildings, policy), offset, policy)
+    shift = Shift {
+      offset,
+      agreeing: most_pairs(near, pair => measured.has(pair, outlines, buildings)),
+    }
 
-  shift = Shift { offset, agreeing: confirm(agreeing, offset, outlines, buildings, policy) }
-  tie.judge(shift, outlines, buildings, policy)
+    // Counting what's covered is slow, and needless if too few agree.
+    if shift.agreeing.size >= policy.min_agreeing
+        and @judge(shift, outlines, buildings, policy).stands(policy) {
+      return shift
+    }
+
+    refused.push(shift)
+  }
+
+  refused[0]
 }
 
 fn TiedPair.judge(
