@@ -2,6 +2,7 @@
 part shift_rivals, shift_spec, shift_tie
 
 import ./centering { median, middle_near, way_back }
+import ./crowds { Crowds }
 import ./outline { Outline }
 import ./overlap { clash, Overlap }
 import ./pairing { first_choice_pairs, first_pairs, most_pairs, nearest_pairs }
@@ -10,7 +11,7 @@ import ./policy { Policy }
 import ./profile { Profile }
 import ./voting {
   candidates_near, collect_votes, count_voters, is_matched_pair, is_near, is_one_to_one,
-  looks_alike, nearest_first, Vote, voter_count, votes_near,
+  looks_alike, nearest_first, rank, Vote, voter_count, votes_near,
 }
 
 // `offset` is what to add to every outline.
@@ -111,7 +112,7 @@ fn misfits(votes: [Vote], policy: Policy) -> List<Vote> {
 
 // The offset that the most buildings agree on, be they a majority or not, if `min_agreeing` do.
 fn suspect(votes: [Vote], policy: Policy) -> Suspicion? {
-  (start, middle) = try most_agreed_offset(votes, policy)
+  (start, middle) = try Crowds(votes, policy).best_start(policy.min_agreeing)
   for offset in way_back(middle, start) {
     near = nearest_first(votes, offset, policy)
     agreeing = most_pairs(near)
@@ -123,32 +124,6 @@ fn suspect(votes: [Vote], policy: Policy) -> Suspicion? {
   panic("enough buildings agree at the start")
 }
 
-// Returns the offset that was tried, and the middle of its votes. Equals are ranked by their
-// middles, since the offsets that are tried are too coarse to tell which crowd is nearer.
-fn most_agreed_offset(votes: [Vote], policy: Policy) -> (Point, Point)? {
-  tolerance = policy.shift_tolerance.units
-  var found = List<(Point, Point, Size)>(), most: Size = policy.min_agreeing
-  for corner, crowd in crowds_by_square(votes, tolerance) {
-    if count_if_at_least(most, crowd) is none { continue }
-    for start in offsets_to_try(corner, crowd.map(vote => vote.offset), tolerance) {
-      near = crowd.filter(vote => vote.offset.is_within(tolerance, start))
-      most = count_if_at_least(most, near) else continue
-      found.push((start, middle_near(start, near, policy), most))
-    }
-  }
-
-  (start, middle, _) = try found.min_by(((_, middle, count)) => rank(middle, count))
-  (start, middle)
-}
-
-// How many buildings can each have a vote from a different outline. `first_pairs` may find fewer,
-// since it takes each outline's first vote, even if another outline needs that building.
-fn count_if_at_least(needed: Size, votes: [Vote]) -> Size? {
-  if votes.size < needed { return none }
-  count = most_pairs(votes).size
-  if count >= needed { count } else { none }
-}
-
 fn agreed_shifts(votes: [Vote], outlines: [Outline], policy: Policy) -> List<Shift> {
   proved require every vote in votes { vote.offset.is_at_most(policy.max_shift.units) }
   claim every shift in result { is_agreed(shift, votes, policy) }
@@ -157,11 +132,10 @@ fn agreed_shifts(votes: [Vote], outlines: [Outline], policy: Policy) -> List<Shi
   // In a large batch, a few pairs would agree by chance. So it takes a majority of the voters too.
   needed = max(policy.min_agreeing, count_voters(votes) / 2 + 1)
 
-  var candidates = crowded_offsets(votes, policy, needed)
-  candidates.sort_by(((offset, count)) => rank(offset, count))
-  starts = candidates.map(((offset, _)) => offset)
+  crowds = Crowds(votes, policy)
+  starts = crowds.all_starts(needed)
 
-  fits = fitting_shifts(starts, votes, outlines, policy, needed)
+  fits = fitting_shifts(starts, crowds, votes, outlines, policy, needed)
   shifts = merge_shifts(fits, separate_shifts(starts, votes, policy, needed), outlines)
   shifts.sorted_by(shift => rank(shift.offset, shift.agreeing.size))
 }
@@ -187,11 +161,6 @@ fn separate_shifts(starts: [Point], votes: [Vote], policy: Policy, needed: Int) 
   shifts
 }
 
-// More votes come first, and then a shorter offset.
-fn rank(offset: Point, vote_count: Size) -> (Int, Int, Int, Int) {
-  (-vote_count, offset.length_squared(), offset.x, offset.y)
-}
-
 // If enough of the `seeds` are near `start`, returns the shift in the middle of them. That takes
 // one from each outline, since the middle of an outline's two look-alikes fits neither.
 fn shift_around(start: Point, seeds: [Vote], votes: [Vote], policy: Policy, needed: Int) -> Shift? {
@@ -211,66 +180,4 @@ fn shift_around(start: Point, seeds: [Vote], votes: [Vote], policy: Policy, need
   }
 
   first
-}
-
-// Offsets are tried this many times across the tolerance, so one is within a tenth of it of any
-// shift, give or take a millimeter.
-const tries_across = 8
-
-// Returns offsets that have enough supporters, and how many. It divides the plane into squares as
-// wide as the tolerance, and searches those that have enough votes in or beside them.
-fn crowded_offsets(votes: [Vote], policy: Policy, needed: Int) -> List<(Point, Size)> {
-  claim every (offset, _) in result { offset.is_at_most(policy.max_shift.units) }
-
-  (tolerance, reach) = (policy.shift_tolerance.units, policy.max_shift.units)
-  var found = List<(Point, Size)>()
-  for corner, crowd in crowds_by_square(votes, tolerance) {
-    if crowd.size < needed { continue }
-    for Point { x, y } in offsets_to_try(corner, crowd.map(vote => vote.offset), tolerance) {
-      offset = Point { x: x.clamp(-reach, reach), y: y.clamp(-reach, reach) }
-      near = crowd.filter(vote => vote.offset.is_within(tolerance, offset))
-      if near.size < needed { continue }
-
-      // An outline's first vote may take a building that a nearer outline needs.
-      var count = first_pairs(near).size
-      if count < needed { count = first_choice_pairs(near, offset, policy).size }
-      if count >= needed { found.push((offset, count)) }
-    }
-  }
-
-  found
-}
-
-// The votes in and beside each square, by its low corner.
-fn crowds_by_square(votes: [Vote], width: Int) -> Map<Point, List<Vote>> {
-  claim every _, crowd in result {
-    every vote in crowd { votes.has(vote) }
-  }
-
-  var crowds = Map<Point, List<Vote>>()
-  for vote in votes {
-    (column, row) = (vote.offset.x.floor_div(width), vote.offset.y.floor_div(width))
-    for x in column - 1..=column + 1 {
-      for y in row - 1..=row + 1 {
-        crowds.get_or_insert(Point { x: x * width, y: y * width }, []).push(vote)
-      }
-    }
-  }
-
-  crowds
-}
-
-// A grid over the square, and the middle of its crowd, which may suit votes that only just agree.
-fn offsets_to_try(corner: Point, crowd: [Point], tolerance: Int) -> List<Point> {
-  var offsets = List.filled_by(tries_across * tries_across, i => {
-    corner.plus(Point {
-      x: i % tries_across * tolerance / tries_across,
-      y: i / tries_across * tolerance / tries_across,
-    })
-  })
-
-  rough = median(crowd)
-  core = crowd.filter(offset => offset.is_within(tolerance, rough))
-  if not core.is_empty() { offsets.push(median(core)) }
-  offsets
 }

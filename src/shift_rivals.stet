@@ -6,20 +6,18 @@ part of shift
 // The shifts that are centered on the pairs that they bring together, one for each pairing.
 fn fitting_shifts(
   starts: [Point],
+  crowds: Crowds,
   votes: [Vote],
   outlines: [Outline],
   policy: Policy,
   needed: Int,
 ) -> List<Shift> {
-  proved require are_in_reach(starts, votes, policy)
+  proved require are_in_reach(starts, votes, policy) and crowds.are_of(votes, policy)
   claim every shift in result { is_supported(shift, votes, policy, needed) }
 
-  tolerance = policy.shift_tolerance.units
-  crowds = crowds_by_square(votes, tolerance)
   var shifts = List<Shift>(), known = List<Partners>()
   for start in starts {
-    corner = start.minus(Point { x: start.x.floor_mod(tolerance), y: start.y.floor_mod(tolerance) })
-    near = crowds[corner].filter(vote => vote.offset.is_within(tolerance, start))
+    near = crowds.around(start)
 
     // Most starts lead to a fit that's known, and these two tests are quick to say so.
     if not is_rival(near, known, outlines) { continue }

@@ -122,3 +122,8 @@ pub fn count_voters(votes: [Vote]) -> Size {
 
   voters.size
 }
+
+// More votes come first, and then a shorter offset.
+pub fn rank(offset: Point, vote_count: Size) -> (Int, Int, Int, Int) {
+  (-vote_count, offset.length_squared(), offset.x, offset.y)
+}
