@@ -1,5 +1,6 @@
-// Estimates how far a batch's imagery is off, from the buildings that are already mapped.
-part shift_rivals, shift_spec, shift_tie
+// Estimates how far a batch's imagery is off, from the buildings that are already mapped, and
+// says whether to doubt the answer.
+part shift_search, shift_spec, shift_suspected, shift_tie
 
 import ./centering { median, middle_near, way_back }
 import ./crowds { Crowds }
@@ -16,9 +17,6 @@ import ./voting {
 
 // `offset` is what to add to every outline.
 pub data Shift { offset: Point, agreeing: List<Vote> }
-
-// The offset that makes a batch with no shift doubtful. `nearest` is the vote that's closest to it.
-pub data Suspicion { shift: Shift, nearest: Vote }
 
 pub data Estimate { shifts: List<Shift>, is_doubtful: Bool, suspected: Suspicion? = none }
 
@@ -100,84 +98,4 @@ fn count_split(shift: Shift, outlines: [Outline], buildings: [Outline]) -> Int {
       i != pair.outline and clash(outline, buildings[pair.building], neighbor_percent)
     }
   })
-}
-
-// The votes of the outlines and buildings that have no look-alike where they are.
-fn misfits(votes: [Vote], policy: Policy) -> List<Vote> {
-  fitting = votes.filter(vote => vote.offset.is_within(policy.shift_tolerance.units, plane.origin))
-  outlines = Set.of(fitting.map(vote => vote.outline))
-  buildings = Set.of(fitting.map(vote => vote.building))
-  votes.filter(vote => not outlines.has(vote.outline) and not buildings.has(vote.building))
-}
-
-// The offset that the most buildings agree on, be they a majority or not, if `min_agreeing` do.
-fn suspect(votes: [Vote], policy: Policy) -> Suspicion? {
-  (start, middle) = try Crowds(votes, policy).best_start(policy.min_agreeing)
-  for offset in way_back(middle, start) {
-    near = nearest_first(votes, offset, policy)
-    agreeing = most_pairs(near)
-    if agreeing.size >= policy.min_agreeing {
-      return Suspicion { shift: Shift { offset, agreeing }, nearest: near[0] }
-    }
-  }
-
-  panic("enough buildings agree at the start")
-}
-
-fn agreed_shifts(votes: [Vote], outlines: [Outline], policy: Policy) -> List<Shift> {
-  proved require every vote in votes { vote.offset.is_at_most(policy.max_shift.units) }
-  claim every shift in result { is_agreed(shift, votes, policy) }
-  claim every shift in result { shift.offset.is_at_most(policy.max_shift.units) }
-
-  // In a large batch, a few pairs would agree by chance. So it takes a majority of the voters too.
-  needed = max(policy.min_agreeing, count_voters(votes) / 2 + 1)
-
-  crowds = Crowds(votes, policy)
-  starts = crowds.all_starts(needed)
-
-  fits = fitting_shifts(starts, crowds, votes, outlines, policy, needed)
-  shifts = merge_shifts(fits, separate_shifts(starts, votes, policy, needed), outlines)
-  shifts.sorted_by(shift => rank(shift.offset, shift.agreeing.size))
-}
-
-// Here a vote counts for one shift. So a second majority pairs the outlines with other buildings,
-// and is a rival however near its offset is, and however badly it fits.
-fn separate_shifts(starts: [Point], votes: [Vote], policy: Policy, needed: Int) -> List<Shift> {
-  proved require are_in_reach(starts, votes, policy)
-  claim every shift in result { is_supported(shift, votes, policy, needed) }
-
-  var shifts = List<Shift>(), unspent = copy votes
-  for start in starts {
-    while shift_around(start, unspent, unspent, policy, needed) is some(shift) {
-      invariant every vote in unspent { votes.has(vote) }
-      invariant every it in shifts { is_supported(it, votes, policy, needed) }
-
-      spent = Set.of(shift.agreeing)
-      unspent = unspent.filter(vote => not spent.has(vote))
-      shifts.push(shift)
-    }
-  }
-
-  shifts
-}
-
-// If enough of the `seeds` are near `start`, returns the shift in the middle of them. That takes
-// one from each outline, since the middle of an outline's two look-alikes fits neither.
-fn shift_around(start: Point, seeds: [Vote], votes: [Vote], policy: Policy, needed: Int) -> Shift? {
-  spec reach = policy.max_shift.units
-  proved require start.is_at_most(reach) and every vote in votes { vote.offset.is_at_most(reach) }
-  proved require every seed in seeds { votes.has(seed) }
-  claim if result is some(shift) { is_supported(shift, votes, policy, needed) }
-
-  first = Shift { offset: start, agreeing: first_pairs(votes_near(seeds, start, policy)) }
-  if first.agreeing.size < needed { return none }
-
-  // The last step is left out, since `first` is already a shift at the start.
-  way = way_back(median(first.agreeing.map(vote => vote.offset)), start)
-  for offset in way[..way.size - 1] {
-    agreeing = nearest_pairs(votes, offset, policy)
-    if agreeing.size >= needed { return Shift { offset, agreeing } }
-  }
-
-  first
 }

@@ -526,6 +526,16 @@ test "two pairings are rivals even if they differ in just one pair" (seed: u64) 
   expect found.shifts.size == 2 and found.is_doubtful
 }
 
+// Each tent has a neighbor on a different side, so no offset is nearer to all of those.
+test "a rival that fits badly still makes a shift doubtful" {
+  tents = List.filled_by(3, i => block(40 * F64(i), 0, 2, 2))
+  neighbors = [block(2.5, 0, 2, 2), block(40, 2.5, 2, 2), block(77.5, 0, 2, 2)]
+  found = estimate(tents, tents + neighbors, Policy { shift_tolerance: 3 })
+  expect found.shifts.map(it => it.agreeing.map(pair => pair.building).sorted())
+    == [[0, 1, 2], [3, 4, 5]]
+  expect found.is_doubtful
+}
+
 // The houses' offsets spread wider than the tolerance, so different sets of them agree.
 test "houses that each have one look-alike make no rival, however they're traced" (seed: u64) {
   var rng = random.new(seed), drawn = List<Outline>()
