@@ -6,8 +6,9 @@ import ./groups { Group, have_distinct_ids, is_grouping, Shape }
 import ./overlap { overlap_too_much }
 import ./plane { Point }
 import ./policy { AllowedPercent, Policy }
-import ./shift { Estimate, Tied, TiedPair }
+import ./shift { Estimate }
 import ./state { State, Tie, Trace }
+import ./tied_shift { Tied, TiedPair }
 import ./voting
 
 // A validator picks a shift by its number: 0 for none, or else its place in `estimate.shifts`,
@@ -209,7 +210,7 @@ fn review_tied(
   pair = pair_of(tie, drawn, state, map_id)
   around = load_around(pair.start(), drawn, state, map_id, policy)
   outlines = drawn.map(it => it.outline)
-  tied = shift.center_tie(pair, outlines, around.map(it => it.outline), policy)
+  tied = tied_shift.center_tie(pair, outlines, around.map(it => it.outline), policy)
   if not tied.is_on_building { fail Unreviewable.tie_off_building }
   if not tied.stands(policy) {
     fail Unreviewable.tie_not_agreed(agreeing: tied.shift.agreeing.size, covered: tied.covered)
@@ -234,7 +235,7 @@ fn load_around(
   map_id: Str,
   policy: Policy,
 ) -> List<Shape> {
-  load_nearby(state, map_id, place(drawn, start), shift.tie_margin(policy))
+  load_nearby(state, map_id, place(drawn, start), tied_shift.tie_margin(policy))
 }
 
 fn pair_of(tie: Tie, drawn: [Shape], state: State, map_id: Str) -> TiedPair {

@@ -1,12 +1,25 @@
 // Outlines for tests, and a plain way to measure them that shares no code with the service's.
+import random
 import ./damage { Damage }
 import ./groups { Shape }
 import ./outline { Outline }
+import ./plane { Point }
 
 // An upright rectangle, in meters.
 pub fn block(x: F64, y: F64, width: F64, height: F64) -> Outline {
   corners = [(x, y), (x + width, y), (x + width, y + height), (x, y + height)]
   Outline.from_meters(corners) catch _ { panic("a block is convex") }
+}
+
+// Houses 30 m apart, each drawn this far east of its true place.
+pub fn houses_off_by(errors: [F64], north: F64 = 0) -> List<Outline> {
+  List.filled_by(errors.size, i => block(30 * F64(i) + errors[i], north, 8, 6))
+}
+
+pub const six_houses = houses_off_by([0, 0, 0, 0, 0, 0])
+
+pub fn random_offset(edit rng: random.Rng, limit: Int) -> Point {
+  Point { x: rng.below(2 * limit + 1) - limit, y: rng.below(2 * limit + 1) - limit }
 }
 
 pub fn drawn(id: Str, outline: Outline, damage: Damage? = none) -> Shape {

@@ -1,18 +1,17 @@
 // Estimates how far a batch's imagery is off, from the buildings that are already mapped, and
 // says whether to doubt the answer.
-part shift_search, shift_spec, shift_suspected, shift_tie
+part shift_search, shift_spec, shift_suspected
 
-import ./centering { median, middle_near, way_back }
+import ./centering { median, way_back }
 import ./crowds { Crowds }
 import ./outline { Outline }
 import ./overlap { clash, Overlap }
 import ./pairing { first_choice_pairs, first_pairs, most_pairs, nearest_pairs }
 import ./plane { Point }
 import ./policy { Policy }
-import ./profile { Profile }
 import ./voting {
-  candidates_near, collect_votes, count_voters, is_matched_pair, is_near, is_one_to_one,
-  looks_alike, nearest_first, rank, Vote, voter_count, votes_near,
+  collect_votes, count_voters, is_near, is_one_to_one, nearest_first, rank, Vote, voter_count,
+  votes_near,
 }
 
 // `offset` is what to add to every outline.

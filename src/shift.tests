@@ -1,33 +1,26 @@
 import math { tau }
 import random
 import ./policy { AllowedPercent, Quorum }
-import ./shapes { block }
-
-// Houses 30 m apart, each drawn this far east of its true place.
-fn street(errors: [F64], north: F64 = 0) -> List<Outline> {
-  List.filled_by(errors.size, i => block(30 * F64(i) + errors[i], north, 8, 6))
-}
+import ./shapes { block, houses_off_by, random_offset, six_houses }
 
 fn offsets(drawn: [Outline], mapped: [Outline], policy: Policy = Policy {}) -> List<(Int, Int)> {
   estimate(drawn, mapped, policy).shifts.map(shift => (shift.offset.x, shift.offset.y))
 }
 
-const six_houses = street([0, 0, 0, 0, 0, 0])
-
 test "three buildings that agree make a shift, and two don't" {
-  found = estimate(street([3, 3.2, 2.9], north: -2), six_houses, Policy {})
+  found = estimate(houses_off_by([3, 3.2, 2.9], north: -2), six_houses, Policy {})
   expect found.shifts.map(shift => shift.offset) == [Point { x: -3_000, y: 2_000 }]
   expect not found.is_doubtful
 
-  expect offsets(street([3, 3]), six_houses) == []
-  expect offsets(street([3, 3, -2]), six_houses) == []
-  expect offsets(street([3, 3]), six_houses, Policy { min_agreeing: 2 }) == [(-3_000, 0)]
-  expect offsets(street([3, 3, 3]), []) == [] and offsets([], six_houses) == []
+  expect offsets(houses_off_by([3, 3]), six_houses) == []
+  expect offsets(houses_off_by([3, 3, -2]), six_houses) == []
+  expect offsets(houses_off_by([3, 3]), six_houses, Policy { min_agreeing: 2 }) == [(-3_000, 0)]
+  expect offsets(houses_off_by([3, 3, 3]), []) == [] and offsets([], six_houses) == []
 }
 
-test "a stray tracing doesn't pull the shift, and a tie makes none" {
-  expect offsets(street([3, 3, 3, 4.4, -5]), six_houses) == [(-3_000, 0)]
-  expect offsets(street([3, 3, 3, -3, -3, -3]), six_houses) == []
+test "a stray tracing doesn't pull the shift, and an even vote makes none" {
+  expect offsets(houses_off_by([3, 3, 3, 4.4, -5]), six_houses) == [(-3_000, 0)]
+  expect offsets(houses_off_by([3, 3, 3, -3, -3, -3]), six_houses) == []
 }
 
 test "one building that's traced three times isn't three buildings" {
@@ -37,8 +30,8 @@ test "one building that's traced three times isn't three buildings" {
 test "buildings of other shapes, or beyond the map's reach, don't vote" {
   sheds = List.filled_by(3, i => block(30 * F64(i) + 3, 0, 4, 4))
   expect offsets(sheds, six_houses) == []
-  expect offsets(street([10, 10, 10]), six_houses) == [(-10_000, 0)]
-  expect offsets(street([10.001, 10.001, 10.001]), six_houses) == []
+  expect offsets(houses_off_by([10, 10, 10]), six_houses) == [(-10_000, 0)]
+  expect offsets(houses_off_by([10.001, 10.001, 10.001]), six_houses) == []
 }
 
 test "a building at the far corner of the map doesn't overflow a distance" {
@@ -46,7 +39,7 @@ test "a building at the far corner of the map doesn't overflow a distance" {
 }
 
 test "a shift onto the row next door is doubtful" {
-  found = estimate(street([0, 0, 0], north: 7), six_houses, Policy {})
+  found = estimate(houses_off_by([0, 0, 0], north: 7), six_houses, Policy {})
   expect found.shifts.size == 1 and found.is_doubtful
 }
 
@@ -82,7 +75,7 @@ test "a planted shift is found through shaky tracing and new buildings" (seed: u
 test "a crowd of sheds doesn't hide the houses that are farther away" {
   sheds =
     List.filled_by(150, i => block(30 * F64(i / 50) + 9 + F64(i % 5), F64(i % 50 / 5) - 2, 1, 1))
-  expect offsets(street([8, 8, 8]), sheds + six_houses) == [(-8_000, 0)]
+  expect offsets(houses_off_by([8, 8, 8]), sheds + six_houses) == [(-8_000, 0)]
 }
 
 test "an exact tracing isn't moved halfway to the house next door" {
@@ -112,7 +105,7 @@ test "buildings agree on a shift even if their median is too far from one of the
   expect offsets(drawn, six_houses) is [(0, north)] and -8_000 <= north <= -7_200
 }
 
-// Every house is needed, and most are as far from the shift as README.md lets them be.
+// Every house is needed, and most are as far from the shift as NOTES.md lets them be.
 test "a shift is found whenever enough buildings are well within the tolerance of it" (seed: u64) {
   var rng = random.new(seed)
   (count, tolerance) = (2 + rng.below(7), 10 + rng.below([20, 2_000, 9_991][rng.below(3)]))
@@ -137,121 +130,6 @@ test "a shift is found whenever enough buildings are well within the tolerance o
   }
 }
 
-// An outline, a building that looks like it, and the offset between them.
-data Pair { outline: Int, building: Int, x: F64, y: F64 }
-
-fn Pair.is_apart_from(self, other: Pair) -> Bool {
-  @outline != other.outline and @building != other.building
-}
-
-// The radius of the smallest circle that holds the three offsets.
-fn spread(p: Pair, q: Pair, r: Pair) -> F64 {
-  sides = [(p, q), (q, r), (r, p)].map(((a, b)) => (a.x - b.x).hypot(a.y - b.y)).sorted_by(it => it)
-  (a, b, c) = (sides[0], sides[1], sides[2])
-  double_area = ((q.x - p.x) * (r.y - p.y) - (q.y - p.y) * (r.x - p.x)).abs()
-  if a * a + b * b <= c * c { c / 2 } else { a * b * c / (2 * double_area) }
-}
-
-// How closely three buildings agree at best, leaving out whatever fits as drawn. It tries every
-// three, and takes the places of huts that are all alike.
-fn tightest_agreement(drawn: [Point], mapped: [Point], policy: Policy) -> F64 {
-  var pairs = List<Pair>()
-  for outline, from in drawn {
-    for building, to in mapped {
-      pairs.push(Pair { outline, building, x: F64(to.x - from.x), y: F64(to.y - from.y) })
-    }
-  }
-
-  pairs.retain(it => it.x.hypot(it.y) <= F64(policy.max_shift.units))
-  fitting = pairs.filter(it => it.x.hypot(it.y) <= F64(policy.shift_tolerance.units))
-  pairs.retain(pair => fitting.all(it => it.is_apart_from(pair)))
-
-  var tightest = F64.infinity()
-  for i, p in pairs {
-    for j, q in pairs[..i] {
-      for r in pairs[..j] {
-        if p.is_apart_from(q) and q.is_apart_from(r) and r.is_apart_from(p) {
-          tightest = min(tightest, spread(p, q, r))
-        }
-      }
-    }
-  }
-
-  tightest
-}
-
-fn huts_at(places: [Point]) -> List<Outline> { places.map(place => block(0, 0, 2, 2).moved(place)) }
-
-fn random_offset(edit rng: random.Rng, limit: Int) -> Point {
-  Point { x: rng.below(2 * limit + 1) - limit, y: rng.below(2 * limit + 1) - limit }
-}
-
-// Huts stand alone or in twos and threes. Each is traced up to twice, shakily, from one of three
-// pictures, of which one is well aligned.
-test "a batch with no shift is doubtful just if three buildings that it misses agree" (seed: u64) {
-  var rng = random.new(seed)
-  for _ in 0..50 {
-    tolerance = [10, 1_000, 3_000][rng.below(3)]
-    policy = Policy { shift_tolerance: plane.Meters.units(tolerance) }
-    errors = [plane.origin, random_offset(edit rng, 8_000), random_offset(edit rng, 8_000)]
-    var mapped = List<Point>(), drawn = List<Point>()
-    for plot in 0..3 + rng.below(4) {
-      for hut in 0..1 + rng.below(3) {
-        place = Point { x: 40_000 * plot + 2_500 * hut, y: 0 }
-        mapped.push(place)
-        for _ in 0..rng.below(3) {
-          drawn.push(place.plus(errors[rng.below(3)]).plus(random_offset(edit rng, tolerance)))
-        }
-      }
-    }
-
-    rng.shuffle(edit drawn)
-    found = estimate(huts_at(drawn), huts_at(mapped), policy)
-    expect (found.suspected is not none) == (found.is_doubtful and found.shifts.is_empty())
-    if not found.shifts.is_empty() { continue }
-    if found.suspected is some(suspected) {
-      expect suspected.shift.agreeing.size >= 3
-      for vote in suspected.shift.agreeing + [suspected.nearest] {
-        moved = drawn[vote.outline].plus(suspected.shift.offset)
-        expect moved.is_within(tolerance, mapped[vote.building])
-      }
-    }
-
-    tightest = tightest_agreement(drawn, mapped, policy)
-    expect if found.is_doubtful {
-      tightest <= F64(tolerance) + 1e-6
-    } else {
-      tightest > 0.9 * F64(tolerance) - 2
-    }
-  }
-}
-
-// The first outline looks like both huts of a pair, and the second is only near enough to one.
-test "an outline with two look-alikes doesn't hide that three buildings agree" {
-  mapped = [block(0, 0, 2, 2), block(2.6, 0, 2, 2), block(40, 0, 2, 2)]
-  drawn = [block(0, 7, 2, 2), block(-2.6, 7, 2, 2), block(42.6, 7, 2, 2)]
-  expect estimate(drawn, mapped, Policy { shift_tolerance: 3 }).is_doubtful
-}
-
-// The new tents' chance likenesses outvote the true shift.
-test "a partly mapped camp that's traced 6 m off is shifted back, or else doubted" (seed: u64) {
-  var rng = random.new(seed)
-  tents = List.filled_by(144, i => {
-    block(9 * F64(i % 12) + 4 * rng.float(), 9 * F64(i / 12) + 4 * rng.float(), 3, 3)
-  })
-
-  angle = tau * rng.float()
-  error = Point {
-    x: (6_000 * angle.cos()).to_int_clamped(-6_000, 6_000),
-    y: (6_000 * angle.sin()).to_int_clamped(-6_000, 6_000),
-  }
-
-  mapped = tents.filter(_ => rng.below(10) < 3)
-  found = estimate(tents.map(tent => tent.moved(error)), mapped, Policy {})
-  expect found.is_doubtful
-    or (found.shifts is [only] and only.offset.plus(error).is_within(1_000, plane.origin))
-}
-
 // Each house is drawn about where it would share a quarter, or the allowed share, with its
 // building.
 test "a shift is doubtful just if half of its pairs could be neighbors, on any map" (seed: u64) {
@@ -265,181 +143,6 @@ test "a shift is doubtful just if half of its pairs could be neighbors, on any m
   found = estimate(drawn, mapped, Policy { allowed_overlap_percent: AllowedPercent(allowed) })
   expect found.shifts is [only] and only.agreeing.size == count
   expect found.is_doubtful == (2 * norths.count(north => depth - north <= shared) >= count)
-}
-
-// The suspected shift of a street whose houses are drawn this far east: its offset, how many agree,
-// and its nearest outline.
-fn suspicion(errors: [F64]) -> (Int, Int, Int)? {
-  found = try estimate(street(errors), street(errors.map(_ => 0.0)), Policy {}).suspected
-  (found.shift.offset.x, found.shift.agreeing.size, found.nearest.outline)
-}
-
-test "the suspected shift has the most buildings, and is then the shortest" {
-  expect suspicion([3, 3, 3, -9, -9, -9, -9, 6]) == (9_000, 4, 3)
-  expect suspicion([7, 7, 7, -6.999, -6.999, -6.999]) == (6_999, 3, 3)
-  expect suspicion([-7, -7, -7, 6.999, 6.999, 6.999]) == (-6_999, 3, 3)
-  expect suspicion([0, 0, 0, 0, 7, 7, 7, -5]) == (-7_000, 3, 4)
-}
-
-test "the suspected shift is centered, and names its nearest pair" {
-  expect suspicion([7.4, 6.9, 7, -3, -5, -8]) == (-7_000, 3, 2)
-  expect suspicion([7.4, 7.1, 6.9, 6.8, -3, -5, -8, 3]) == (-7_000, 4, 1)
-  expect suspicion([7, 7.1, 8.2, -3, -5, -8]) is some((x, 3, _)) and -8_000 <= x <= -7_200
-}
-
-// Ties the first outline to the first building. Returns the offset, `agreeing` and `covered`.
-fn tie_first(
-  drawn: [Outline],
-  mapped: [Outline],
-  policy: Policy = Policy {},
-) -> (Int, Int, Int, Int) {
-  Tied { shift, covered, .. } =
-    center_tie(TiedPair { outline: drawn[0], building: mapped[0] }, drawn, mapped, policy)
-  (shift.offset.x, shift.offset.y, shift.agreeing.size, covered)
-}
-
-test "a tied shift is centered on the look-alikes near it, and judged where it ends up" {
-  expect tie_first(street([0.4, 0, -0.1], north: 70), six_houses) == (0, -70_000, 3, 3)
-  expect tie_first(street([0, 0.9, 0.9, 1.9, 2], north: 70), six_houses) == (-900, -70_000, 4, 5)
-}
-
-test "a tied pair that doesn't look alike gives the start, and nothing more" {
-  shed = block(3.5, 72, 2, 2)
-  others = street([0, 0, 0, 0], north: 70)[1..]
-  expect tie_first([shed] + others, six_houses) == (0, -70_000, 3, 4)
-  expect tie_first([shed], six_houses) == (-500, -70_000, 0, 1)
-}
-
-test "a tied shift backs off from a median that too few agree with" {
-  lopsided = [0, -0.9, 0.9, 0.9, 0.9]
-  expect tie_first(street(lopsided), six_houses) == (-900, 0, 4, 5)
-  expect tie_first(street(lopsided), six_houses, Policy { min_agreeing: 5 }) == (0, 0, 5, 5)
-  expect tie_first(street(lopsided), six_houses, Policy { min_agreeing: 6 }) == (-900, 0, 4, 5)
-
-  // Here it's the covered buildings that make all five needed.
-  nine_houses = street(List.filled(9, 0.0))
-  expect tie_first(street(lopsided + [4, 4, 4, 4]), nine_houses) == (0, 0, 5, 9)
-}
-
-test "an exact tie isn't moved toward the tent next door, however wide the tolerance" {
-  tents = List.filled_by(11, i => block(2.5 * F64(i), 0, 2, 2))
-  drawn = tents[1..].map(tent => tent.moved(Point { x: 20_000, y: 0 }))
-  mapped = tents[1..10] + [tents[0]]
-  expect tie_first(drawn, mapped, Policy { shift_tolerance: 3 }) == (-20_000, 0, 10, 9)
-}
-
-test "a look-alike isn't hidden from a tie by 32 nearer buildings of its size" {
-  strips = List.filled_by(120, i => block(100 * F64(i / 40), 0.1 * F64(i % 40), 10, 0.1))
-  huts = List.filled_by(3, i => block(100 * F64(i), 9, 1, 1))
-  drawn = List.filled_by(3, i => block(100 * F64(i) + 4.5, 1, 1, 1))
-  policy = Policy { shift_tolerance: 10 }
-  expect collect_votes(drawn, huts + strips, policy).is_empty()
-  expect tie_first(drawn, huts + strips, policy) == (-4_500, 8_000, 3, 3)
-}
-
-// Tries every way of giving each outline one of its buildings, or none.
-fn most_paired(choices: [List<Int>], used: List<Int> = []) -> Int {
-  first = choices.first() else return 0
-  free = first.filter(building => not used.has(building))
-  counts = free.map(building => 1 + most_paired(choices[1..], used + [building]))
-  max(counts.max() else 0, most_paired(choices[1..], used))
-}
-
-// Rectangles, as a center and half of each side in millimeters.
-data Plot { center: Point, a: Int, b: Int }
-
-fn Plot.outline(self) -> Outline {
-  block(-F64(@a) / 1_000, -F64(@b) / 1_000, F64(@a) / 500, F64(@b) / 500).moved(@center)
-}
-
-fn Plot.looks_like(self, other: Plot) -> Bool {
-  shared = min(@a, other.a) * min(@b, other.b)
-  100 * shared >= 60 * (@a * @b + other.a * other.b - shared)
-}
-
-fn Plot.covers(self, other: Plot, percent: Int) -> Bool {
-  Point { x, y } = other.center.minus(@center)
-  width = max(0, min(@a, x + other.a) - max(-@a, x - other.a))
-  depth = max(0, min(@b, y + other.b) - max(-@b, y - other.b))
-  100 * width * depth > percent * 4 * min(@a * @b, other.a * other.b)
-}
-
-// A tie of the first outline to `target`, at this offset: `agreeing`, `covered` and whether it
-// stands.
-fn judge_plainly(
-  drawn: [Plot],
-  mapped: [Plot],
-  target: Plot,
-  offset: Point,
-  policy: Policy,
-) -> (Int, Int, Bool) {
-  (tolerance, allowed) = (policy.shift_tolerance.units, policy.allowed_overlap_percent)
-  moved = drawn.map(plot => Plot { ..plot, center: plot.center.plus(offset) })
-  agreeing = most_paired(moved.map(plot => {
-    List.filled_by(mapped.size, i => i).filter(i => {
-      plot.looks_like(mapped[i]) and plot.center.is_within(tolerance, mapped[i].center)
-    })
-  }))
-
-  covered = mapped.count(building => moved.any(plot => plot.covers(building, allowed)))
-  (agreeing, covered, moved[0].covers(target, allowed) and agreeing >= 3 and 2 * agreeing > covered)
-}
-
-test "a tie's two numbers are those that a plain count of rectangles gives" (seed: u64) {
-  var rng = random.new(seed)
-  (tolerance, allowed) = ([10, 1_000, 3_000][rng.below(3)], [0, 10, 50][rng.below(3)])
-  policy = Policy {
-    allowed_overlap_percent: AllowedPercent(allowed),
-    max_shift: 0,
-    shift_tolerance: plane.Meters.units(tolerance),
-  }
-
-  error = random_offset(edit rng, 70_000)
-  mapped = List.filled_by(7, i => Plot {
-    center: Point { x: 2_600 * i, y: 0 },
-    a: 600 + 200 * rng.below(4),
-    b: 600 + 200 * rng.below(4),
-  })
-
-  drawn = List.filled_by(1 + rng.below(7), _ => {
-    plot = mapped[rng.below(7)]
-    Plot { ..plot, center: plot.center.plus(error).plus(random_offset(edit rng, tolerance)) }
-  })
-
-  target = mapped[rng.below(7)]
-  start = target.center.minus(drawn[0].center)
-  pair = TiedPair { outline: drawn[0].outline(), building: target.outline() }
-  tied = center_tie(pair, drawn.map(it => it.outline()), mapped.map(it => it.outline()), policy)
-  expect tied.shift.offset.is_within(tolerance + 2, start)
-
-  expect (tied.shift.agreeing.size, tied.covered, tied.stands(policy))
-    == judge_plainly(drawn, mapped, target, tied.shift.offset, policy)
-}
-
-// Some houses are traced shakily, and the rest have a new neighbor that's about as far onto them as
-// the map allows. So both numbers change on the way from the median to the start.
-test "a tie that stands at its start is never refused" (seed: u64) {
-  var rng = random.new(seed)
-  for _ in 0..20 {
-    allowed = [0, 10, 50][rng.below(3)]
-    policy = Policy { allowed_overlap_percent: AllowedPercent(allowed) }
-    (b, traced) = ([300, 3_000][rng.below(2)], 3 + rng.below(3))
-    mapped = List.filled_by(9, i => Plot { center: Point { x: 40_000 * i, y: 0 }, a: 4_000, b })
-    drawn = List.filled_by(traced + rng.below(5), i => {
-      beside = if i < traced { 0 } else { 2 * b * (100 - allowed) / 100 }
-      north = 20_000 + beside + rng.below(1_400) - 700
-      Plot { ..mapped[i], center: Point { x: 40_000 * i, y: north } }
-    })
-
-    pair = TiedPair { outline: drawn[0].outline(), building: mapped[0].outline() }
-    tied = center_tie(pair, drawn.map(it => it.outline()), mapped.map(it => it.outline()), policy)
-    expect (tied.shift.agreeing.size, tied.covered, tied.stands(policy))
-      == judge_plainly(drawn, mapped, mapped[0], tied.shift.offset, policy)
-
-    start = mapped[0].center.minus(drawn[0].center)
-    (_, _, stands_at_start) = judge_plainly(drawn, mapped, mapped[0], start, policy)
-    if stands_at_start { expect tied.stands(policy) }
-  }
 }
 
 // The outlines that trace a mapped building are `true_pairs`, and the rest are new.
@@ -510,7 +213,7 @@ test "two pairings are rivals even if they differ in just one pair" (seed: u64) 
     shift_tolerance: plane.Meters.units(tolerance),
   }
 
-  (houses, shed) = (street(List.filled(count, 0.0)), block(0, 50, 1, 1))
+  (houses, shed) = (houses_off_by(List.filled(count, 0.0)), block(0, 50, 1, 1))
   sheds = [-1, 1].map(way => {
     shed.moved(Point { x: way * (tolerance + 1 + rng.below(tolerance / 2)), y: 0 })
   })
@@ -539,7 +242,7 @@ test "a rival that fits badly still makes a shift doubtful" {
 // The houses' offsets spread wider than the tolerance, so different sets of them agree.
 test "houses that each have one look-alike make no rival, however they're traced" (seed: u64) {
   var rng = random.new(seed), drawn = List<Outline>()
-  mapped = street(List.filled(5 + rng.below(8), 0.0))
+  mapped = houses_off_by(List.filled(5 + rng.below(8), 0.0))
   for i, house in mapped {
     for _ in 0..if i == 0 { 2 } else { 1 } {
       drawn.push(house.moved(random_offset(edit rng, 1_200)))
@@ -570,4 +273,136 @@ test "a shift is doubtful just if half of its buildings have a second outline, o
   found = estimate(drawn.map(it => it.moved(error)), mapped, policy)
   expect found.shifts is [only] and only.offset.plus(error) == plane.origin
   expect found.is_doubtful == (2 * shared >= mapped.size)
+}
+
+// An outline, a building that looks like it, and the offset between them.
+data Pair { outline: Int, building: Int, x: F64, y: F64 }
+
+fn Pair.is_apart_from(self, other: Pair) -> Bool {
+  @outline != other.outline and @building != other.building
+}
+
+// The radius of the smallest circle that holds the three offsets.
+fn spread(p: Pair, q: Pair, r: Pair) -> F64 {
+  sides = [(p, q), (q, r), (r, p)].map(((a, b)) => (a.x - b.x).hypot(a.y - b.y)).sorted_by(it => it)
+  (a, b, c) = (sides[0], sides[1], sides[2])
+  double_area = ((q.x - p.x) * (r.y - p.y) - (q.y - p.y) * (r.x - p.x)).abs()
+  if a * a + b * b <= c * c { c / 2 } else { a * b * c / (2 * double_area) }
+}
+
+// How closely three buildings agree at best, leaving out whatever fits as drawn. It tries every
+// three, and takes the places of huts that are all alike.
+fn tightest_agreement(drawn: [Point], mapped: [Point], policy: Policy) -> F64 {
+  var pairs = List<Pair>()
+  for outline, from in drawn {
+    for building, to in mapped {
+      pairs.push(Pair { outline, building, x: F64(to.x - from.x), y: F64(to.y - from.y) })
+    }
+  }
+
+  pairs.retain(it => it.x.hypot(it.y) <= F64(policy.max_shift.units))
+  fitting = pairs.filter(it => it.x.hypot(it.y) <= F64(policy.shift_tolerance.units))
+  pairs.retain(pair => fitting.all(it => it.is_apart_from(pair)))
+
+  var tightest = F64.infinity()
+  for i, p in pairs {
+    for j, q in pairs[..i] {
+      for r in pairs[..j] {
+        if p.is_apart_from(q) and q.is_apart_from(r) and r.is_apart_from(p) {
+          tightest = min(tightest, spread(p, q, r))
+        }
+      }
+    }
+  }
+
+  tightest
+}
+
+fn huts_at(places: [Point]) -> List<Outline> { places.map(place => block(0, 0, 2, 2).moved(place)) }
+
+// Huts stand alone or in twos and threes. Each is traced up to twice, shakily, from one of three
+// pictures, of which one is well aligned.
+test "a batch with no shift is doubtful just if three buildings that it misses agree" (seed: u64) {
+  var rng = random.new(seed)
+  for _ in 0..50 {
+    tolerance = [10, 1_000, 3_000][rng.below(3)]
+    policy = Policy { shift_tolerance: plane.Meters.units(tolerance) }
+    errors = [plane.origin, random_offset(edit rng, 8_000), random_offset(edit rng, 8_000)]
+    var mapped = List<Point>(), drawn = List<Point>()
+    for plot in 0..3 + rng.below(4) {
+      for hut in 0..1 + rng.below(3) {
+        place = Point { x: 40_000 * plot + 2_500 * hut, y: 0 }
+        mapped.push(place)
+        for _ in 0..rng.below(3) {
+          drawn.push(place.plus(errors[rng.below(3)]).plus(random_offset(edit rng, tolerance)))
+        }
+      }
+    }
+
+    rng.shuffle(edit drawn)
+    found = estimate(huts_at(drawn), huts_at(mapped), policy)
+    expect (found.suspected is not none) == (found.is_doubtful and found.shifts.is_empty())
+    if not found.shifts.is_empty() { continue }
+    if found.suspected is some(suspected) {
+      expect suspected.shift.agreeing.size >= 3
+      for vote in suspected.shift.agreeing + [suspected.nearest] {
+        moved = drawn[vote.outline].plus(suspected.shift.offset)
+        expect moved.is_within(tolerance, mapped[vote.building])
+      }
+    }
+
+    tightest = tightest_agreement(drawn, mapped, policy)
+    expect if found.is_doubtful {
+      tightest <= F64(tolerance) + 1e-6
+    } else {
+      tightest > 0.9 * F64(tolerance) - 2
+    }
+  }
+}
+
+// The first outline looks like both huts of a pair, and the second is only near enough to one.
+test "an outline with two look-alikes doesn't hide that three buildings agree" {
+  mapped = [block(0, 0, 2, 2), block(2.6, 0, 2, 2), block(40, 0, 2, 2)]
+  drawn = [block(0, 7, 2, 2), block(-2.6, 7, 2, 2), block(42.6, 7, 2, 2)]
+  expect estimate(drawn, mapped, Policy { shift_tolerance: 3 }).is_doubtful
+}
+
+// The new tents' chance likenesses outvote the true shift.
+test "a partly mapped camp that's traced 6 m off is shifted back, or else doubted" (seed: u64) {
+  var rng = random.new(seed)
+  tents = List.filled_by(144, i => {
+    block(9 * F64(i % 12) + 4 * rng.float(), 9 * F64(i / 12) + 4 * rng.float(), 3, 3)
+  })
+
+  angle = tau * rng.float()
+  error = Point {
+    x: (6_000 * angle.cos()).to_int_clamped(-6_000, 6_000),
+    y: (6_000 * angle.sin()).to_int_clamped(-6_000, 6_000),
+  }
+
+  mapped = tents.filter(_ => rng.below(10) < 3)
+  found = estimate(tents.map(tent => tent.moved(error)), mapped, Policy {})
+  expect found.is_doubtful
+    or (found.shifts is [only] and only.offset.plus(error).is_within(1_000, plane.origin))
+}
+
+// The suspected shift of a street whose houses are drawn this far east: its offset, how many agree,
+// and its nearest outline.
+fn suspicion(errors: [F64]) -> (Int, Int, Int)? {
+  found =
+    try estimate(houses_off_by(errors), houses_off_by(errors.map(_ => 0.0)), Policy {}).suspected
+  (found.shift.offset.x, found.shift.agreeing.size, found.nearest.outline)
+}
+
+test "the suspected shift has the most buildings, and is then the shortest" {
+  expect suspicion([3, 3, 3, -9, -9, -9, -9, 6]) == (9_000, 4, 3)
+  expect suspicion([7, 7, 7, -6.999, -6.999, -6.999]) == (6_999, 3, 3)
+  expect suspicion([-7, -7, -7, 6.999, 6.999, 6.999]) == (-6_999, 3, 3)
+  expect suspicion([0, 0, 0, 0, 7, 7, 7, -5]) == (-7_000, 3, 4)
+}
+
+test "the suspected shift is centered, and names its nearest pair" {
+  expect suspicion([7.4, 6.9, 7, -3, -5, -8]) == (-7_000, 3, 2)
+  expect suspicion([7.4, 7.1, 6.9, 6.8, -3, -5, -8, 3]) == (-7_000, 4, 1)
+  expect suspicion([7, 7.1, 8.2, -3, -5, -8]) is some((x, 3, _)) and -8_000 <= x <= -7_200
 }

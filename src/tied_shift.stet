@@ -1,5 +1,18 @@
 // The shift that a validator asks for, by tying one outline to a building that they recognize.
-part of shift
+part tied_shift_spec
+
+import ./centering { middle_near, way_back }
+import ./outline { Outline }
+import ./overlap { clash }
+import ./pairing { first_pairs, most_pairs }
+import ./plane { Point }
+import ./policy { Policy }
+import ./profile { Profile }
+import ./shift { Shift }
+import ./voting {
+  candidates_near, is_matched_pair, is_near, is_one_to_one, looks_alike, nearest_first, Vote,
+  votes_near,
+}
 
 // The tied outline, as it was drawn, and the tied building.
 pub data TiedPair { outline: Outline, building: Outline }
@@ -14,26 +27,6 @@ pub fn TiedPair.overlaps_at(self, offset: Point, policy: Policy) -> Bool {
 // `covered` is how many buildings the moved outlines overlap beyond the allowed share.
 // `is_on_building` says whether the tied outline overlaps the tied building by that much.
 pub data Tied { shift: Shift, covered: Size, is_on_building: Bool }
-
-// Different buildings agree, each with its own look-alike, and no covered building is left out.
-pub spec fn Tied.is_fairly_counted(
-  self,
-  outlines: [Outline],
-  buildings: [Outline],
-  policy: Policy,
-) -> Bool {
-  is_one_to_one(@shift.agreeing)
-    and (every vote in @shift.agreeing {
-      is_matched_pair(vote, outlines, buildings) and is_near(vote.offset, @shift.offset, policy)
-    })
-    and @covered == buildings.count(it => is_covered(it, outlines, @shift.offset, policy))
-}
-
-spec fn is_covered(building: Outline, outlines: [Outline], offset: Point, policy: Policy) -> Bool {
-  any outline in outlines {
-    clash(outline.moved(offset), building, policy.allowed_overlap_percent)
-  }
-}
 
 pub fn Tied.stands(self, policy: Policy) -> Bool {
   claim result
