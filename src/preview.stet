@@ -5,7 +5,7 @@ import sha256
 import ./damage { Damage }
 import ./groups { Class, Doubt, Group }
 import ./plane { Meters, Point }
-import ./review { Review }
+import ./review { Review, Suspected }
 import ./state { Tie }
 
 // `token` is a hash of the rest. A commit sends it back, which shows that the validator has seen
@@ -49,8 +49,8 @@ pub data OverlapView {
 }
 
 pub fn Preview.new(review: Review) -> Preview {
-  options = List.filled_by(review.estimate.shifts.size, i => {
-    found = review.estimate.shifts[i]
+  options = List.filled_by(review.options.size, i => {
+    found = review.options[i]
     (dx, dy) = found.offset.in_meters()
     OptionView { option: i + 1, dx, dy, agreeing: found.agreeing.size }
   })
@@ -60,9 +60,9 @@ pub fn Preview.new(review: Review) -> Preview {
     option: if review.basis is :option(option) { option } else { none },
     dx,
     dy,
-    is_doubtful: review.estimate.is_doubtful,
+    is_doubtful: review.is_doubtful,
     options,
-    suspected: view_suspected(review),
+    suspected: review.suspected.map(view_suspected),
     tie: view_tie(review),
   }
 
@@ -72,8 +72,8 @@ pub fn Preview.new(review: Review) -> Preview {
   preview
 }
 
-fn view_suspected(review: Review) -> SuspectedView? {
-  (shift, tie) = (try review.estimate.suspected?.shift, try review.suggested)
+fn view_suspected(suspected: Suspected) -> SuspectedView {
+  Suspected { shift, tie } = suspected
   (dx, dy) = shift.offset.in_meters()
   SuspectedView {
     dx,

@@ -3,29 +3,37 @@
 part review_spec
 
 import ./groups { Group, have_distinct_ids, is_grouping, Shape }
+import ./outline { Outline }
 import ./overlap { overlap_too_much }
 import ./plane { Point }
 import ./policy { AllowedPercent, Policy }
-import ./shift { Estimate }
+import ./shift { Shift, Suspicion }
 import ./state { State, Tie, Trace }
 import ./tied_shift { Tied, TiedPair }
 import ./voting
 
-// A validator picks a shift by its number: 0 for none, or else its place in `estimate.shifts`,
+// A validator picks a shift by its number: 0 for none, or else its place in `Review.options`,
 // counting from 1. Or they tie an outline to a building.
 pub type Choice = option(Size) | tie(Tie)
 
 // Where a review's offset came from.
 pub type Basis = option(Size) | tie(Tie, Tied)
 
-// `suggested` is the tie that the estimate's suspected shift comes nearest to.
+// An offset that a batch with no shift seems to be off by, and the tie that comes nearest to it.
+pub data Suspected { shift: Shift, tie: Tie }
+
+// The first three are what the search finds in the batch as it was drawn, whatever was chosen.
 pub data Review {
-  estimate: Estimate,
-  suggested: Tie?,
+  options: List<Shift>,
+  is_doubtful: Bool,
+  suspected: Suspected?,
   basis: Basis,
   offset: Point,
   groups: List<Group>,
 }
+
+// Where a choice puts the batch, and the mapped buildings that it might meet there.
+data Placement { basis: Basis, offset: Point, buildings: List<Shape> }
 
 pub type Unreviewable =
   | no_such_shift
@@ -54,8 +62,18 @@ pub fn review_batch(state: State, map_id: Str, batch_id: Str, choice: Choice?) -
 
   // The shift is judged by this map's own policy.
   claim if succeeds and result.basis is :option(_) and result.offset != plane.origin {
-    state.maps.row(map_id) is some(map) and any agreed in result.estimate.shifts {
+    state.maps.row(map_id) is some(map) and any agreed in result.options {
       agreed.offset == result.offset and shift.has_quorum(agreed, map.policy)
+    }
+  }
+
+  // Without a tie, it's a majority of the votes that the batch's outlines cast as they were drawn.
+  claim if succeeds and result.basis is :option(_) and result.offset != plane.origin {
+    shapes = as_drawn(state.traces_of(map_id, batch_id), state, map_id)
+    state.maps.row(map_id) is some(map) and any agreed in result.options {
+      loaded = load_within_max_shift(shapes, state, map_id, map.policy)
+      votes = voting.collect_votes(outlines_of(shapes), outlines_of(loaded), map.policy)
+      agreed.offset == result.offset and shift.is_agreed(agreed, votes, map.policy)
     }
   }
 
@@ -88,22 +106,32 @@ pub fn review_batch(state: State, map_id: Str, batch_id: Str, choice: Choice?) -
   uploads = state.traces_of(map_id, batch_id)
   drawn = as_drawn(uploads, state, map_id)
 
-  // No shift is longer than `max_shift` along either axis, so this has all that they might meet.
-  nearby = load_nearby(state, map_id, drawn, policy.max_shift.units)
-  option = match choice {
-    none => none
-    some(:option(number)) => some(number)
-    some(:tie(tie)) => return review_tied(state, map_id, uploads, nearby, policy, tie)
+  // A tie is judged first, so that one that's refused doesn't wait for the search.
+  by_tie = if choice is some(:tie(tie)) {
+    some(place_by_tie(tie, drawn, state, map_id, policy))
+  } else {
+    none
   }
 
-  reviewed = review(drawn, nearby, policy, option)
+  within_max_shift = load_within_max_shift(drawn, state, map_id, policy)
+  estimate = shift.estimate(outlines_of(drawn), outlines_of(within_max_shift), policy)
+  suspected = estimate.suspected.map(it => with_ids(it, drawn, within_max_shift))
 
-  spec placed = place(drawn, reviewed.offset)
-  proof nearby_is_enough(
-    reviewed.groups, drawn, placed, reviewed.offset, nearby, state, map_id, policy,
-  )
-  prove every i, upload in uploads { is_upload((placed + nearby)[i], upload, reviewed.offset) }
-  reviewed
+  placement = by_tie else place_by_option(choice, estimate.shifts, drawn, within_max_shift)
+  Placement { basis, offset, buildings } = take placement
+  found = group_at(offset, drawn, buildings, policy)
+
+  spec placed = place(drawn, offset)
+  proof nearby_is_enough(found, drawn, placed, offset, buildings, state, map_id, policy)
+  prove every i, upload in uploads { is_upload((placed + buildings)[i], upload, offset) }
+  Review {
+    options: estimate.shifts,
+    is_doubtful: estimate.is_doubtful,
+    suspected,
+    basis,
+    offset,
+    groups: found,
+  }
 }
 
 fn as_drawn(uploads: [(Text, Trace)], state: State, map_id: Str) -> List<Shape> {
@@ -120,70 +148,35 @@ fn as_drawn(uploads: [(Text, Trace)], state: State, map_id: Str) -> List<Shape> 
   })
 }
 
-fn load_nearby(state: State, map_id: Str, drawn: [Shape], margin: Int) -> List<Shape> {
-  claim have_distinct_ids(result)
-  claim every shape in result { shape.is_mapped and is_as_stored(shape, state, map_id) }
-  claim has_all_in_reach(result, drawn, state, map_id, margin)
-
-  reach = drawn.map(shape => shape.outline.bounds.grown(margin))
-  state.buildings_near(map_id, reach).map(((id, building)) => {
-    Shape { id, outline: building.outline, damage: building.damage, is_mapped: true }
-  })
+fn with_ids(suspicion: Suspicion, drawn: [Shape], buildings: [Shape]) -> Suspected {
+  Suspicion { shift, nearest } = suspicion
+  Suspected {
+    shift,
+    tie: Tie { outline: drawn[nearest.outline].id, building: buildings[nearest.building].id },
+  }
 }
 
-fn review(drawn: [Shape], nearby: [Shape], policy: Policy, wanted: Size?) -> Review {
-  proved require have_distinct_ids(drawn + nearby)
-  proved require every shape in drawn { not shape.is_mapped }
-  proved require every shape in nearby { shape.is_mapped }
-
+fn place_by_option(
+  choice: Choice?,
+  options: [Shift],
+  drawn: [Shape],
+  take within_max_shift: List<Shape>,
+) -> Placement {
   claim if succeeds {
-    result.basis is :option(_) and result.offset.is_at_most(policy.max_shift.units)
-  }
-
-  // The groups hold every outline once, moved by the review's one offset.
-  claim if succeeds {
-    is_grouping(result.groups, place(drawn, result.offset) + nearby, policy.allowed_overlap_percent)
+    result.basis is :option(_) and result.buildings == within_max_shift
   }
 
   claim if succeeds {
-    result.offset == plane.origin or any agreed in result.estimate.shifts {
-      agreed.offset == result.offset
-        and shift.is_agreed(
-          agreed,
-          voting.collect_votes(drawn.map(it => it.outline), nearby.map(it => it.outline), policy),
-          policy,
-        )
-    }
+    result.offset == plane.origin or any option in options { option.offset == result.offset }
   }
 
-  estimate = shift.estimate(drawn.map(it => it.outline), nearby.map(it => it.outline), policy)
-  option = wanted else if estimate.shifts.is_empty() { 0 } else { 1 }
-  if option > estimate.shifts.size { fail Unreviewable.no_such_shift }
-  offset = if option == 0 { plane.origin } else { estimate.shifts[option - 1].offset }
-
-  found = group_at(offset, drawn, nearby, policy)
-  suggested = suggest(estimate, drawn, nearby)
-  Review { estimate, suggested, basis: :option(option), offset, groups: found }
+  number = if choice is some(:option(chosen)) { chosen } else if options.is_empty() { 0 } else { 1 }
+  if number > options.size { fail Unreviewable.no_such_shift }
+  offset = if number == 0 { plane.origin } else { options[number - 1].offset }
+  Placement(:option(number), offset, drawn, within_max_shift)
 }
 
-// The estimate is still made from `nearby`, but the outlines land among other buildings.
-fn review_tied(
-  state: State,
-  map_id: Str,
-  uploads: [(Text, Trace)],
-  nearby: [Shape],
-  policy: Policy,
-  tie: Tie,
-) -> Review {
-  proved require every j in 0..uploads.size {
-    every i in 0..j { uploads[i].0 != uploads[j].0 }
-  }
-
-  claim if succeeds { hold_the_uploads(result.groups, uploads, result.offset) }
-  claim if succeeds {
-    fit_the_map(result.groups, state, map_id, policy.allowed_overlap_percent)
-  }
-
+fn place_by_tie(tie: Tie, drawn: [Shape], state: State, map_id: Str, policy: Policy) -> Placement {
   claim if succeeds {
     result.basis is :tie(named, tied)
       and named == tie
@@ -193,49 +186,30 @@ fn review_tied(
   }
 
   claim if succeeds {
-    is_tied_on(tie, result.offset, uploads, state, map_id, policy)
+    pair_of(tie, drawn, state, map_id).overlaps_at(result.offset, policy)
   }
 
   // The two numbers are of this batch, and of every building on the map that it could cover.
   claim if succeeds and result.basis is :tie(_, tied) {
-    shapes = as_drawn(uploads, state, map_id)
-    loaded = load_around(pair_of(tie, shapes, state, map_id).start(), shapes, state, map_id, policy)
-    has_all_in_reach(loaded, place(shapes, result.offset), state, map_id, 0)
-      and have_distinct_ids(loaded)
-      and (every shape in loaded { shape.is_mapped and is_as_stored(shape, state, map_id) })
-      and tied.is_fairly_counted(shapes.map(it => it.outline), loaded.map(it => it.outline), policy)
+    has_all_in_reach(result.buildings, place(drawn, result.offset), state, map_id, 0)
+      and have_distinct_ids(result.buildings)
+      and (every shape in result.buildings {
+        shape.is_mapped and is_as_stored(shape, state, map_id)
+      })
+      and tied.is_fairly_counted(outlines_of(drawn), outlines_of(result.buildings), policy)
   }
 
-  drawn = as_drawn(uploads, state, map_id)
   pair = pair_of(tie, drawn, state, map_id)
-  around = load_around(pair.start(), drawn, state, map_id, policy)
-  outlines = drawn.map(it => it.outline)
-  tied = tied_shift.center_tie(pair, outlines, around.map(it => it.outline), policy)
+  where_tie_lands =
+    load_buildings(place(drawn, pair.start()), tied_shift.tie_margin(policy), state, map_id)
+  tied = tied_shift.center_tie(pair, outlines_of(drawn), outlines_of(where_tie_lands), policy)
   if not tied.is_on_building { fail Unreviewable.tie_off_building }
   if not tied.stands(policy) {
     fail Unreviewable.tie_not_agreed(agreeing: tied.shift.agreeing.size, covered: tied.covered)
   }
 
   offset = tied.shift.offset
-  found = group_at(offset, drawn, around, policy)
-
-  spec placed = place(drawn, offset)
-  proof nearby_is_enough(found, drawn, placed, offset, around, state, map_id, policy)
-  prove every i, upload in uploads { is_upload((placed + around)[i], upload, offset) }
-
-  estimate = shift.estimate(outlines, nearby.map(it => it.outline), policy)
-  suggested = suggest(estimate, drawn, nearby)
-  Review { estimate, suggested, basis: :tie(tie, tied), offset, groups: found }
-}
-
-fn load_around(
-  start: Point,
-  drawn: [Shape],
-  state: State,
-  map_id: Str,
-  policy: Policy,
-) -> List<Shape> {
-  load_nearby(state, map_id, place(drawn, start), tied_shift.tie_margin(policy))
+  Placement(:tie(tie, tied), offset, drawn, where_tie_lands)
 }
 
 fn pair_of(tie: Tie, drawn: [Shape], state: State, map_id: Str) -> TiedPair {
@@ -257,26 +231,47 @@ fn pair_of(tie: Tie, drawn: [Shape], state: State, map_id: Str) -> TiedPair {
   pair
 }
 
+fn Placement.new(
+  take basis: Basis,
+  offset: Point,
+  drawn: [Shape],
+  take buildings: List<Shape>,
+) -> Placement {
+  close_pairs = drawn.sum(shape => {
+    bounds = shape.outline.bounds.moved(offset)
+    buildings.count(building => building.outline.bounds.overlaps(bounds))
+  })
+
+  if close_pairs > max_pairs_with_map { fail Unreviewable.piled_up }
+  Placement { basis, offset, buildings }
+}
+
+// No option is longer than `max_shift` along either axis, so this has all that one might meet.
+fn load_within_max_shift(drawn: [Shape], state: State, map_id: Str, policy: Policy) -> List<Shape> {
+  load_buildings(drawn, policy.max_shift.units, state, map_id)
+}
+
+// The buildings whose bounds come within the margin of an outline's.
+fn load_buildings(outlines: [Shape], margin: Int, state: State, map_id: Str) -> List<Shape> {
+  claim have_distinct_ids(result)
+  claim every shape in result { shape.is_mapped and is_as_stored(shape, state, map_id) }
+  claim has_all_in_reach(result, outlines, state, map_id, margin)
+
+  reach = outlines.map(shape => shape.outline.bounds.grown(margin))
+  state.buildings_near(map_id, reach).map(((id, building)) => {
+    Shape { id, outline: building.outline, damage: building.damage, is_mapped: true }
+  })
+}
+
 fn group_at(offset: Point, drawn: [Shape], buildings: [Shape], policy: Policy) -> List<Group> {
   proved require have_distinct_ids(drawn + buildings)
   proved require every shape in drawn { not shape.is_mapped }
   proved require every shape in buildings { shape.is_mapped }
-  claim if succeeds {
-    is_grouping(result, place(drawn, offset) + buildings, policy.allowed_overlap_percent)
-  }
 
-  placed = place(drawn, offset)
-  if count_close_pairs(placed, buildings) > max_pairs_with_map { fail Unreviewable.piled_up }
-  groups.find_groups(placed, buildings, policy.allowed_overlap_percent)
-}
+  // The groups hold every outline once, moved by the review's one offset.
+  claim is_grouping(result, place(drawn, offset) + buildings, policy.allowed_overlap_percent)
 
-fn suggest(estimate: Estimate, drawn: [Shape], nearby: [Shape]) -> Tie? {
-  pair = try estimate.suspected?.nearest
-  Tie { outline: drawn[pair.outline].id, building: nearby[pair.building].id }
-}
-
-fn count_close_pairs(outlines: [Shape], buildings: [Shape]) -> Int {
-  outlines.sum(shape => buildings.count(it => it.outline.bounds.overlaps(shape.outline.bounds)))
+  groups.find_groups(place(drawn, offset), buildings, policy.allowed_overlap_percent)
 }
 
 fn place(drawn: [Shape], offset: Point) -> List<Shape> {
@@ -284,3 +279,5 @@ fn place(drawn: [Shape], offset: Point) -> List<Shape> {
 
   drawn.map(shape => Shape { ..shape, outline: shape.outline.moved(offset) })
 }
+
+fn outlines_of(shapes: [Shape]) -> List<Outline> { shapes.map(shape => shape.outline) }

@@ -1,5 +1,4 @@
 import random
-import ./outline { Outline }
 import ./preview { Preview }
 import ./shapes { block }
 import ./state { Batch, Building, DisasterMap, Trace, trace_id }

@@ -147,9 +147,7 @@ fn commit_batch(
 }
 
 fn confirmed_review(state: State, map_id: Str, batch_id: Str, sent: Commit) -> Review {
-  claim if succeeds and result.estimate.is_doubtful {
-    sent.shift is not none or sent.tie is not none
-  }
+  claim if succeeds and result.is_doubtful { sent.shift is not none or sent.tie is not none }
 
   claim if succeeds {
     result == review.review_batch(state, map_id, batch_id, choice_of(sent.shift, sent.tie))
@@ -168,7 +166,7 @@ fn confirmed_review(state: State, map_id: Str, batch_id: Str, sent: Commit) -> R
   }
 
   if Preview(reviewed).token != sent.token { fail stale }
-  if reviewed.estimate.is_doubtful and choice is none {
+  if reviewed.is_doubtful and choice is none {
     fail error.new(
       422,
       "The shift is doubtful, so send an option as `shift`, or 0 for none, or a `tie`.",
