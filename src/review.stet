@@ -67,6 +67,10 @@ pub fn review_batch(state: State, map_id: Str, batch_id: Str, choice: Choice?) -
     }
   }
 
+  claim if succeeds and result.basis is :option(_) {
+    state.maps.row(map_id) is some(map) and result.offset.is_at_most(map.policy.max_shift.units)
+  }
+
   // Without a tie, it's a majority of the votes that the batch's outlines cast as they were drawn.
   claim if succeeds and result.basis is :option(_) and result.offset != plane.origin {
     shapes = as_drawn(state.traces_of(map_id, batch_id), state, map_id)
