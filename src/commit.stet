@@ -6,7 +6,7 @@ import ./groups { Group, Shape }
 import ./map_rules { are_apart, is_free_of_overlaps }
 import ./policy { AllowedPercent }
 import ./review { fit_the_map, is_current, Review }
-import ./settle { is_sound, is_tidy, Outcome, Survivor }
+import ./settle { can_be_written, keeps_no_clash, Outcome, Survivor }
 import ./state { Batch, Building, Report, Signature, State }
 
 // `outcomes` has one for each of the review's groups. Returns the batch as it's now stored.
@@ -52,7 +52,7 @@ pub fn commit_batch(
 
 fn write_group(edit state: State, map_id: Str, volunteer: Str, group: Group, outcome: Outcome) {
   proved require is_current(group, state, map_id)
-  proved require is_sound(group, outcome) and is_tidy(group, outcome)
+  proved require can_be_written(group, outcome)
   claim is_written(old state, state, map_id, volunteer, group, outcome)
   claim changes_only(group, old state, state, map_id)
 

@@ -6,7 +6,7 @@ spec fn is_ready(state: State, map_id: Str, found: [Group], outcomes: [Outcome])
   state.maps.row(map_id) is some(map)
     and fit_the_map(found, state, map_id, map.policy.allowed_overlap_percent)
     and outcomes.size == found.size
-    and every i, group in found { is_sound(group, outcomes[i]) and is_tidy(group, outcomes[i]) }
+    and every i, group in found { can_be_written(group, outcomes[i]) }
 }
 
 // Only the rows of the groups' shapes have changed.
@@ -144,7 +144,7 @@ proof fn new_building_is_apart(
   require after.maps.row(map_id)?.policy.allowed_overlap_percent == allowed
   require fit_the_map(found, before, map_id, allowed)
     and leaves_the_rest(before, after, map_id, found)
-  require outcomes.size == found.size and is_sound(found[number], outcomes[number])
+  require outcomes.size == found.size and keeps_no_clash(found[number], outcomes[number])
   require every g, group in found {
     every i, shape in group.shapes {
       if after.standing(map_id, shape.id) is some(building) {

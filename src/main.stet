@@ -13,15 +13,15 @@ import ./accounts
 import ./batches
 import ./buildings
 import ./maps
+import ./review_routes
 import ./roles { Role }
 import ./state { database }
-import ./validation
 
 fn add_routes(edit router: http.Router<Text>) {
   accounts.add_routes(edit router)
   maps.add_routes(edit router)
   batches.add_routes(edit router)
-  validation.add_routes(edit router)
+  review_routes.add_routes(edit router)
   buildings.add_routes(edit router)
   router.health("/healthz", () => true)
 }

@@ -34,7 +34,7 @@ pub data Refusal { problem: Problem, id: Text }
 // A group with no doubts needs no settlement, though a validator may still give it one.
 pub fn settle(group: Group, settlement: Settlement?) -> Outcome {
   claim if settlement is none and not group.doubts().is_empty() { fails }
-  claim if succeeds { is_sound(group, result) and is_tidy(group, result) }
+  claim if succeeds { can_be_written(group, result) }
   claim if succeeds and settlement is some(given) { obeys(group, given, result) }
   claim if succeeds {
     every survivor in result.survivors { is_labeled_fairly(group, settlement, survivor) }
@@ -77,12 +77,15 @@ fn Outcome.includes(self, position: Int) -> Bool {
 }
 
 fn follow(group: Group, settlement: Settlement) -> Outcome {
-  claim if succeeds { is_sound(group, result) }
+  claim if succeeds {
+    keeps_no_clash(group, result) and forgets_no_shape(group, result)
+  }
+
   claim if succeeds { obeys(group, settlement, result) }
   claim if group.has_distinct_ids() and is_valid(group, settlement) { succeeds }
 
   outcome = resolve(group, settlement)
-  proof valid_is_sound(group, settlement, outcome)
+  proof valid_leaves_no_clash_or_gap(group, settlement, outcome)
 
   for i, shape in group.shapes {
     if outcome.keeps(i) or outcome.includes(i) { continue }

@@ -1,18 +1,27 @@
 // The terms that the claims in settle.stet use. None of this runs.
 part of settle
 
-// No two shapes that are kept are linked, and no shape is forgotten.
-pub spec fn is_sound(group: Group, outcome: Outcome) -> Bool {
-  (every link in group.links {
+// What a commit needs of an outcome.
+pub spec fn can_be_written(group: Group, outcome: Outcome) -> Bool {
+  keeps_no_clash(group, outcome)
+    and forgets_no_shape(group, outcome)
+    and keeps_each_once(group, outcome)
+}
+
+pub spec fn keeps_no_clash(group: Group, outcome: Outcome) -> Bool {
+  every link in group.links {
     not (outcome.keeps(link.first) and outcome.keeps(link.second))
-  })
-    and every i, shape in group.shapes {
-      outcome.keeps(i) or outcome.includes(i) or (outcome.discarded.has(i) and not shape.is_mapped)
-    }
+  }
+}
+
+spec fn forgets_no_shape(group: Group, outcome: Outcome) -> Bool {
+  every i, shape in group.shapes {
+    outcome.keeps(i) or outcome.includes(i) or (outcome.discarded.has(i) and not shape.is_mapped)
+  }
 }
 
 // No shape is kept twice, or is both kept and included in another.
-pub spec fn is_tidy(group: Group, outcome: Outcome) -> Bool {
+spec fn keeps_each_once(group: Group, outcome: Outcome) -> Bool {
   every j, survivor in outcome.survivors {
     survivor.kept < group.shapes.size
       and (every i in 0..j { outcome.survivors[i].kept != survivor.kept })
@@ -151,7 +160,9 @@ spec fn finds_shapes(available: Map<Text, Size>, group: Group) -> Bool {
   every id, position in available { is_named(group, position, id) }
 }
 
-proof fn valid_is_sound(group: Group, settlement: Settlement, outcome: Outcome) {
+proof fn valid_leaves_no_clash_or_gap(group: Group, settlement: Settlement, outcome: Outcome) {
   require obeys(group, settlement, outcome)
-  claim if group.has_distinct_ids() and is_valid(group, settlement) { is_sound(group, outcome) }
+  claim if group.has_distinct_ids() and is_valid(group, settlement) {
+    keeps_no_clash(group, outcome) and forgets_no_shape(group, outcome)
+  }
 }
