@@ -3,25 +3,14 @@ import json
 import tasks
 import server/access_test { Customer }
 import server/request_search
-import server/scenarios { TestClient, anonymous, as_user, Reply }
-import ./client { rectangle, upload_of }
+import server/scenarios { anonymous }
 import ./preview { Preview }
+import ./scenes/helpers {
+  classes, houses, log_in, no_shift, options_of, rectangle, refusal, row, sign_in_by, sign_up,
+  suspected_shift, tent_at, tie_numbers, upload_of, Village, village_with_row, with_server,
+}
 import ./settle { Keep, Settlement }
 import ./state { Tie }
-
-fn with_server(scene: fn()) {
-  settings = ["COORDINATOR_NAME=cora", "COORDINATOR_PASSWORD=cora password"]
-  scenarios.run(main, settings: settings, scene)
-}
-
-fn sign_up(name: Str) -> TestClient {
-  as_user(name).with_login(anonymous().post("/join", "name={name}&password={name}+password", :form))
-}
-
-fn log_in(name: Str) -> TestClient {
-  as_user(name)
-    .with_login(anonymous().post("/login", "name={name}&password={name}+password", :form))
-}
 
 test "a map is made with the default policy, or with its own" with scenarios {
   with_server(() => {
@@ -56,35 +45,19 @@ test "members can list the maps, a page at a time, and guests can't" with scenar
 test "only a coordinator appoints and dismisses validators" with scenarios {
   with_server(() => {
     cora = log_in("cora")
-    joined = anonymous().post("/join", "name=val&password=val+password", :form)
-    (val, role) = (as_user("val").with_login(joined), "/members/{joined.text_at("id")}/role")
+    (val_id, val) = sign_in_by("/join", "val")
+    role = "/members/{val_id}/role"
     expect val.put(role, `{"role":"validator"}`).status() == 403
 
     expect cora.put(role, `{"role":"validator"}`).status() == 204
     expect val.post("/maps", `{"name":"Riverside"}`).status() == 201
-    ann_id = anonymous().post("/join", "name=ann&password=ann+password", :form).text_at("id")
+    (ann_id, _) = sign_in_by("/join", "ann")
     expect val.put("/members/{ann_id}/role", `{"role":"validator"}`).status() == 403
 
     expect cora.put(role, `{"role":"volunteer"}`).status() == 204
     expect val.post("/maps", `{"name":"Camp"}`).status() == 403
   })
 }
-
-// One map, with a volunteer and someone who may validate. Its methods take a batch's id.
-data Village { path: Text, volunteer: TestClient, validator: TestClient }
-
-fn Village.new(policy: Str = `{}`) -> Village {
-  cora = log_in("cora")
-  id = cora.post("/maps", "\{\"name\":\"Riverside\",\"policy\":{policy}}").text_at("id")
-  Village { path: "/maps/{id}", volunteer: sign_up("ann"), validator: cora }
-}
-
-fn Village.try_upload(self, outlines: [Text]) -> Reply {
-  @volunteer.post("{@path}/batches", upload_of(outlines))
-}
-
-fn Village.upload(self, outlines: [Text]) -> Text { @try_upload(outlines).text_at("id") }
-fn Village.get(self, path: Str) -> Reply { @volunteer.get("{@path}/{path}") }
 
 test "an upload waits for a validator, with its outlines and labels" with scenarios {
   with_server(() => {
@@ -99,8 +72,7 @@ test "an upload waits for a validator, with its outlines and labels" with scenar
     expect village.get("batches").text_at("items.0.id") == id
     expect village.get("batches?status=committed").int_at("items.size") == 0
 
-    other_map = village.validator.post("/maps", `{"name":"Camp"}`).text_at("id")
-    expect village.volunteer.get("/maps/{other_map}/batches/{id}").status() == 404
+    expect village.other_map().get("batches/{id}").status() == 404
     body = upload_of([rectangle(0, 0, 5, 5)])
     expect village.volunteer.post("/maps/nowhere/batches", body).status() == 404
   })
@@ -111,12 +83,12 @@ test "one bad outline refuses the whole upload, and is named" with scenarios {
     village = Village()
     house = rectangle(0, 0, 5, 5)
     refused = village.try_upload([house, `{"corners":[[0,0],[4,0],[1,1],[0,4]]}`])
-    expect refused.status() == 400 and refused.text_at("error") == "not_convex"
+    expect refusal(refused) == "400 not_convex"
     expect refused.text_at("field") == "outlines[1].corners"
 
     expect village.try_upload([]).status() == 400
     expect village.try_upload([rectangle(0, 0, 5, 5, "soggy")]).status() == 400
-    expect village.try_upload(List.filled(201, house)).text_at("error") == "piled_up"
+    expect refusal(village.try_upload(List.filled(201, house))) == "400 piled_up"
     too_many = List.filled_by(1_001, i => rectangle(10 * F64(i), 0, 5, 5))
     expect village.try_upload(too_many).text_at("field") == "outlines"
     expect village.get("batches").int_at("items.size") == 0
@@ -127,13 +99,11 @@ test "a volunteer can have 100 batches waiting" with scenarios {
   with_server(() => {
     village = Village()
     ids = List.filled_by(100, _ => village.upload([rectangle(0, 0, 5, 5)]))
-    expect village.try_upload([rectangle(0, 0, 5, 5)]).text_at("error") == "too_many_pending"
+    expect refusal(village.try_upload([rectangle(0, 0, 5, 5)])) == "409 too_many_pending"
     _ = village.reject(ids[0])
     expect village.try_upload([rectangle(0, 0, 5, 5)]).status() == 201
   })
 }
-
-fn Village.preview(self, id: Str) -> Reply { @get("batches/{id}/preview") }
 
 test "a preview groups a batch's outlines and measures their overlaps" with scenarios {
   with_server(() => {
@@ -147,57 +117,19 @@ test "a preview groups a batch's outlines and measures their overlaps" with scen
     expect preview.json_at("groups.0.overlaps.0")
       == "\{\"between\":[\"{id}-0\",\"{id}-2\"],\"area\":50.00,\"percent_of_smaller\":50.0,\"percent_of_both\":33.3}"
     expect preview.text_at("groups.1.outlines.0.class") == "new"
-    expect village.get("batches/{id}/preview?shift=1").text_at("error") == "no_such_shift"
+    expect refusal(village.get("batches/{id}/preview?shift=1")) == "400 no_such_shift"
     expect village.preview("nothing").status() == 404
   })
-}
-
-fn Village.send_commit(
-  self,
-  id: Str,
-  token: Str,
-  settlements: List<Settlement> = [],
-  shift: Int? = none,
-  tie: Tie? = none,
-) -> Reply {
-  var body = json.object().put("token", token).put("settlements", settlements)
-  if shift is some(option) { body = body.put("shift", option) }
-  if tie is some(named) {
-    body = body.object(
-      "tie",
-      json.object().put("outline", named.outline).put("building", named.building),
-    )
-  }
-
-  @validator.post("{@path}/batches/{id}/commit", body.finish())
-}
-
-fn Village.token(self, id: Str) -> Text { @preview(id).text_at("token") }
-
-fn Village.commit(self, id: Str, settlements: List<Settlement> = []) -> Reply {
-  @send_commit(id, @token(id), settlements)
-}
-
-// Uploads and commits outlines that raise no doubts.
-fn Village.add(self, outlines: [Text]) -> Text {
-  id = @upload(outlines)
-  expect @commit(id).status() == 200
-  id
-}
-
-fn Village.building_count(self) -> Int { @get("buildings").int_at("items.size") }
-
-// Three houses, 30 m apart.
-fn street(x: F64, y: F64, damage: Str = "") -> List<Text> {
-  List.filled_by(3, i => rectangle(x + 30 * F64(i), y, 8, 6, damage))
 }
 
 test "a shifted batch adds its new building in the right place, and labels the old ones"
     with scenarios {
   with_server(() => {
     village = Village()
-    base = village.add(street(0, 0))
-    id = village.upload(street(2.5, -1, "major") + [rectangle(10.5, -1, 4, 6, "destroyed")])
+    base = village.add(row([0, 0, 0]))
+    id = village.upload(
+      row([-1, -1, -1], east: 2.5, damage: "major") + [rectangle(10.5, -1, 4, 6, "destroyed")]
+    )
 
     committed = village.commit(id)
     expect committed.text_at("status") == "committed"
@@ -220,17 +152,16 @@ test "conflicting labels wait for a validator, and both are kept" with scenarios
     id = village.upload([rectangle(50, 0, 5, 5), rectangle(0, 0.5, 8, 6, "destroyed")])
 
     refused = village.commit(id)
-    expect refused.status() == 422 and refused.text_at("error") == "unsettled"
+    expect refusal(refused) == "422 unsettled"
     expect refused.int_at("group") == 1 and village.building_count() == 1
 
     keep = Keep { id: "{base}-0", includes: ["{id}-1"] }
-    expect village.commit(id, [Settlement { group: 1, keep: [keep] }]).text_at("error")
-      == "conflicting_damage"
+    expect refusal(village.commit(id, [Settlement { group: 1, keep: [keep] }]))
+      == "422 conflicting_damage"
 
     chosen = Settlement { group: 1, keep: [Keep { ..keep, damage: :destroyed }] }
-    expect village.commit(id, [chosen, chosen]).text_at("error") == "settled_twice"
-    expect village.commit(id, [Settlement { ..chosen, group: 2 }]).text_at("error")
-      == "no_such_group"
+    expect refusal(village.commit(id, [chosen, chosen])) == "422 settled_twice"
+    expect refusal(village.commit(id, [Settlement { ..chosen, group: 2 }])) == "422 no_such_group"
     expect village.commit(id, [chosen]).status() == 200
 
     house = village.get("buildings/{base}-0")
@@ -268,21 +199,21 @@ test "a preview goes stale when another batch takes its ground, and not otherwis
     _ = village.add([rectangle(0.5, 0, 8, 6)])
 
     refused = village.send_commit(late, late_token)
-    expect refused.status() == 409 and refused.text_at("error") == "stale_preview"
+    expect refusal(refused) == "409 stale_preview"
     expect village.send_commit(elsewhere, elsewhere_token).status() == 200
     expect village.preview(late).text_at("groups.0.outlines.0.class") == "duplicate"
     expect village.commit(late).status() == 200 and village.building_count() == 2
-    expect village.send_commit(late, late_token).text_at("error") == "not_pending"
+    expect refusal(village.send_commit(late, late_token)) == "409 not_pending"
   })
 }
 
 test "the row next door isn't merged away unless the validator says so" with scenarios {
   with_server(() => {
     village = Village()
-    _ = village.add(street(0, 0))
-    id = village.upload(street(0, 7))
-    expect village.commit(id).text_at("error") == "doubtful_shift"
-    expect village.send_commit(id, village.token(id), shift: 0).text_at("error") == "stale_preview"
+    _ = village.add(row([0, 0, 0]))
+    id = village.upload(row([7, 7, 7]))
+    expect refusal(village.commit(id)) == "422 doubtful_shift"
+    expect refusal(village.send_commit(id, village.token(id), shift: 0)) == "409 stale_preview"
 
     option = each(0, 1)
     token = village.get("batches/{id}/preview?shift={option}").text_at("token")
@@ -291,28 +222,24 @@ test "the row next door isn't merged away unless the validator says so" with sce
   })
 }
 
-fn Village.reject(self, id: Str) -> Reply {
-  @validator.post("{@path}/batches/{id}/reject", `{"reason":"Wrong village"}`)
-}
-
 test "a rejected batch stays off the map, and says why" with scenarios {
   with_server(() => {
     village = Village()
-    id = village.upload(street(0, 0))
+    id = village.upload(row([0, 0, 0]))
     token = village.token(id)
     expect village.reject(id).text_at("status") == "rejected"
 
-    expect village.send_commit(id, token).text_at("error") == "not_pending"
+    expect refusal(village.send_commit(id, token)) == "409 not_pending"
     expect village.building_count() == 0
     expect village.get("batches?status=rejected").text_at("items.0.reason") == "Wrong village"
-    expect village.reject(village.add(street(0, 0))).text_at("error") == "not_pending"
+    expect refusal(village.reject(village.add(row([0, 0, 0])))) == "409 not_pending"
   })
 }
 
 test "a volunteer can neither commit nor reject" with scenarios {
   with_server(() => {
     village = Village()
-    id = village.upload(street(0, 0))
+    id = village.upload(row([0, 0, 0]))
     pretender = Village { ..village, validator: village.volunteer }
     expect pretender.commit(id).status() == 403 and pretender.reject(id).status() == 403
   })
@@ -322,7 +249,7 @@ test "a volunteer can neither commit nor reject" with scenarios {
 test "of three commits that race for the same ground, one lands" with scenarios {
   with_server(() => {
     village = Village()
-    (first, second) = (village.upload(street(0, 0)), village.upload(street(1, 0)))
+    (first, second) = (village.upload(row([0, 0, 0])), village.upload(row([0, 0, 0], east: 1)))
     tries = [first, second, first].map(id => (id, village.token(id)))
     statuses = simulate(only: [], () => {
       tasks.map_index(3, i => village.send_commit(tries[i].0, tries[i].1).status())
@@ -336,8 +263,8 @@ test "of three commits that race for the same ground, one lands" with scenarios 
 test "whatever fails, a commit lands whole or not at all, and a retry finishes it" with scenarios {
   with_server(() => {
     village = Village()
-    base = village.add(street(0, 0))
-    id = village.upload(street(2, 0, "major") + [rectangle(100, 0, 5, 5)])
+    base = village.add(row([0, 0, 0]))
+    id = village.upload(row([0, 0, 0], east: 2, damage: "major") + [rectangle(100, 0, 5, 5)])
     token = village.token(id)
     retrying = Village {
       ..village,
@@ -366,10 +293,10 @@ test "whatever fails, an acknowledged upload is kept, and a retry doesn't save i
       volunteer: village.volunteer.with_header("idempotency-key", "k"),
     }
 
-    reply = simulate(() => retrying.try_upload(street(0, 0)))
+    reply = simulate(() => retrying.try_upload(row([0, 0, 0])))
     if reply.end is :status(201) { expect village.get("batches").contains(reply.text_at("id")) }
 
-    id = retrying.upload(street(0, 0))
+    id = retrying.upload(row([0, 0, 0]))
     expect village.get("batches").int_at("items.size") == 1
     expect village.get("batches/{id}").int_at("outlines.size") == 3
   })
@@ -379,13 +306,13 @@ test "whatever fails, an acknowledged upload is kept, and a retry doesn't save i
 // routes by themselves, and copy these requests.
 fn set_up_team(name: Str) -> Customer {
   cora = log_in("cora")
-  joined = anonymous().post("/join", "name={name}-val&password={name}-val+password", :form)
-  _ = cora.put("/members/{joined.text_at("id")}/role", `{"role":"validator"}`)
-  (validator, volunteer) = (as_user("{name}-val").with_login(joined), sign_up(name))
+  (validator_id, validator) = sign_in_by("/join", "{name}-val")
+  _ = cora.put("/members/{validator_id}/role", `{"role":"validator"}`)
+  volunteer = sign_up(name)
 
   map_id = validator.post("/maps", json.object().put("name", name).finish()).text_at("id")
   village = Village { path: "/maps/{map_id}", volunteer, validator }
-  base = village.add(street(0, 0, "minor"))
+  base = village.add(row([0, 0, 0], damage: "minor"))
   id = village.upload([rectangle(0, 0, 8, 6, "major"), rectangle(0, 20, 2, 2)])
   keep = Keep { id: "{id}-0", includes: ["{base}-0"], damage: :major }
   settlements = [
@@ -393,8 +320,8 @@ fn set_up_team(name: Str) -> Customer {
     Settlement { group: 1, discard: ["{id}-1"] },
   ]
   expect village.send_commit(id, village.token(id), settlements, shift: 0).status() == 200
-  _ = village.reject(village.upload(street(0, 50)))
-  _ = village.preview(village.upload(street(2, 0, "major")))
+  _ = village.reject(village.upload(row([50, 50, 50])))
+  _ = village.preview(village.upload(row([0, 0, 0], east: 2, damage: "major")))
   expect village.patch(`{"allowed_overlap_percent":5,"max_shift":15}`).status() == 200
 
   validators_only = "POST PATCH /maps /maps/:map_id/policy /maps/:map_id/batches/:batch_id/*"
@@ -424,7 +351,7 @@ test "a batch that buries the map under a heap of outlines gets no preview" with
     id = village.upload(List.filled(200, rectangle(0, 0, 500, 500)))
 
     refused = village.preview(id)
-    expect refused.status() == 409 and refused.text_at("error") == "piled_up"
+    expect refusal(refused) == "409 piled_up"
     expect village.send_commit(id, "any token").status() == 409
     expect village.reject(id).status() == 200
   })
@@ -433,34 +360,9 @@ test "a batch that buries the map under a heap of outlines gets no preview" with
 test "a member can ask for all of their batches' previews at once" with scenarios {
   with_server(() => {
     village = Village()
-    ids = List.filled_by(100, _ => village.upload(street(0, 0)))
+    ids = List.filled_by(100, _ => village.upload(row([0, 0, 0])))
     expect tasks.map_index(100, i => village.preview(ids[i]).status()).all(it => it == 200)
   })
-}
-
-// Houses that are 8 m by 6 m, by their lowest corners.
-fn houses(places: [(F64, F64)]) -> List<Text> { places.map(((x, y)) => rectangle(x, y, 8, 6)) }
-
-// Houses 40 m apart, each this far north.
-fn row(norths: [F64]) -> List<Text> {
-  houses(List.filled_by(norths.size, i => (40 * F64(i), norths[i])))
-}
-
-fn village_with_row(count: Size, policy: Str = `{}`) -> Village {
-  village = Village(policy)
-  _ = village.add(row(List.filled(count, 0.0)))
-  village
-}
-
-// The id of the mapped building at this position, in the order of their ids.
-fn Village.house(self, position: Int) -> Text { @get("buildings").text_at("items.{position}.id") }
-
-const no_shift = `{"option":0,"dx":0.000,"dy":0.000,"is_doubtful":false,"options":[]}`
-
-// Three buildings agree that the batch is 7 m too far north.
-fn suspected_shift(outline: Str, building: Str) -> Text {
-  `{"option":0,"dx":0.000,"dy":0.000,"is_doubtful":true,"options":[],"suspected":{"dx":0.000,`
-    + "\"dy\":-7.000,\"agreeing\":3,\"outline\":\"{outline}\",\"building\":\"{building}\"}}"
 }
 
 test "houses traced off in two directions aren't mapped twice unless the validator says so"
@@ -474,10 +376,10 @@ test "houses traced off in two directions aren't mapped twice unless the validat
       expect preview.text_at("groups.{i}.outlines.0.class") == "new"
     }
 
-    expect village.get("batches/{id}/preview?shift=1").text_at("error") == "no_such_shift"
+    expect refusal(village.get("batches/{id}/preview?shift=1")) == "400 no_such_shift"
 
     refused = village.commit(id)
-    expect refused.status() == 422 and refused.text_at("error") == "doubtful_shift"
+    expect refusal(refused) == "422 doubtful_shift"
     expect village.building_count() == 6
 
     expect village.send_commit(id, village.token(id), shift: 0).status() == 200
@@ -529,7 +431,7 @@ test "a row that only grazes the mapped one isn't merged into it unasked" with s
 
     reply = village.commit(id)
     if is_doubtful {
-      expect reply.status() == 422 and reply.text_at("error") == "doubtful_shift"
+      expect refusal(reply) == "422 doubtful_shift"
     } else {
       expect reply.status() == 200
     }
@@ -557,30 +459,10 @@ test "a corner that's written a little inside its wall is left out, and a deeper
       "[[0,0],[8,0],[8,6],[0,6],[0,0],[8,0],[8,6],[0,6]]",
     ] {
       refused = village.try_upload(["\{\"corners\":{corners}}"])
-      expect refused.status() == 400 and refused.text_at("error") == "not_convex"
+      expect refusal(refused) == "400 not_convex"
     }
   })
 }
-
-// The batch's first outline is the first house of the row.
-fn Village.first_tie(self, id: Str) -> Tie { Tie { outline: "{id}-0", building: @house(0) } }
-
-fn Village.preview_tie(self, id: Str, tie: Tie) -> Reply {
-  @get("batches/{id}/preview?tie={tie.outline},{tie.building}")
-}
-
-fn Village.preview_tied(self, id: Str) -> Reply { @preview_tie(id, @first_tie(id)) }
-
-fn classes(preview: Reply) -> Text {
-  groups = json.decode<Preview>(preview.body).groups
-  groups.flat_map(it => it.outlines).filter_map(it => it.class).map(it => "{it}").join(" ")
-}
-
-fn tie_numbers(preview: Reply) -> (Int, Int) {
-  (preview.int_at("shift.tie.agreeing"), preview.int_at("shift.tie.covered"))
-}
-
-fn refusal(reply: Reply) -> Text { "{reply.status()} {reply.text_at("error")}" }
 
 test "a tie lines up a batch that's past the map's reach, and its preview saves nothing"
     with scenarios {
@@ -675,8 +557,7 @@ test "a tie is of this batch's outline, to a building that's on this map now" wi
     (id, other) = (village.upload(row([12, 12, 12, 12])), village.upload(row([12, 12, 12, 12])))
     tie = village.first_tie(id)
 
-    map_id = village.validator.post("/maps", `{"name":"Camp"}`).text_at("id")
-    elsewhere = Village { ..village, path: "/maps/{map_id}" }.add(row([0, 0, 0]))
+    elsewhere = village.other_map().add(row([0, 0, 0]))
 
     heir = village.upload(row([0]))
     keep = Keep { id: "{heir}-0", includes: [tie.building] }
@@ -696,10 +577,6 @@ test "a tie is of this batch's outline, to a building that's on this map now" wi
       expect refusal(village.send_commit(id, "any token", tie: bad)) == "409 stale_preview"
     }
   })
-}
-
-fn Village.commit_tied(self, id: Str, settlements: List<Settlement> = []) -> Reply {
-  @send_commit(id, @preview_tied(id).text_at("token"), settlements, tie: @first_tie(id))
 }
 
 test "a commit needs the tie that was previewed, and the batch keeps it" with scenarios {
@@ -824,9 +701,6 @@ test "of two ties that race for the same ground from opposite sides, one lands" 
   })
 }
 
-fn Village.patch(self, body: Str) -> Reply { @validator.patch("{@path}/policy", body) }
-fn Village.policy(self) -> Text { @volunteer.get(@path).json_at("policy") }
-
 fn policy_json(allowed: Int = 10, agreeing: Int = 3, reach: Int = 10, tolerance: Int = 1) -> Text {
   "\{\"allowed_overlap_percent\":{allowed},\"min_agreeing\":{agreeing},"
     + "\"max_shift\":{reach}.000,\"shift_tolerance\":{tolerance}.000}"
@@ -835,7 +709,7 @@ fn policy_json(allowed: Int = 10, agreeing: Int = 3, reach: Int = 10, tolerance:
 test "a change of policy keeps the other fields, lasts, and touches nothing else" with scenarios {
   with_server(() => {
     village = village_with_row(3)
-    other_map = village.validator.post("/maps", `{"name":"Camp"}`).text_at("id")
+    other_map = village.other_map()
     _ = village.reject(village.upload(row([50])))
     lists = ["buildings", "batches?status=committed", "batches?status=rejected"]
     before = lists.map(it => village.get(it).body)
@@ -854,7 +728,7 @@ test "a change of policy keeps the other fields, lasts, and touches nothing else
     same = village.patch(`{}`)
     expect same.status() == 200 and same.body == changed.body
     expect lists.map(it => village.get(it).body) == before
-    expect village.volunteer.get("/maps/{other_map}").json_at("policy") == policy_json()
+    expect other_map.policy() == policy_json()
   })
 }
 
@@ -981,9 +855,8 @@ test "the allowed share goes no lower than two mapped buildings overlap" with sc
 test "replaced buildings and other maps don't hold the allowed share up" with scenarios {
   with_server(() => {
     village = Village()
-    map_id = village.validator.post("/maps", `{"name":"Camp"}`).text_at("id")
     terrace = houses([(0, 0), (7.4, 0)])
-    _ = Village { ..village, path: "/maps/{map_id}" }.add(terrace)
+    _ = village.other_map().add(terrace)
     base = village.add(terrace)
     expect village.patch(`{"allowed_overlap_percent": 0}`).status() == 409
 
@@ -1033,12 +906,6 @@ test "whatever fails, a change of policy is made whole or not at all" with scena
   })
 }
 
-// The label of each mapped building, in the order of their ids, with "-" for none.
-fn Village.labels(self) -> Text {
-  items = json.parse(@get("buildings").body).at("items").items()
-  items.map(it => it.at("damage").opt_text() else "-").join(" ")
-}
-
 // The first two tents also fit the ones next door, and the hall agrees with either shift.
 test "an exact tracing's labels don't go to the tents next door" with scenarios {
   (scale, policy) =
@@ -1064,8 +931,6 @@ test "an exact tracing's labels don't go to the tents next door" with scenarios 
     expect village.labels() == "destroyed intact - -"
   })
 }
-
-fn tent_at(x: F64, y: F64, damage: Str = "") -> Text { rectangle(x, y, 2, 2, damage) }
 
 // The last four outlines are new neighbors, and the median is theirs.
 test "a tie isn't pulled off the tied building by its neighbors" with scenarios {
@@ -1119,23 +984,15 @@ test "a tie that covers too much at the median is moved back until it stands" wi
   })
 }
 
-// Blocks that are 10 m by 6 m, and 40 m apart.
-fn blocks(count: Size, north: F64) -> List<Text> {
-  List.filled_by(count, i => rectangle(40 * F64(i), north, 10, 6))
-}
-
-// Each of those blocks, as parts that are 7 m and 3 m long.
-fn split_blocks(count: Size, north: F64) -> List<Text> {
-  List.filled_by(count, i => rectangle(40 * F64(i), north, 7, 6))
-    + List.filled_by(count, i => rectangle(40 * F64(i) + 7, north, 3, 6))
-}
+// A row of buildings that are 10 m wide, traced as parts of 7 m and 3 m.
+fn split_row(norths: [F64]) -> List<Text> { row(norths, width: 7) + row(norths, east: 7, width: 3) }
 
 test "uneven splits don't pass for shifted imagery unasked" with scenarios {
   (north, dy) = each((0.0, "0.000"), (2.0, "-2.000"))
   with_server(() => {
     village = Village()
-    _ = village.add(blocks(3, 0))
-    id = village.upload(split_blocks(3, north) + houses([(200, north)]))
+    _ = village.add(row([0, 0, 0], width: 10))
+    id = village.upload(split_row([north, north, north]) + houses([(200, north)]))
     preview = village.preview(id)
     expect preview.json_at("shift.options")
       == "[\{\"option\":1,\"dx\":1.500,\"dy\":{dy},\"agreeing\":3}]"
@@ -1148,7 +1005,11 @@ test "uneven splits don't pass for shifted imagery unasked" with scenarios {
 
 test "a few splits, or a house that's traced twice, leave a shift undoubted" with scenarios {
   (mapped, batch, offset) = each(
-    (blocks(5, 0), split_blocks(2, 2) + blocks(5, 2)[2..], "0.000 -2.000"),
+    (
+      row([0, 0, 0, 0, 0], width: 10),
+      split_row([2, 2]) + row([2, 2, 2], east: 80, width: 10),
+      "0.000 -2.000",
+    ),
     (row([0, 0, 0, 0]), houses([(2, 0), (2, 0), (42, 0), (82, 0), (122, 0)]), "-2.000 0.000"),
   )
 
@@ -1160,11 +1021,6 @@ test "a few splits, or a house that's traced twice, leave a shift undoubted" wit
     expect preview.int_at("shift.options.size") == 1
       and preview.json_at("shift.is_doubtful") == "false"
   })
-}
-
-// Each option's `dx`, `dy` and `agreeing`, in order.
-fn options_of(preview: Reply) -> List<(F64, F64, Int)> {
-  json.decode<Preview>(preview.body).shift.options.map(it => (F64(it.dx), F64(it.dy), it.agreeing))
 }
 
 test "a camp's options are ranked by how many agree, then by length, then by `dx`" with scenarios {

@@ -2,10 +2,10 @@
 // geometry, and after each commit the map is compared with a model of it.
 import random
 import server/scenarios { TestClient, anonymous, as_user }
-import ./client { upload_of }
 import ./damage { Damage }
 import ./main
 import ./preview { GroupView, ShapeView }
+import ./scenes/helpers { upload_of }
 import ./settle { Keep }
 import ./shapes { plain_area, plain_shared_area, Ring }
 
