@@ -291,11 +291,25 @@ test "a commit accounts for every outline" {
     == "a commit accounts for every outline"
 }
 
+// Buildings at random, in a corner of two maps. `standing` has those that are on "map" now.
+type Town {
+  rng: random.Rng,
+  first_cell: Int,
+  state: State = State {},
+  standing: Map<Text, Outline> = Map(),
+}
+
+fn Town.new(seed: u64) -> Town {
+  var rng = random.new(seed)
+  first_cell = [-3, -15_624, 15_617][rng.below(3)]  // around the origin, or at an end of the map
+  Town { rng, first_cell }
+}
+
 // Each edge is on a border of the index's 64 m cells, a millimeter to either side, or anywhere.
-fn random_box(edit rng: random.Rng, first_cell: Int) -> Bounds {
+fn Town.random_box(edit self) -> Bounds {
   loop {
     edges = List.filled_by(4, _ => {
-      64_000 * (first_cell + rng.below(7)) + [-1, 0, 1, rng.below(50_000)][rng.below(4)]
+      64_000 * (@first_cell + @rng.below(7)) + [-1, 0, 1, @rng.below(50_000)][@rng.below(4)]
     })
 
     if edges[0] == edges[1] or edges[2] == edges[3] { continue }
@@ -303,60 +317,60 @@ fn random_box(edit rng: random.Rng, first_cell: Int) -> Bounds {
   }
 }
 
+// Some buildings go on the other map, and some have been replaced.
+fn Town.build(edit self, id: Str) {
+  map_id = if @rng.below(4) == 0 { "other" } else { "map" }
+  Bounds { low, high } = @random_box()
+  outline = Outline([low, Point { x: high.x, y: low.y }, high])
+  replaced_by: List<Text> = if @rng.below(4) == 0 { ["heir"] } else { [] }
+  @state.buildings.put((map_id, id), Building { outline, damage: none, reports: [], replaced_by })
+  if map_id != "map" { return }
+  _ = @standing.swap_remove(id)
+  if replaced_by.is_empty() { @standing[id] = outline }
+}
+
 test "the index finds just the buildings that a scan of the map does" (seed: u64) {
-  var rng = random.new(seed), state = State {}, standing = Map<Text, Bounds>()
-  first_cell = [-3, -15_624, 15_617][rng.below(3)]  // around the origin, or at an end of the map
+  var town = Town(seed)
   for _ in 0..30 {
     // An id comes up again, so that the index has to forget where that building was.
-    (map_id, id) = (if rng.below(4) == 0 { "other" } else { "map" }, "b-{rng.below(15)}")
-    Bounds { low, high } = random_box(edit rng, first_cell)
-    outline = Outline([low, Point { x: high.x, y: low.y }, high])
-    replaced_by: List<Text> = if rng.below(4) == 0 { ["heir"] } else { [] }
-    state.buildings.put((map_id, id), Building { outline, damage: none, reports: [], replaced_by })
-    if map_id == "map" {
-      _ = standing.swap_remove(id)
-      if replaced_by.is_empty() { standing[id] = Bounds { low, high } }
-    }
+    id = "b-{town.rng.below(15)}"
+    town.build(id)
 
-    areas = List.filled_by(rng.below(4), _ => random_box(edit rng, first_cell))
-    scanned = standing.keys().sorted().filter(it => areas.any(area => {
-      box = standing[it]
+    areas = List.filled_by(town.rng.below(4), _ => town.random_box())
+    scanned = town.standing.keys().sorted().filter(it => areas.any(area => {
+      box = Bounds.around(town.standing[it].corners)
       max(box.low.x, area.low.x) < min(box.high.x, area.high.x)
         and max(box.low.y, area.low.y) < min(box.high.y, area.high.y)
     }))
 
-    found = state.buildings_near("map", areas)
+    found = town.state.buildings_near("map", areas)
     expect found.map(it => it.0) == scanned
-    expect found.all(it => state.buildings.get(("map", it.0)) == it.1)
+    expect found.all(it => town.state.buildings.get(("map", it.0)) == it.1)
   }
 }
 
 test "a clash is found just if measuring every pair on the map finds one" (seed: u64) {
-  var rng = random.new(seed), state = State {}, standing = Map<Text, Outline>()
-  first_cell = [-3, -15_624, 15_617][rng.below(3)]
+  var town = Town(seed)
   for i in 0..20 {
-    (map_id, id) = (if rng.below(4) == 0 { "other" } else { "map" }, "b-{rng.below(100)}-{i}")
-    Bounds { low, high } = random_box(edit rng, first_cell)
-    outline = Outline([low, Point { x: high.x, y: low.y }, high])
-    replaced_by: List<Text> = if rng.below(4) == 0 { ["heir"] } else { [] }
-    state.buildings.put((map_id, id), Building { outline, damage: none, reports: [], replaced_by })
-    if map_id != "map" or not replaced_by.is_empty() { continue }
+    id = "b-{town.rng.below(100)}-{i}"
+    town.build(id)
+    if not town.standing.has(id) { continue }
 
-    allowed = AllowedPercent([0, 10, 50][rng.below(3)])
-    standing[id] = outline
-    clashing = standing.keys().flat_map(a => {
-      standing.keys()
-        .filter(b => a != b and clash(standing[a], standing[b], allowed))
+    allowed = AllowedPercent([0, 10, 50][town.rng.below(3)])
+    ids = town.standing.keys()
+    clashing = ids.flat_map(a => {
+      ids
+        .filter(b => a != b and clash(town.standing[a], town.standing[b], allowed))
         .map(b => (a, b))
     })
 
-    found = state.find_clash("map", allowed)
+    found = town.state.find_clash("map", allowed)
     expect if found is some(pair) { clashing.has(pair) } else { clashing.is_empty() }
 
     // This keeps clashes rare, so that one that's missed isn't hidden by another.
     if found is not none {
-      state.buildings.remove((map_id, id))
-      _ = standing.swap_remove(id)
+      town.state.buildings.remove(("map", id))
+      _ = town.standing.swap_remove(id)
     }
   }
 }

@@ -1,13 +1,14 @@
 // Plays whole mapping campaigns through the API. Each preview is judged by plain floating-point
 // geometry, and after each commit the map is compared with a model of it.
+import json { Json }
 import random
-import server/scenarios { TestClient, anonymous, as_user }
-import ./damage { Damage }
-import ./main
-import ./preview { GroupView, ShapeView }
-import ./scenes/helpers { upload_of }
-import ./settle { Keep }
-import ./shapes { plain_area, plain_shared_area, Ring }
+import server/scenarios { Reply, TestClient }
+import /src/damage { Damage }
+import /src/preview { GroupView, Preview, ShapeView }
+import /src/settle { Keep, Settlement }
+import /src/shapes { plain_area, plain_shared_area, Ring }
+import /src/state { Tie }
+import ./helpers { add_map, refusal, sign_in_by, Village, with_server }
 
 data SeenReport { outline: Text, volunteer: Text, damage: Damage? }
 
@@ -27,9 +28,8 @@ data Waiting { id: Text, volunteer: Text, drawn: List<Drawn>, seen: Preview }
 
 // `standing` is the model of the map, and `replaced` has the buildings that have left it.
 type Campaign {
-  validator: TestClient,
+  village: Village,
   volunteers: List<(Text, TestClient)>,
-  path: Text,
   allowed_percent: Int,
   middle: (F64, F64),
   rng: random.Rng,
@@ -100,22 +100,27 @@ fn Campaign.excess(self, a: Ring, b: Ring) -> F64 {
 }
 
 fn Campaign.fetch_map(self) -> List<SeenBuilding> {
-  json.decode<SeenMap>(@validator.get("{@path}/buildings?limit=1000").body).items
+  json.decode<SeenMap>(@village.get("buildings?limit=1000").body).items
 }
 
 fn Campaign.fetch_preview(self, id: Str) -> Preview {
-  json.decode<Preview>(@validator.get("{@path}/batches/{id}/preview").body)
+  json.decode<Preview>(@village.preview(id).body)
+}
+
+// Has one of the volunteers upload the outlines. Returns the batch's id and the volunteer's.
+fn Campaign.send_upload(edit self, drawn: [Drawn]) -> (Text, Text) {
+  (volunteer, client) = @volunteers[@rng.below(@volunteers.size)]
+  (Village { ..@village, volunteer: client }.upload(drawn.map(it => json.encode(it))), volunteer)
 }
 
 fn Campaign.upload(edit self) {
   drawn = trace_village(edit @rng, @middle)
-  (volunteer, client) = @volunteers[@rng.below(@volunteers.size)]
-  id = client.post("{@path}/batches", upload_of(drawn.map(it => json.encode(it)))).text_at("id")
+  (id, volunteer) = @send_upload(drawn)
   @waiting.push(Waiting { id, volunteer, drawn, seen: @fetch_preview(id) })
 }
 
 fn Campaign.fetch_tied(self, id: Str, tie: Tie) -> Preview? {
-  reply = @validator.get("{@path}/batches/{id}/preview?tie={tie.outline},{tie.building}")
+  reply = @village.preview_tie(id, tie)
   if reply.status() == 422 { none } else { json.decode<Preview>(reply.body) }
 }
 
@@ -133,8 +138,7 @@ fn Campaign.upload_far_off(edit self) {
     drawn.push(Drawn { corners, damage: Damage.all.get(@rng.below(7)) })
   }
 
-  (volunteer, client) = @volunteers[@rng.below(@volunteers.size)]
-  id = client.post("{@path}/batches", upload_of(drawn.map(it => json.encode(it)))).text_at("id")
+  (id, volunteer) = @send_upload(drawn)
   for i, outline in drawn {
     (x, y) = (outline.corners[0].0 - east, outline.corners[0].1 - north)
     nearest = buildings.min_by(it => (it.corners[0].0 - x).hypot(it.corners[0].1 - y)) else return
@@ -224,35 +228,32 @@ fn GroupView.labels_of(self, keep: Keep) -> List<Damage> {
   Damage.all.filter(label => merged.any(it => it.damage == label))
 }
 
-fn Campaign.send_commit(self, batch: Waiting, settlements: List<Settlement>) -> scenarios.Reply {
-  sent = Commit {
-    token: batch.seen.token,
-    shift: batch.seen.shift.option.map(it => Size(it)),
-    tie: batch.tie(),
+fn Campaign.send_commit(self, batch: Waiting, settlements: List<Settlement>) -> Reply {
+  @village.send_commit(
+    batch.id,
+    batch.seen.token,
     settlements,
-  }
-
-  @validator.post("{@path}/batches/{batch.id}/commit", json.encode(sent))
+    batch.seen.shift.option,
+    batch.tie(),
+  )
 }
 
 // The service doesn't make up for a settlement, or a choice of shift or label, that's left out.
 fn Campaign.check_refusals(edit self, batch: Waiting, settlements: List<Settlement>) {
   if batch.seen.shift.is_doubtful {
-    sent = json.encode(Commit { token: batch.seen.token, settlements })
-    refused = @validator.post("{@path}/batches/{batch.id}/commit", sent)
-    expect refused.text_at("error")
-      == if batch.tie() is none { "doubtful_shift" } else { "stale_preview" }
+    expect refusal(@village.send_commit(batch.id, batch.seen.token, settlements))
+      == if batch.tie() is none { "422 doubtful_shift" } else { "409 stale_preview" }
   }
 
   if settlements.is_empty() { return }
   var rest = copy settlements
   var spoiled = rest.remove(@rng.below(rest.size))
-  expect @send_commit(batch, rest).text_at("error") == "unsettled"
+  expect refusal(@send_commit(batch, rest)) == "422 unsettled"
 
   group = batch.seen.groups[spoiled.group]
   conflicted = spoiled.keep.find_where(keep => group.labels_of(keep).size > 1) else return
   spoiled.keep[conflicted].damage = none
-  expect @send_commit(batch, rest + [spoiled]).text_at("error") == "conflicting_damage"
+  expect refusal(@send_commit(batch, rest + [spoiled])) == "422 conflicting_damage"
 }
 
 // Commits one of the previews, however old it is.
@@ -325,7 +326,7 @@ fn Campaign.check_map(self) {
 fn Campaign.change_share(edit self) {
   earlier = @allowed_percent
   @allowed_percent = [0, 2, 5, 10, 20, 50][@rng.below(6)]
-  reply = @validator.patch("{@path}/policy", "\{\"allowed_overlap_percent\":{@allowed_percent}}")
+  reply = @village.patch("\{\"allowed_overlap_percent\":{@allowed_percent}}")
   if reply.status() != 200 {
     expect reply.status() == 409
     rings = Map.of(@fetch_map(), it => (it.id, it.corners))
@@ -337,28 +338,21 @@ fn Campaign.change_share(edit self) {
     @lowered_shares += 1
   }
 
-  expect @validator.get(@path).int_at("policy.allowed_overlap_percent") == @allowed_percent
+  expect @village.volunteer.get(@village.path).int_at("policy.allowed_overlap_percent")
+    == @allowed_percent
   @check_map()
 }
 
 fn play_campaign(seed: u64, has_ties: Bool, changes_share: Bool = false, check_end: fn(Campaign)) {
-  settings = ["COORDINATOR_NAME=cora", "COORDINATOR_PASSWORD=cora password"]
-  scenarios.run(main.main, settings: settings, () => {
-    volunteers = [("/login", "cora"), ("/join", "ann")].map(((route, name)) => {
-      reply = anonymous().post(route, "name={name}&password={name}+password", :form)
-      (reply.text_at("id"), as_user(name).with_login(reply))
-    })
-
-    (validator, allowed_percent) = (volunteers[0].1, [0, 10, 50][Int(seed % 3)])
-    made = validator.post(
-      "/maps",
-      "\{\"name\":\"Riverside\",\"policy\":\{\"allowed_overlap_percent\":{allowed_percent}}}",
-    )
+  with_server(() => {
+    (cora, ann) = (sign_in_by("/login", "cora"), sign_in_by("/join", "ann"))
+    allowed_percent = [0, 10, 50][Int(seed % 3)]
+    path = add_map(cora.1, "\{\"allowed_overlap_percent\":{allowed_percent}}")
+    village = Village { path, volunteer: ann.1, validator: cora.1 }
 
     var rng = random.new(seed)
     middle = (64 * F64(rng.below(3) - 1), 64 * F64(rng.below(3) - 1))
-    path = "/maps/{made.text_at("id")}"
-    var campaign = Campaign { validator, volunteers, path, allowed_percent, middle, rng }
+    var campaign = Campaign { village, volunteers: [cora, ann], allowed_percent, middle, rng }
     for _ in 0..14 {
       if has_ties and campaign.waiting.size < 2 { campaign.upload_far_off() }
       if campaign.waiting.size <= campaign.rng.below(3) { campaign.upload() }
@@ -368,7 +362,7 @@ fn play_campaign(seed: u64, has_ties: Bool, changes_share: Bool = false, check_e
     }
 
     for gone in campaign.replaced {
-      expect_same(json.decode<SeenBuilding>(validator.get("{path}/buildings/{gone.id}").body), gone)
+      expect_same(json.decode<SeenBuilding>(village.get("buildings/{gone.id}").body), gone)
     }
 
     check_end(campaign)
@@ -403,7 +397,7 @@ test "however far ties move their batches, nothing overlaps too much" (seed: u64
 test "a campaign with ties commits some" with scenarios {
   set_time_limit(120s)
   play_campaign(1, has_ties: true, campaign => {
-    committed = campaign.validator.get("{campaign.path}/batches?status=committed")
+    committed = campaign.village.get("batches?status=committed")
     expect committed.body.count(`"tie"`) >= 2
   })
 }
