@@ -1,31 +1,21 @@
-// Has many members preview a camp of 1,000 tents at once. Only the built server runs short of CPU
-// time, so no scene can show what that does.
-import exec
+// Previews take turns, whether one member asks for many or many members ask at once. Only the built
+// server runs short of CPU time, so no scene can show what that does.
 import json { Json }
 import tasks
 import web
-import ./harness
+import ./harness { Drawn, huts, merge, upload }
 
-data Made is Json { id: Text }
-data Drawn { corners: List<(F64, F64)> }
-data Upload is Json { outlines: List<Drawn> }
 data Token is Json { token: Text }
 data Refusal is Json { error: Text }
 
 // A waiting batch's preview, and the token that it has when it's asked for alone.
 data Target { path: Url, token: Text }
 
-fn camp(east: F64, north: F64) -> Upload {
-  Upload {
-    outlines: List.filled_by(1_000, tent => {
-      (x, y) = (east + 2.5 * F64(tent % 40), north + 2.5 * F64(tent / 40))
-      Drawn { corners: [(x, y), (x + 2, y), (x + 2, y + 2), (x, y + 2)] }
-    }),
-  }
-}
-
-fn upload(api: web.Client, map_id: Str, batch: Upload) -> Text {
-  api.post_json<Made>("/maps/{map_id}/batches", json.encode(batch)).id
+fn tents(east: F64, north: F64) -> List<Drawn> {
+  List.filled_by(1_000, tent => {
+    (x, y) = (east + 2.5 * F64(tent % 40), north + 2.5 * F64(tent / 40))
+    Drawn { corners: [(x, y), (x + 2, y), (x + 2, y + 2), (x, y + 2)] }
+  })
 }
 
 fn preview_alone(api: web.Client, path: Url) -> Target {
@@ -45,6 +35,28 @@ fn is_previewed(member: web.Client, target: Target) -> Bool {
   if reply.status != 429 or code != "busy" { panic("a preview got {reply.status} {code}") }
   if Clock.monotonic() - asked_at < 10s { panic("a preview was put off within 10 s") }
   false
+}
+
+// A volunteer asks for 16 large previews at once, and then a validator asks for one.
+fn check_sixteen_from_one(validator: web.Client, volunteer: web.Client) {
+  map_id = harness.add_map(validator)
+  _ = merge(validator, map_id, huts(0, "minor"))
+  id = upload(volunteer, map_id, huts(1, "destroyed"))
+  ends = tasks.map_index(17, i => {
+    if i == 0 { _ = tasks.sleep(200ms) }
+    client = if i == 0 { validator } else { volunteer }
+    match client.send("/maps/{map_id}/batches/{id}/preview", web.Request {}).status() {
+      some(200) => some(Clock.monotonic())
+      some(429) => none
+      else => panic("a preview was neither made nor put off")
+    }
+  })
+
+  validators_end = ends[0] else panic("the validator got no preview")
+  ahead = ends.count(it => it is some(end) and end < validators_end)
+  if ahead > 4 {
+    panic("the validator waited for {ahead} of one volunteer's previews")
+  }
 }
 
 fn check_eight_at_once(members: [web.Client], target: Target) {
@@ -75,7 +87,7 @@ fn check_flood(api: web.Client, map_id: Str, members: [web.Client], targets: [Ta
       _ = tasks.sleep(1s)
       asked_at = Clock.monotonic()
       _ = api.get("/maps/{map_id}/buildings")
-      _ = upload(api, map_id, camp(500, 0))
+      _ = upload(api, map_id, tents(500, 0))
       if Clock.monotonic() - asked_at > 8s { panic("previews held up a read and a write") }
     }
 
@@ -88,12 +100,11 @@ fn check_flood(api: web.Client, map_id: Str, members: [web.Client], targets: [Ta
 fn main() {
   server = harness.start()
   api = harness.log_in_coordinator()
-  map_id = api.post_json<Made>("/maps", `{"name":"Camp"}`).id
-  base = upload(api, map_id, camp(0, 0))
-  token = preview_alone(api, "/maps/{map_id}/batches/{base}/preview").token
-  _ = api.post_json<Made>("/maps/{map_id}/batches/{base}/commit", json.encode(Token { token }))
+  check_sixteen_from_one(api, harness.join("ann"))
 
-  id = upload(api, map_id, camp(0.3, 0.2))
+  map_id = harness.add_map(api)
+  (base, _) = merge(api, map_id, tents(0, 0))
+  id = upload(api, map_id, tents(0.3, 0.2))
   target = preview_alone(api, "/maps/{map_id}/batches/{id}/preview")
   members = List.filled_by(16, i => harness.join("member{i}"))
   check_eight_at_once(members, target)
@@ -106,6 +117,5 @@ fn main() {
   ]
 
   check_flood(api, map_id, members, targets)
-
-  if exec.stop(server, :term, 10s) is not :exited(0) { panic("the server didn't stop cleanly") }
+  harness.stop(server)
 }
