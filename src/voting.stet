@@ -20,13 +20,13 @@ pub fn collect_votes(outlines: [Outline], buildings: [Outline], policy: Policy) 
   claim every vote in result { is_look_alike(vote, outlines, buildings, policy) }
   claim every vote in result { vote.offset.is_at_most(policy.max_shift.units) }
 
-  centers = buildings.map(building => building.center())
+  (centers, reach) = (buildings.map(building => building.center()), policy.max_shift.units)
   var votes = List<Vote>()
   for i, outline in outlines {
     invariant every vote in votes { is_look_alike(vote, outlines, buildings, policy) }
 
-    var candidates =
-      candidates_for(i, outline, buildings, centers, plane.origin, policy.max_shift.units)
+    var candidates = List<Vote>()
+    add_candidates(edit candidates, i, outline, buildings, centers, plane.origin, reach)
     candidates.sort_by(vote => vote.offset.length_squared())
     for vote in candidates.first_items(max_compared) {
       if looks_alike(vote, outlines, buildings) { votes.push(vote) }
@@ -44,44 +44,41 @@ pub fn candidates_near(
   buildings: [Outline],
   policy: Policy,
 ) -> List<Vote> {
-  centers = buildings.map(building => building.center())
+  (centers, reach) = (buildings.map(building => building.center()), policy.shift_tolerance.units)
   var candidates = List<Vote>()
   for i, outline in outlines {
-    candidates.append(
-      candidates_for(i, outline, buildings, centers, offset, policy.shift_tolerance.units)
-    )
+    add_candidates(edit candidates, i, outline, buildings, centers, offset, reach)
   }
 
   candidates
 }
 
 // Pairs the outline at `position` with each building of about its size, if the offset between them
-// is within `distance` of this one. `centers` are the buildings'.
-fn candidates_for(
+// is within `reach` of this one. `centers` are the buildings'.
+fn add_candidates(
+  edit pairs: List<Vote>,
   position: Size,
   outline: Outline,
   buildings: [Outline],
   centers: [Point],
   offset: Point,
-  distance: Int,
-) -> List<Vote> {
-  claim every pair in result {
-    pair.outline == position
-      and pair.building < centers.size
-      and pair.offset == centers[pair.building].minus(outline.center())
-      and pair.offset.is_within(distance, offset)
+  reach: Int,
+) {
+  claim every pair in pairs {
+    (old pairs).has(pair)
+      or (pair.outline == position
+        and pair.building < centers.size
+        and pair.offset == centers[pair.building].minus(outline.center())
+        and pair.offset.is_within(reach, offset))
   }
 
   from = outline.center()
-  var pairs = List<Vote>()
   for building, to in centers {
     own = to.minus(from)
-    if own.is_within(distance, offset) and overlap.sizes_can_match(outline, buildings[building]) {
+    if own.is_within(reach, offset) and overlap.sizes_can_match(outline, buildings[building]) {
       pairs.push(Vote { outline: position, building, offset: own })
     }
   }
-
-  pairs
 }
 
 pub fn looks_alike(pair: Vote, outlines: [Outline], buildings: [Outline]) -> Bool {
