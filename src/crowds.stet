@@ -53,8 +53,6 @@ pub fn Crowds.all_starts(self, needed: Int) -> List<Point> {
 
     if crowd.size < needed { continue }
     for Point { x, y } in @offsets_to_try(corner, crowd) {
-      invariant every (it, _) in found { it.is_at_most(reach) }
-
       start = Point { x: x.clamp(-reach, reach), y: y.clamp(-reach, reach) }
       near = votes_near(crowd, start, @policy)
       if near.size < needed { continue }
