@@ -3,8 +3,8 @@ import json
 import server/access_test { Customer }
 import server/request_search
 import server/scenarios
-import ./settle { Keep, Settlement }
 import ./scenes/helpers { log_in, rectangle, row, sign_in_by, sign_up, Village, with_server }
+import ./settle { Keep, Settlement }
 
 // A validator and a volunteer, whose map has a batch at each stage. The two tests find the
 // routes by themselves, and copy these requests.

@@ -386,7 +386,7 @@ test "a partly mapped camp that's traced 6 m off is shifted back, or else doubte
     or (found.shifts is [only] and only.offset.plus(error).is_within(1_000, plane.origin))
 }
 
-// The suspected shift of a street whose houses are drawn this far east: its offset, how many agree,
+// The suspected shift of houses that are drawn this far east: its offset, how many agree,
 // and its nearest outline.
 fn suspicion(errors: [F64]) -> (Int, Int, Int)? {
   found =
